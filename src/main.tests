@@ -1,0 +1,100 @@
+// These tests run the real server on a simulated network, disk and clock. It starts on 2027-03-01.
+import multipart
+import server/scenarios { Reply, TestClient, anonymous, as_user, kill, start }
+
+fn with_server(scene: fn()) {
+  scenarios.run(main, settings: ["ADMIN_NAME=admin", "ADMIN_PASSWORD=admin long password"], scene)
+}
+
+fn log_in(name: Str) -> TestClient {
+  reply = anonymous().post("/login", "name={name}&password={name}+long+password", :form)
+  as_user(name).with_login(reply)
+}
+
+// An upload's form. A test changes the parts that it's about.
+data Sent {
+  effective_date: Text = "2027-04-01",
+  table: Text = "from,to,tick\n0,10,0.01\n10,100,0.05\n100,,0.5\n",
+}
+
+fn post_form(client: TestClient, parts: [multipart.Part]) -> Reply {
+  form = multipart.encode(parts) catch _ { panic("the test's form is valid") }
+  client.with_header("content-type", form.content_type)
+    .call_with_bytes("POST", "/tables", form.body)
+}
+
+fn upload(client: TestClient, sent: Sent = Sent {}) -> Reply {
+  post_form(client, [
+    :field("effective_date", sent.effective_date),
+    :file("table", "table.csv", "text/csv", sent.table),
+  ])
+}
+
+// Returns the message of a reply that has to be a 400.
+fn refusal(reply: Reply) -> Text {
+  expect reply.status() == 400
+  reply.text_at("message")
+}
+
+test "each date's uploads are numbered, across a crash" with scenarios {
+  with_server(() => {
+    admin = log_in("admin")
+    expect upload(admin).body == `{"effective_date":"2027-04-01","revision":1}`
+    kill()
+    start([])
+    expect upload(admin).int_at("revision") == 2
+    expect upload(admin, Sent { effective_date: "2027-04-02" }).int_at("revision") == 1
+  })
+}
+
+test "a stranger can't upload" with scenarios {
+  with_server(() => { expect upload(anonymous()).status() == 401 })
+}
+
+test "the effective date is a real one, and isn't over" with scenarios {
+  with_server(() => {
+    admin = log_in("admin")
+    expect upload(admin, Sent { effective_date: "2027-03-01" }).status() == 201
+    expect refusal(upload(admin, Sent { effective_date: "2027-02-28" }))
+      == "effective_date: has passed"
+    expect refusal(upload(admin, Sent { effective_date: "2027-04-31" }))
+      == "effective_date: must be a date, such as 2027-03-01"
+    expect refusal(post_form(admin, [])) == "effective_date: is required"
+  })
+}
+
+test "a table is read as a spreadsheet saves it" with scenarios {
+  with_server(() => {
+    saved = "\u{feff}Tick, From ,To,Note\r\n0.01, 0,1,low\r\n0.05,1,,\r\n,,,\r\n"
+    expect upload(log_in("admin"), Sent { table: saved }).status() == 201
+  })
+}
+
+test "a malformed table is refused, with where and why" with scenarios {
+  with_server(() => {
+    admin = log_in("admin")
+    for (text, message) in [
+      ("", "table.from: is a required column"),
+      ("from,tick\n", "table.to: is a required column"),
+      (
+        "from,to,tick\n0,1,0\n",
+        "table.tick: must be more than 0 and at most 10000000000, on line 2",
+      ),
+      (
+        "from,to,tick\n0,1,0.000000001\n",
+        "table.tick: must be a number with at most 8 decimal places, on line 2",
+      ),
+      ("from,to,tick\n-1,1,1\n", "table.from: must be 0 to 10000000000, on line 2"),
+      (
+        "from,to,tick\n0,1\n",
+        "table: a row has a different number of cells than the header, on line 2",
+      ),
+      ("from,to,tick\n" + "0,1,1\n".repeat(1_001), "table: has over 1000 rows"),
+    ] {
+      expect refusal(upload(admin, Sent { table: text })) == message
+    }
+
+    expect refusal(post_form(admin, [:field("effective_date", "2027-04-01")]))
+      == "table: is required, as a file"
+  })
+}

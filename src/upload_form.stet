@@ -1,0 +1,63 @@
+// Reads the fields and CSV files of an upload. A refusal is a 400 that names the field at fault.
+import csv
+import error
+import multipart
+import time { Date }
+import ./grid { Band, Bound, Price }
+
+const max_bands = 1_000
+const max_columns = 100
+
+pub fn effective_date(form: multipart.Form) -> Date {
+  text = error.check_field("effective_date", form.fields.get("effective_date"), "is required")
+  error.check_field("effective_date", Date.parse(text), "must be a date, such as 2027-03-01")
+}
+
+data BandRow is csv.Csv { from: Bound, to: Bound?, tick: Price }
+
+pub fn bands(form: multipart.Form) -> List<Band> {
+  var found = List<Band>()
+  read_rows<BandRow>(form, "table", max_bands, (row, _) => {
+    found.push(Band { from: row.from, to: row.to, tick: row.tick })
+  })
+
+  found
+}
+
+// Passes each row of the CSV file in `field` to `visit`, with its line number.
+fn read_rows<Row: csv.Csv + Owned>(
+  form: multipart.Form,
+  field: Str,
+  max_rows: Int,
+  visit: fn(Row, Int) fails error.Error,
+) {
+  file = form.file(field) else fail refusal(field, "is required, as a file")
+  text = file.content.utf8() else fail refusal(field, "must be UTF-8 text")
+
+  {
+    var reader = csv.named_reader(text, ',', max_cells: max_columns), row_count = 0
+    reader.rename_columns(name => name.trim().lower_ascii())
+
+    // Without this, a file with the wrong columns and no rows would pass for an empty one.
+    for column in csv.column_names<Row>() {
+      if not reader.names.has(column) { fail refusal("{field}.{column}", "is a required column") }
+    }
+
+    while reader.next() {
+      if reader.row.all(cell => cell.is_blank()) { continue }
+      row_count += 1
+      if row_count > max_rows { fail refusal(field, "has over {max_rows} rows") }
+      visit(reader.decode<Row>(csv.RecordOptions { trim_cells: true }), reader.line)
+    }
+  } catch e {
+    match e {
+      csv.ParseError(problem) => fail error.with_field(problem.error(), field)
+      csv.RecordError(problem) => fail error.with_field(problem.error(), "{field}.{problem.column}")
+      error.Error(problem) => fail problem
+    }
+  }
+}
+
+fn refusal(field: Str, take reason: error.Sentence) -> error.Error {
+  error.with_field(error.bad_request(reason), field)
+}
