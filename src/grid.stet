@@ -1,4 +1,5 @@
 // A tick table, and the grid of prices that it allows.
+import server/store
 
 // Every amount is exact, to eight places.
 pub type Amount = Decimal(8)
@@ -10,3 +11,95 @@ pub type Bound = Amount where 0 <= it <= 10_000_000_000
 // The prices that start at `from` and go up by `tick`, up to but not including `to`. A band with no
 // `to` has no upper end.
 pub data Band { from: Bound, to: Bound?, tick: Price }
+
+// Bands that are contiguous and ascending.
+pub type TickTable { pub readonly bands: List<Band> }
+  claim is_contiguous(@bands)
+
+pub TickTable is store.Row
+
+// Why a list of bands isn't a table. `at` is a band's position, and a fault between two bands is at
+// the second.
+pub type Fault =
+  | no_bands
+  | empty_band(at: Size)
+  | gap(at: Size, from: Amount, to: Amount)
+  | overlap(at: Size, from: Amount, to: Amount?)
+  | out_of_order(at: Size)
+
+// The band ends above its start, and starts just where the one before it ends.
+fn is_in_place(bands: [Band], at: Size) -> Bool {
+  require at < bands.size
+
+  (bands[at].to is not some(to) or bands[at].from < to)
+    and (at == 0 or bands[at - 1].to == some(bands[at].from))
+}
+
+fn is_contiguous(bands: [Band]) -> Bool {
+  bands.size > 0 and every at in 0..bands.size { is_in_place(bands, at) }
+}
+
+fn Band.holds(self, price: Amount) -> Bool {
+  @from <= price and (@to is not some(to) or price < to)
+}
+
+// Fails with the first fault, in the order that the bands are listed.
+pub fn TickTable.new(take bands: List<Band>) -> TickTable fails Fault {
+  claim succeeds == is_contiguous(old bands)
+  claim if succeeds { result.bands == old bands }
+  claim if fails fault { is_first_fault(old bands, fault) }
+
+  if bands.is_empty() { fail Fault.no_bands }
+  for at, band in bands {
+    if at > 0 and fault_between(bands[at - 1], band, at) is some(fault) { fail fault }
+    if band.to is some(to) and to <= band.from { fail Fault.empty_band(at) }
+  }
+
+  TickTable { bands }
+}
+
+fn fault_between(earlier: Band, later: Band, at: Size) -> Fault? {
+  if earlier.to is some(end) {
+    if later.from == end { return none }
+    if later.from > end { return :gap(at, end, later.from) }
+  }
+
+  from = max(earlier.from, later.from)
+  to = lower_end(earlier.to, later.to)
+  if to is some(end) and end <= from { :out_of_order(at) } else { :overlap(at, from, to) }
+}
+
+fn lower_end(first: Bound?, second: Bound?) -> Amount? {
+  match (first, second) {
+    (some(one), some(other)) => min(one, other)
+    (some(only), none) | (none, some(only)) => only
+    (none, none) => none
+  }
+}
+
+spec fn is_first_fault(bands: [Band], fault: Fault) -> Bool {
+  match fault {
+    :no_bands => bands.size == 0
+    :empty_band(at) | :out_of_order(at) => is_first_misplaced(bands, at)
+    :gap(at, from, to) => {
+      is_first_misplaced(bands, at)
+        and at > 0
+        and from < to
+        and bands[at - 1].to is some(end)
+        and end == from
+        and bands[at].from == to
+    }
+    :overlap(at, from, to) => {
+      is_first_misplaced(bands, at) and at > 0 and every price: Price {
+        (bands[at - 1].holds(price) and bands[at].holds(price))
+          == (from <= price and (to is not some(end) or price < end))
+      }
+    }
+  }
+}
+
+spec fn is_first_misplaced(bands: [Band], at: Size) -> Bool {
+  at < bands.size
+    and not is_in_place(bands, at)
+    and every earlier in 0..at { is_in_place(bands, earlier) }
+}

@@ -98,3 +98,30 @@ test "a malformed table is refused, with where and why" with scenarios {
       == "table: is required, as a file"
   })
 }
+
+test "a table that isn't contiguous and ascending is refused, and isn't stored" with scenarios {
+  with_server(() => {
+    admin = log_in("admin")
+    for (rows, code, message) in [
+      (
+        "0,1,1\n\n1.5,3,1\n2,4,1",
+        "gap",
+        "gap from 1.00000000 to 1.50000000, between lines 2 and 4",
+      ),
+      (
+        "0,1,1\n1,3,1\n2,4,1\n5,6,1",
+        "overlap",
+        "overlap from 2.00000000 to 3.00000000, between lines 3 and 4",
+      ),
+      ("0,,1\n5,,1", "overlap", "overlap from 5.00000000 up, between lines 2 and 3"),
+      ("5,9,1\n0,5,1", "not_ascending", "the band on line 3 is below the one on line 2"),
+      ("5,1,1", "not_ascending", "the band on line 2 must end above its start"),
+      ("", "no_bands", "has no bands"),
+    ] {
+      reply = upload(admin, Sent { table: "from,to,tick\n{rows}" })
+      expect refusal(reply) == "table: {message}" and reply.text_at("error") == code
+    }
+
+    expect upload(admin).int_at("revision") == 1
+  })
+}

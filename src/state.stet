@@ -3,13 +3,13 @@
 import time { Date }
 import server/saved_state { Tx }
 import server/store
-import ./grid { Band }
+import ./grid { TickTable }
 
 // An upload's effective date and revision. A date's uploads are numbered from 1, and the last one
 // supersedes the others.
 pub type UploadKey = (Date, Int)
 
-pub data Upload { bands: List<Band>, uploaded_at: Moment, uploaded_by: Text }
+pub data Upload { table: TickTable, uploaded_at: Moment, uploaded_by: Text }
 
 pub type State { pub uploads: store.Table<UploadKey, Upload> = store.Table() }
 pub State is store.Tables

@@ -14,7 +14,7 @@ data Receipt is Json { effective_date: Date, revision: Int }
 
 fn upload(caller: Staff<Text>, request: Request, form: multipart.Form) -> Response {
   effective_date = upload_form.effective_date(form)
-  bands = upload_form.bands(form)
+  table = upload_form.tick_table(form)
 
   database.write(request, caller, (state, tx) => {
     if effective_date < time.date(tx.now) {
@@ -22,7 +22,7 @@ fn upload(caller: Staff<Text>, request: Request, form: multipart.Form) -> Respon
     }
 
     revision = state.uploads.count_under(effective_date) + 1
-    saved = Upload { bands, uploaded_at: tx.now, uploaded_by: tx.user_id }
+    saved = Upload { table, uploaded_at: tx.now, uploaded_by: tx.user_id }
     state.uploads.insert((effective_date, revision), saved)
     Created(Receipt { effective_date, revision }).respond()
   })

@@ -3,7 +3,7 @@ import csv
 import error
 import multipart
 import time { Date }
-import ./grid { Band, Bound, Price }
+import ./grid { Band, Bound, Price, TickTable }
 
 const max_bands = 1_000
 const max_columns = 100
@@ -15,13 +15,32 @@ pub fn effective_date(form: multipart.Form) -> Date {
 
 data BandRow is csv.Csv { from: Bound, to: Bound?, tick: Price }
 
-pub fn bands(form: multipart.Form) -> List<Band> {
-  var found = List<Band>()
-  read_rows<BandRow>(form, "table", max_bands, (row, _) => {
-    found.push(Band { from: row.from, to: row.to, tick: row.tick })
+pub fn tick_table(form: multipart.Form) -> TickTable {
+  var bands = List<Band>(), lines = List<Int>()
+  read_rows<BandRow>(form, "table", max_bands, (row, line) => {
+    bands.push(Band { from: row.from, to: row.to, tick: row.tick })
+    lines.push(line)
   })
 
-  found
+  TickTable(bands) catch fault { fail table_refusal(fault, lines) }
+}
+
+// `lines` has the line number of each band.
+fn table_refusal(fault: grid.Fault, lines: [Int]) -> error.Error {
+  (code, reason): (error.Sentence, error.Sentence) = match fault {
+    :no_bands => ("no_bands", "has no bands")
+    :empty_band(at) => ("not_ascending", "the band on line {lines[at]} must end above its start")
+    :out_of_order(at) =>
+      ("not_ascending", "the band on line {lines[at]} is below the one on line {lines[at - 1]}")
+    :gap(at, from, to) =>
+      ("gap", "gap from {from} to {to}, between lines {lines[at - 1]} and {lines[at]}")
+    :overlap(at, from, some(to)) =>
+      ("overlap", "overlap from {from} to {to}, between lines {lines[at - 1]} and {lines[at]}")
+    :overlap(at, from, none) =>
+      ("overlap", "overlap from {from} up, between lines {lines[at - 1]} and {lines[at]}")
+  }
+
+  error.with_field(error.bad_request(reason, code), "table")
 }
 
 // Passes each row of the CSV file in `field` to `visit`, with its line number.
