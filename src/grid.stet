@@ -103,3 +103,85 @@ spec fn is_first_misplaced(bands: [Band], at: Size) -> Bool {
     and not is_in_place(bands, at)
     and every earlier in 0..at { is_in_place(bands, earlier) }
 }
+
+// ## The grid
+
+pub spec fn TickTable.is_on_grid(self, price: Amount) -> Bool {
+  price > 0 and any band in @bands {
+    band.holds(price) and (price.units - band.from.units) % band.tick.units == 0
+  }
+}
+
+// The band that holds `price`, or the nearest one if the price is outside the table.
+spec fn TickTable.is_band_for(self, at: Int, price: Amount) -> Bool {
+  0 <= at < @bands.size
+    and (at == 0 or @bands[at].from <= price)
+    and (at == @bands.size - 1 or price < @bands[at + 1].from)
+}
+
+fn TickTable.band_position(self, price: Price) -> Size {
+  claim @is_band_for(result, price)
+  claim every at in 0..@bands.size {
+    if @is_band_for(at, price) { at == result }
+  }
+
+  claim every at in 0..@bands.size {
+    if @bands[at].holds(price) { at == result }
+  }
+
+  max(@bands.partition_point(band => band.from <= price) - 1, 0)
+}
+
+// The tick of the band that holds `price`. Outside the table, it's that of the nearest band.
+pub fn TickTable.tick_at(self, price: Price) -> Price {
+  claim every band in @bands {
+    if band.holds(price) { result == band.tick }
+  }
+
+  claim if price < @bands[0].from { result == @bands[0].tick }
+  claim if price >= @bands[@bands.size - 1].from { result == @bands[@bands.size - 1].tick }
+
+  @bands[@band_position(price)].tick
+}
+
+// The highest grid price that's at most `price`.
+pub fn TickTable.at_or_below(self, price: Price) -> Amount? {
+  claim if result is some(found) { found <= price and @is_on_grid(found) }
+  claim every other: Amount {
+    if other <= price and @is_on_grid(other) { result is some(found) and other <= found }
+  }
+
+  band = @bands[@band_position(price)]
+  if price < band.from { return none }
+
+  // A price above the table starts from the last price that the band holds.
+  start: Amount = if band.to is some(to) and to <= price { to - Amount.units(1) } else { price }
+  found = band.step_at_or_below(start)
+  if found > 0 { found } else { none }
+}
+
+// The lowest grid price that's at least `price`.
+pub fn TickTable.at_or_above(self, price: Price) -> Amount? {
+  claim if result is some(found) { found >= price and @is_on_grid(found) }
+  claim every other: Amount {
+    if other >= price and @is_on_grid(other) { result is some(found) and other >= found }
+  }
+
+  at = @band_position(price)
+  band = @bands[at]
+  if price < band.from { return band.from }
+
+  below = band.step_at_or_below(price)
+  found = if below == price { below } else { below + band.tick }
+  if band.holds(found) { return found }
+
+  // The band has ended, and the next one's start is always on the grid.
+  next = try @bands.get(at + 1)
+  next.from
+}
+
+fn Band.step_at_or_below(self, price: Amount) -> Amount {
+  require price >= @from
+
+  price - (price - @from) % @tick
+}
