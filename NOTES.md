@@ -12,7 +12,7 @@
 1. My order is reported exactly when its price is off the new grid.
 2. A price that's proposed to me is on the new grid, within one tick of mine, and lower if I buy or higher if I sell.
 3. My buy is never moved to or above the best ask, nor my sell to or below the best bid.
-4. My order is only cancelled if it can't be moved by those rules.
+4. My order is only cancelled if the next grid price on its side breaks rule 2 or 3, or there is none.
 5. A table whose bands aren't contiguous and ascending is never stored, and the refusal names its first gap or overlap.
 6. No other firm sees my orders, and only operations staff upload a table.
 7. An upload is saved whole or not at all, and is never changed or lost afterward.
