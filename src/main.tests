@@ -15,6 +15,17 @@ fn log_in(name: Str) -> TestClient {
 data Sent {
   effective_date: Text = "2027-04-01",
   table: Text = "from,to,tick\n0,10,0.01\n10,100,0.05\n100,,0.5\n",
+  orders: Text = """
+    order_id,firm,instrument,side,price
+    bo-1,bo,ABC,sell,10.17
+    ann-1,ann,ABC,buy,10.12
+    ann-2,ann,ABC,buy,10.10
+    ann-3,ann,XYZ,buy,200.7
+    cy-1,cy,ABC,sell,10.2
+    bo-2,bo,NEW,buy,0.004
+    """,
+  best_prices: Text =
+    "instrument,best_bid,best_ask\nABC,10.12,10.17\nXYZ,200.7,200.5\nNEW,0.004,\n",
 }
 
 fn post_form(client: TestClient, parts: [multipart.Part]) -> Reply {
@@ -27,6 +38,8 @@ fn upload(client: TestClient, sent: Sent = Sent {}) -> Reply {
   post_form(client, [
     :field("effective_date", sent.effective_date),
     :file("table", "table.csv", "text/csv", sent.table),
+    :file("orders", "orders.csv", "text/csv", sent.orders),
+    :file("best_prices", "best_prices.csv", "text/csv", sent.best_prices),
   ])
 }
 
@@ -39,7 +52,8 @@ fn refusal(reply: Reply) -> Text {
 test "each date's uploads are numbered, across a crash" with scenarios {
   with_server(() => {
     admin = log_in("admin")
-    expect upload(admin).body == `{"effective_date":"2027-04-01","revision":1}`
+    expect upload(admin).body
+      == `{"effective_date":"2027-04-01","revision":1,"orders":6,"moved":2,"cancelled":2}`
     kill()
     start([])
     expect upload(admin).int_at("revision") == 2
@@ -123,5 +137,48 @@ test "a table that isn't contiguous and ascending is refused, and isn't stored" 
     }
 
     expect upload(admin).int_at("revision") == 1
+  })
+}
+
+fn orders_file(rows: Str) -> Text { "order_id,firm,instrument,side,price\n{rows}" }
+
+test "a snapshot with a bad order is refused whole" with scenarios {
+  with_server(() => {
+    admin = log_in("admin")
+    for (row, message) in [
+      ("1,ann,ABC,sell,2", "orders.order_id: is repeated, on line 3"),
+      ("2,ann,abc,buy,1", "orders.instrument: has no row in best_prices, on line 3"),
+      ("2,ann,ABC,short,1", "orders.side: must be one of the allowed values, on line 3"),
+      ("2,ann,ABC,buy,0", "orders.price: must be more than 0 and at most 10000000000, on line 3"),
+      (
+        "2,a/b,ABC,buy,1",
+        "orders.firm: must be 1 to 64 letters, digits, hyphens or underscores, on line 3",
+      ),
+      (",ann,ABC,buy,1", "orders.order_id: must have 1 to 200 bytes, on line 3"),
+    ] {
+      sent = Sent { orders: orders_file("1,ann,ABC,buy,1.001\n{row}") }
+      expect refusal(upload(admin, sent)) == message
+    }
+
+    expect upload(admin).int_at("revision") == 1
+  })
+}
+
+test "an instrument has one row of best prices" with scenarios {
+  with_server(() => {
+    sent = Sent { best_prices: "instrument,best_bid,best_ask\nABC,1,2\nABC,1,3" }
+    expect refusal(upload(log_in("admin"), sent))
+      == "best_prices.instrument: is repeated, on line 3"
+  })
+}
+
+test "a snapshot may be empty, and other firms and instruments may reuse an order id"
+    with scenarios {
+  with_server(() => {
+    admin = log_in("admin")
+    expect upload(admin, Sent { orders: orders_file("") }).int_at("orders") == 0
+
+    orders = orders_file("1,ann,ABC,buy,1.001\n1,bo,ABC,buy,1.001\n1,ann,XYZ,buy,1.001")
+    expect upload(admin, Sent { orders }).int_at("moved") == 3
   })
 }

@@ -4,17 +4,38 @@ import json { Json }
 import multipart
 import time { Date }
 import server/http { Created, Reply, Request, Response, Staff }
+import server/private_rows { Private }
 import server/verbs { Verbs }
-import ./state { database, Upload }
+import ./grid { TickTable }
+import ./report
+import ./state { database, Report, Upload }
 import ./upload_form
 
-pub fn add_routes(edit router: http.Router<Text>) { router.write("POST /tables", upload) }
+pub fn add_routes(edit router: http.Router<Text>) {
+  large = http.Options { max_body: 32 << 20, memory: 1 << 30, cpu: 10s, time_limit: 120s }
+  router.with(large, group => group.write("POST /tables", upload))
+}
 
-data Receipt is Json { effective_date: Date, revision: Int }
+// What an upload's files come to.
+data Assessment { table: TickTable, orders: Int, reports: Map<Text, List<report.Line>> }
+
+fn assess(form: multipart.Form) -> Assessment {
+  table = upload_form.tick_table(form)
+  snapshot = upload_form.snapshot(form)
+  Assessment { table, orders: snapshot.size, reports: report.by_firm(table, snapshot) }
+}
+
+data Receipt is Json {
+  effective_date: Date,
+  revision: Int,
+  orders: Int,
+  moved: Int,
+  cancelled: Int,
+}
 
 fn upload(caller: Staff<Text>, request: Request, form: multipart.Form) -> Response {
   effective_date = upload_form.effective_date(form)
-  table = upload_form.tick_table(form)
+  assessment = request.compute(() => Frozen.of(assess(form)))
 
   database.write(request, caller, (state, tx) => {
     if effective_date < time.date(tx.now) {
@@ -22,8 +43,23 @@ fn upload(caller: Staff<Text>, request: Request, form: multipart.Form) -> Respon
     }
 
     revision = state.uploads.count_under(effective_date) + 1
-    saved = Upload { table, uploaded_at: tx.now, uploaded_by: tx.user_id }
+    saved = Upload { table: assessment.table, uploaded_at: tx.now, uploaded_by: tx.user_id }
     state.uploads.insert((effective_date, revision), saved)
-    Created(Receipt { effective_date, revision }).respond()
+
+    var receipt = Receipt {
+      effective_date,
+      revision,
+      orders: assessment.orders,
+      moved: 0,
+      cancelled: 0,
+    }
+
+    for firm, lines in assessment.reports {
+      state.reports.insert((effective_date, revision, firm), Private(firm, Report { lines }))
+      receipt.moved += lines.count(line => line.action is :move(_))
+      receipt.cancelled += lines.count(line => line.action is :cancel(_))
+    }
+
+    Created(receipt).respond()
   })
 }

@@ -4,8 +4,13 @@ import error
 import multipart
 import time { Date }
 import ./grid { Band, Bound, Price, TickTable }
+import ./impact { BestPrices, Side }
+import ./report { Firm, Label, Order, Resting }
 
 const max_bands = 1_000
+const max_orders = 500_000
+const max_instruments = 100_000
+const max_firms = 5_000  // Each has a row to save, and other writers wait for that.
 const max_columns = 100
 
 pub fn effective_date(form: multipart.Form) -> Date {
@@ -41,6 +46,51 @@ fn table_refusal(fault: grid.Fault, lines: [Int]) -> error.Error {
   }
 
   error.with_field(error.bad_request(reason, code), "table")
+}
+
+data BestPricesRow is csv.Csv { instrument: Label, best_bid: Price?, best_ask: Price? }
+
+fn best_prices(form: multipart.Form) -> Map<Text, BestPrices> {
+  var books = Map<Text, BestPrices>()
+  read_rows<BestPricesRow>(form, "best_prices", max_instruments, (row, line) => {
+    if books.has(row.instrument) {
+      fail refusal("best_prices.instrument", "is repeated, on line {line}")
+    }
+
+    books[row.instrument] = BestPrices { bid: row.best_bid, ask: row.best_ask }
+  })
+
+  books
+}
+
+data OrderRow is csv.Csv {
+  order_id: Label,
+  firm: Firm,
+  instrument: Label,
+  side: Side,
+  price: Price,
+}
+
+pub fn snapshot(form: multipart.Form) -> List<Resting> {
+  books = best_prices(form)
+  var orders = List<Resting>(), firms = Set<Text>(), seen = Set<(Text, Text, Text)>()
+  read_rows<OrderRow>(form, "orders", max_orders, (row, line) => {
+    OrderRow { order_id, firm, instrument, side, price } = row
+
+    // Taking a missing row for an empty book could move an order across the spread.
+    best = books.get(instrument)
+      else fail refusal("orders.instrument", "has no row in best_prices, on line {line}")
+
+    if not seen.add((firm, instrument, order_id)) {
+      fail refusal("orders.order_id", "is repeated, on line {line}")
+    }
+
+    firms.add(firm)
+    if firms.size > max_firms { fail refusal("orders", "has over {max_firms} firms") }
+    orders.push(Resting { firm, order: Order { id: order_id, instrument, side, price }, best })
+  })
+
+  orders
 }
 
 // Passes each row of the CSV file in `field` to `visit`, with its line number.

@@ -1,0 +1,50 @@
+// These tests break each rule in `State.rules` on purpose. The routes never do, so nothing else
+// would notice if a rule were weakened or removed.
+import ./grid { Band }
+
+const date = Date { year: 2027, month: 4, day: 1 }
+
+fn add_upload(edit state: State, revision: Int, tick: grid.Price = 1) {
+  table = TickTable([Band { from: 0, to: none, tick }]) catch _ { panic("that's a valid table") }
+  state.uploads.put((date, revision), Upload {
+    table,
+    uploaded_at: Moment.epoch(),
+    uploaded_by: "op",
+  })
+}
+
+fn add_report(edit state: State, revision: Int, firm: Str, owner: Str) {
+  state.reports.put((date, revision, firm), Private(owner, Report { lines: [] }))
+}
+
+// Whether the rules allow this edit to a State that has revision 1, with a report for Ann.
+fn is_allowed(make_edit: fn(edit State)) -> Bool {
+  var before = State {}
+  add_upload(edit before, 1)
+  add_report(edit before, 1, "ann", "ann")
+  var after = copy before, tx = saved_state.fake_tx("op", Moment.epoch())
+  make_edit(edit after)
+  saved_state.run_rules(before, after, edit tx)
+  tx.broken_rule is none
+}
+
+test "an upload is never changed or removed" {
+  expect is_allowed(state => add_upload(edit state, 2))
+  expect not is_allowed(state => add_upload(edit state, 1, tick: 2))
+  expect not is_allowed(state => state.uploads.remove((date, 1)))
+}
+
+test "a report is only written along with its upload" {
+  expect not is_allowed(state => add_report(edit state, each(1, 2), "bo", "bo"))
+  expect not is_allowed(state => state.reports.remove((date, 1, "ann")))
+}
+
+test "a report belongs to the firm in its key" {
+  owner = each("ann", "bo")
+  allowed = is_allowed(state => {
+    add_upload(edit state, 2)
+    add_report(edit state, 2, "ann", owner)
+  })
+
+  expect allowed == (owner == "ann")
+}
