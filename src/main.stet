@@ -9,15 +9,22 @@ import server/auth
 import server/config
 import server/http
 import server/members
+import server/private_rows
 import server/saved_state
 import server/saved_state_disk
+import ./access
 import ./accounts
+import ./downloads
 import ./state { database }
 import ./tables
+
+// Only access.stet can open a stored report.
+claim never uses private_rows.read_as except [access.read_as_staff]
 
 fn add_routes(edit router: http.Router<Text>) {
   accounts.add_routes(edit router)
   tables.add_routes(edit router)
+  downloads.add_routes(edit router)
   router.health("/healthz", () => true)
 }
 

@@ -182,3 +182,62 @@ test "a snapshot may be empty, and other firms and instruments may reuse an orde
     expect upload(admin, Sent { orders }).int_at("moved") == 3
   })
 }
+
+fn sheet(rows: [Str]) -> Text {
+  var text = "firm,order_id,instrument,side,price,action,new_price,reason\r\n"
+  for row in rows { text.add("{row}\r\n") }
+  text
+}
+
+const ann_rows: [Str] = [
+  "ann,ann-1,ABC,buy,10.12,move,10.1,", "ann,ann-3,XYZ,buy,200.7,cancel,,crosses_spread",
+]
+
+const bo_rows: [Str] = [
+  "bo,bo-1,ABC,sell,10.17,move,10.2,", "bo,bo-2,NEW,buy,0.004,cancel,,no_price_within_tick",
+]
+
+test "staff download every firm's affected orders, of any revision" with scenarios {
+  with_server(() => {
+    admin = log_in("admin")
+    expect admin.get("/tables/2027-04-01/report").status() == 404
+    expect upload(admin).status() == 201
+    expect upload(admin, Sent { orders: orders_file("") }).status() == 201
+
+    first = admin.get("/tables/2027-04-01/report?revision=1")
+    expect first.body == "\u{feff}" + sheet(ann_rows + bo_rows)
+    expect first.header("content-disposition").contains("tick-report-2027-04-01-r1.csv")
+    expect admin.get("/tables/2027-04-01/report").body == "\u{feff}" + sheet([])
+    expect admin.get("/tables/2027-04-01/report?revision=3").status() == 404
+    expect anonymous().get("/tables/2027-04-01/report").status() == 401
+  })
+}
+
+test "an order's id can't run as a formula in the staff's sheet" with scenarios {
+  with_server(() => {
+    admin = log_in("admin")
+    expect upload(admin, Sent { orders: orders_file("=1+1,ann,ABC,buy,10.01") }).status() == 201
+    expect admin.get("/tables/2027-04-01/report").body.contains("'=1+1")
+  })
+}
+
+test "the bid and the ask are each read from their own column" with scenarios {
+  with_server(() => {
+    admin = log_in("admin")
+    sent = Sent {
+      orders: orders_file(
+        "1,ann,A,buy,10.12\n2,ann,A,sell,10.12\n3,ann,B,buy,10.12\n4,ann,B,sell,10.12"
+      ),
+      best_prices: "instrument,best_bid,best_ask\nA,10.15,\nB,,10.1",
+    }
+
+    expect upload(admin, sent).status() == 201
+    expect admin.get("/tables/2027-04-01/report").body
+      == "\u{feff}" + sheet([
+        "ann,1,A,buy,10.12,move,10.1,",
+        "ann,2,A,sell,10.12,cancel,,crosses_spread",
+        "ann,3,B,buy,10.12,cancel,,crosses_spread",
+        "ann,4,B,sell,10.12,move,10.15,",
+      ])
+  })
+}

@@ -25,6 +25,12 @@ pub type State {
 
 pub State is store.Tables
 
+// The revision that counts for this effective date, or none if the date has no upload.
+pub fn State.latest_revision(self, date: Date) -> Int? {
+  (_, revision) = try @uploads.all().under(date).reversed().limit(1).keys().first()
+  revision
+}
+
 pub const database = saved_state.Database<State>.new()
 
 pub State is saved_state.Stored {

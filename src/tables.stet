@@ -42,7 +42,7 @@ fn upload(caller: Staff<Text>, request: Request, form: multipart.Form) -> Respon
       fail error.with_field(error.bad_request("has passed", "date_passed"), "effective_date")
     }
 
-    revision = state.uploads.count_under(effective_date) + 1
+    revision = (state.latest_revision(effective_date) else 0) + 1
     saved = Upload { table: assessment.table, uploaded_at: tx.now, uploaded_by: tx.user_id }
     state.uploads.insert((effective_date, revision), saved)
 

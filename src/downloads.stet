@@ -1,0 +1,65 @@
+// The routes that send a report as a CSV sheet.
+import csv
+import error
+import time { Date }
+import server/http { Request, Response, Staff }
+import server/sheets
+import server/verbs { Verbs }
+import ./access
+import ./grid { Amount }
+import ./state { database, Report }
+
+pub fn add_routes(edit router: http.Router<Text>) {
+  router.with(http.Options { memory: 1 << 30, cpu: 10s, slow: :finish }, large => {
+    large.read("GET /tables/:date/report", whole_report)
+  })
+}
+
+data Wanted is http.Query { revision: Int? }
+
+fn whole_report(caller: Staff<Text>, request: Request, date: Date, wanted: Wanted) -> Response {
+  database.read(request, state => {
+    revision = wanted.revision else error.found(state.latest_revision(date))
+    if not state.uploads.has((date, revision)) { fail error.not_found() }
+
+    // Staff open this in a spreadsheet, which mustn't run an order's id as a formula.
+    var sheet = csv.Writer.for_people(',', [:words, :words, :words])
+    sheet.write_row(columns)
+    for row in state.reports.all().under((date, revision)) {
+      stored = row.value()
+      write_report(edit sheet, stored.owner, access.read_as_staff(caller, stored))
+    }
+
+    sheets.download(file_name(date, revision), sheet)
+  })
+}
+
+fn file_name(date: Date, revision: Int) -> Text { "tick-report-{date}-r{revision}.csv" }
+
+const columns: List<Text> = [
+  "firm", "order_id", "instrument", "side", "price", "action", "new_price", "reason",
+]
+
+fn write_report(edit sheet: csv.Writer, firm: Str, report: Report) {
+  for line in report.lines {
+    order = line.order
+    (action, new_price, reason): (Str, Text, Str) = match line.action {
+      :move(proposed) => ("move", price_text(proposed), "")
+      :cancel(why) => ("cancel", "", why.name)
+    }
+
+    price = price_text(order.price)
+    sheet.write_row([
+      firm,
+      order.id,
+      order.instrument,
+      order.side.name,
+      price,
+      action,
+      new_price,
+      reason,
+    ])
+  }
+}
+
+fn price_text(price: Amount) -> Text { price.text().without_trailing_zeros() }
