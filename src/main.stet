@@ -15,6 +15,7 @@ import server/saved_state_disk
 import ./access
 import ./accounts
 import ./downloads
+import ./firm_keys
 import ./state { database }
 import ./tables
 
@@ -25,6 +26,7 @@ fn add_routes(edit router: http.Router<Text>) {
   accounts.add_routes(edit router)
   tables.add_routes(edit router)
   downloads.add_routes(edit router)
+  firm_keys.add_routes(edit router)
   router.health("/healthz", () => true)
 }
 

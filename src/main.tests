@@ -1,6 +1,7 @@
 // These tests run the real server on a simulated network, disk and clock. It starts on 2027-03-01.
+import json
 import multipart
-import server/scenarios { Reply, TestClient, anonymous, as_user, kill, start }
+import server/scenarios { Reply, TestClient, anonymous, as_user, kill, start, wait }
 
 fn with_server(scene: fn()) {
   scenarios.run(main, settings: ["ADMIN_NAME=admin", "ADMIN_PASSWORD=admin long password"], scene)
@@ -239,5 +240,34 @@ test "the bid and the ask are each read from their own column" with scenarios {
         "ann,3,B,buy,10.12,cancel,,crosses_spread",
         "ann,4,B,sell,10.12,move,10.15,",
       ])
+  })
+}
+
+fn issue_key(staff: TestClient, firm: Str) -> Reply {
+  staff.post("/firms/{firm}/keys", json.object().put("label", "{firm} gateway").finish())
+}
+
+test "staff issue, list and revoke a firm's keys, each of which is shown once" with scenarios {
+  with_server(() => {
+    admin = log_in("admin")
+    issued = issue_key(admin, "ann")
+    id = issued.text_at("id")
+    listed = admin.get("/firms/ann/keys")
+    expect listed.text_at("keys.0.id") == id and not listed.contains(issued.text_at("key"))
+    expect admin.get("/firms/bo/keys").int_at("keys.size") == 0
+
+    expect admin.delete("/firms/bo/keys/{id}").status() == 404
+    expect admin.delete("/firms/ann/keys/{id}").status() == 204
+    expect admin.get("/firms/ann/keys").int_at("keys.size") == 0
+  })
+}
+
+test "an old session needs its password to issue a key" with scenarios {
+  with_server(() => {
+    admin = log_in("admin")
+    wait(1h)
+    expect issue_key(admin, "ann").status() == 403
+    expect admin.post("/firms/ann/keys", `{"label":"a","password":"admin long password"}`).status()
+      == 201
   })
 }

@@ -1,0 +1,43 @@
+// The routes by which staff manage member firms' keys. To server/api_keys, a firm is a team.
+import json { Json }
+import server/account
+import server/api_keys
+import server/http { Request, Response, Staff }
+import server/members
+import server/verbs { HasRole, Verbs }
+import ./accounts { staff_role }
+import ./report { Firm }
+import ./state { database }
+
+pub fn add_routes(edit router: http.Router<Text>) {
+  router.read("GET /firms/:firm/keys", list)
+  router.write("DELETE /firms/:firm/keys/:id", revoke)
+  router.with(members.slow, group => group.write("POST /firms/:firm/keys", create))
+}
+
+// A key outlasts the session that creates it, so an older session has to send its password.
+fn create(staff: HasRole<Text, staff_role>, request: Request, firm: Firm) -> Response {
+  api_keys.create(
+    request,
+    staff.caller,
+    account.password_if_sent(request),
+    account.text_in(request, "label"),
+    database,
+    password_grace: 10m,
+    (_, _, key) => http.json_of(201, key),
+    rights: :team(firm),
+  )
+}
+
+data Keys is Json { keys: List<api_keys.Key> }
+
+fn list(_: Staff<Text>, firm: Firm) -> Keys {
+  Keys { keys: api_keys.list(database.members(), :team(firm)) }
+}
+
+fn revoke(caller: Staff<Text>, request: Request, firm: Firm, id: Str) -> Response {
+  database.write(request, caller, (_, tx) => {
+    api_keys.revoke(edit tx, :team(firm), id)
+    http.empty(204)
+  })
+}
