@@ -2,7 +2,7 @@
 import csv
 import error
 import time { Date }
-import server/http { Request, Response, Staff }
+import server/http { Request, Response, SignedIn, Staff }
 import server/sheets
 import server/verbs { Verbs }
 import ./access
@@ -12,6 +12,9 @@ import ./state { database, Report }
 pub fn add_routes(edit router: http.Router<Text>) {
   router.with(http.Options { memory: 1 << 30, cpu: 10s, slow: :finish }, large => {
     large.read("GET /tables/:date/report", whole_report)
+    large.with(http.Options { caller_kinds: ["team_key"] }, firms => {
+      firms.read("GET /reports/:date", own_report)
+    })
   })
 }
 
@@ -28,6 +31,23 @@ fn whole_report(caller: Staff<Text>, request: Request, date: Date, wanted: Wante
     for row in state.reports.all().under((date, revision)) {
       stored = row.value()
       write_report(edit sheet, stored.owner, access.read_as_staff(caller, stored))
+    }
+
+    sheets.download(file_name(date, revision), sheet)
+  })
+}
+
+// A firm only gets the latest revision, so that it can't act on a superseded one.
+fn own_report(caller: SignedIn<Text>, request: Request, date: Date) -> Response {
+  viewer = access.firm_viewer(database.members(), caller)
+  database.read(request, state => {
+    revision = error.found(state.latest_revision(date))
+    var sheet = csv.Writer.for_programs(',')
+    sheet.write_row(columns)
+    if state.reports.get((date, revision, viewer.firm())) is some(stored) {
+      report =
+        access.read_as_firm(viewer, stored) else panic("a report belongs to the firm in its key")
+      write_report(edit sheet, viewer.firm(), report)
     }
 
     sheets.download(file_name(date, revision), sheet)

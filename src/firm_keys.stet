@@ -41,3 +41,7 @@ fn revoke(caller: Staff<Text>, request: Request, firm: Firm, id: Str) -> Respons
     http.empty(204)
   })
 }
+
+pub fn has_key(all: members.Members, firm: Str) -> Bool {
+  not api_keys.list(all, :team(firm)).is_empty()
+}

@@ -20,7 +20,7 @@ import ./state { database }
 import ./tables
 
 // Only access.stet can open a stored report.
-claim never uses private_rows.read_as except [access.read_as_staff]
+claim never uses private_rows.read_as except [access.read_as_staff, access.firm_viewer]
 
 fn add_routes(edit router: http.Router<Text>) {
   accounts.add_routes(edit router)

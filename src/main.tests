@@ -1,7 +1,7 @@
 // These tests run the real server on a simulated network, disk and clock. It starts on 2027-03-01.
 import json
 import multipart
-import server/scenarios { Reply, TestClient, anonymous, as_user, kill, start, wait }
+import server/scenarios { Reply, TestClient, anonymous, as_user, kill, power_loss, start, wait }
 
 fn with_server(scene: fn()) {
   scenarios.run(main, settings: ["ADMIN_NAME=admin", "ADMIN_PASSWORD=admin long password"], scene)
@@ -54,7 +54,8 @@ test "each date's uploads are numbered, across a crash" with scenarios {
   with_server(() => {
     admin = log_in("admin")
     expect upload(admin).body
-      == `{"effective_date":"2027-04-01","revision":1,"orders":6,"moved":2,"cancelled":2}`
+      == `{"effective_date":"2027-04-01","revision":1,"orders":6,"moved":2,"cancelled":2,`
+        + `"firms_without_keys":["bo","ann"]}`
     kill()
     start([])
     expect upload(admin).int_at("revision") == 2
@@ -269,5 +270,62 @@ test "an old session needs its password to issue a key" with scenarios {
     expect issue_key(admin, "ann").status() == 403
     expect admin.post("/firms/ann/keys", `{"label":"a","password":"admin long password"}`).status()
       == 201
+  })
+}
+
+fn with_key(firm: Str, issued: Reply) -> TestClient {
+  as_user(firm).with_header("authorization", "Bearer {issued.text_at("key")}")
+}
+
+fn firm_system(staff: TestClient, firm: Str) -> TestClient {
+  with_key(firm, issue_key(staff, firm))
+}
+
+test "each firm fetches just its own orders, even after a power failure" with scenarios {
+  with_server(() => {
+    admin = log_in("admin")
+    (ann, bo, cy) = (firm_system(admin, "ann"), firm_system(admin, "bo"), firm_system(admin, "cy"))
+    expect upload(admin).int_at("firms_without_keys.size") == 0
+    power_loss()
+    start([])
+
+    expect ann.get("/reports/2027-04-01").body == sheet(ann_rows)
+    expect bo.get("/reports/2027-04-01").body == sheet(bo_rows)
+    expect cy.get("/reports/2027-04-01").body == sheet([])
+    expect ann.get("/reports/2027-04-02").status() == 404
+  })
+}
+
+test "a later upload for a date replaces a firm's report, and other dates keep theirs"
+    with scenarios {
+  with_server(() => {
+    admin = log_in("admin")
+    (ann, bo) = (firm_system(admin, "ann"), firm_system(admin, "bo"))
+    expect upload(admin).status() == 201
+    expect upload(admin, Sent { effective_date: "2027-05-01" }).status() == 201
+    expect upload(admin, Sent { orders: orders_file(`"007,a",ann,ABC,sell,10.16`) }).status() == 201
+
+    fetched = ann.get("/reports/2027-04-01")
+    expect fetched.body == sheet([`ann,"007,a",ABC,sell,10.16,move,10.2,`])
+    expect fetched.header("content-disposition").contains("tick-report-2027-04-01-r2.csv")
+    expect bo.get("/reports/2027-04-01").body == sheet([])
+    expect bo.get("/reports/2027-05-01").body == sheet(bo_rows)
+  })
+}
+
+test "a firm's key opens no staff route, and nothing once it's revoked" with scenarios {
+  with_server(() => {
+    admin = log_in("admin")
+    issued = issue_key(admin, "ann")
+    ann = with_key("ann", issued)
+    expect upload(admin).json_at("firms_without_keys") == `["bo"]`
+    expect upload(ann).status() == 401
+    expect ann.get("/tables/2027-04-01/report").status() == 401
+    expect issue_key(ann, "bo").status() == 401
+    expect admin.get("/reports/2027-04-01").status() == 401
+
+    expect ann.get("/reports/2027-04-01").status() == 200
+    expect admin.delete("/firms/ann/keys/{issued.text_at("id")}").status() == 204
+    expect ann.get("/reports/2027-04-01").status() == 401
   })
 }

@@ -6,6 +6,7 @@ import time { Date }
 import server/http { Created, Reply, Request, Response, Staff }
 import server/private_rows { Private }
 import server/verbs { Verbs }
+import ./firm_keys
 import ./grid { TickTable }
 import ./report
 import ./state { database, Report, Upload }
@@ -31,6 +32,10 @@ data Receipt is Json {
   orders: Int,
   moved: Int,
   cancelled: Int,
+
+  // Affected firms that can't fetch their report. A misspelled code shows up here, where otherwise
+  // the firm would just get an empty sheet.
+  firms_without_keys: List<Text> = [],
 }
 
 fn upload(caller: Staff<Text>, request: Request, form: multipart.Form) -> Response {
@@ -56,6 +61,7 @@ fn upload(caller: Staff<Text>, request: Request, form: multipart.Form) -> Respon
 
     for firm, lines in assessment.reports {
       state.reports.insert((effective_date, revision, firm), Private(firm, Report { lines }))
+      if not firm_keys.has_key(tx.members, firm) { receipt.firms_without_keys.push(firm) }
       receipt.moved += lines.count(line => line.action is :move(_))
       receipt.cancelled += lines.count(line => line.action is :cancel(_))
     }
