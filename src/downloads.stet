@@ -6,7 +6,7 @@ import server/http { Request, Response, SignedIn, Staff }
 import server/sheets
 import server/verbs { Verbs }
 import ./access
-import ./grid { Amount }
+import ./grid { price_text }
 import ./state { database, Report }
 
 pub fn add_routes(edit router: http.Router<Text>) {
@@ -81,5 +81,3 @@ fn write_report(edit sheet: csv.Writer, firm: Str, report: Report) {
     ])
   }
 }
-
-fn price_text(price: Amount) -> Text { price.text().without_trailing_zeros() }

@@ -8,6 +8,8 @@ pub type Amount = Decimal(8)
 pub type Price = Amount where 0 < it <= 10_000_000_000
 pub type Bound = Amount where 0 <= it <= 10_000_000_000
 
+pub fn price_text(price: Amount) -> Text { price.text().without_trailing_zeros() }
+
 // The prices that start at `from` and go up by `tick`, up to but not including `to`. A band with no
 // `to` has no upper end.
 pub data Band { from: Bound, to: Bound?, tick: Price }

@@ -16,6 +16,7 @@ import ./access
 import ./accounts
 import ./downloads
 import ./firm_keys
+import ./history
 import ./state { database }
 import ./tables
 
@@ -25,6 +26,7 @@ claim never uses private_rows.read_as except [access.read_as_staff, access.firm_
 fn add_routes(edit router: http.Router<Text>) {
   accounts.add_routes(edit router)
   tables.add_routes(edit router)
+  history.add_routes(edit router)
   downloads.add_routes(edit router)
   firm_keys.add_routes(edit router)
   router.health("/healthz", () => true)

@@ -329,3 +329,37 @@ test "a firm's key opens no staff route, and nothing once it's revoked" with sce
     expect ann.get("/reports/2027-04-01").status() == 401
   })
 }
+
+test "the history has every upload, latest date first, and marks the superseded" with scenarios {
+  with_server(() => {
+    admin = log_in("admin")
+    expect upload(admin, Sent { effective_date: "2027-05-01" }).status() == 201
+    expect upload(admin).status() == 201
+    expect upload(admin, Sent { table: "from,to,tick\n0,100,0.00000001\n100,,10" }).status() == 201
+    wait(24h * 400)
+
+    first = log_in("admin").get("/tables?limit=2")
+    expect first.text_at("tables.0.effective_date") == "2027-05-01"
+    expect first.int_at("tables.1.revision") == 2
+    expect first.json_at("tables.1.is_superseded") == "false"
+    expect first.json_at("tables.1.bands")
+      == `[{"from":"0","to":"100","tick":"0.00000001"},{"from":"100","to":null,"tick":"10"}]`
+
+    rest = log_in("admin").get("/tables?from={first.text_at("next")}")
+    expect rest.int_at("tables.size") == 1 and rest.json_at("next") == "null"
+    expect rest.json_at("tables.0.is_superseded") == "true"
+      and rest.int_at("tables.0.bands.size") == 3
+  })
+}
+
+test "a firm reads the history, but not who uploaded it" with scenarios {
+  with_server(() => {
+    admin = log_in("admin")
+    expect upload(admin).status() == 201
+    expect admin.get("/tables").text_at("tables.0.uploaded_by") == "admin"
+
+    seen = firm_system(admin, "ann").get("/tables")
+    expect seen.text_at("tables.0.effective_date") == "2027-04-01" and not seen.contains("admin")
+    expect anonymous().get("/tables").status() == 401
+  })
+}

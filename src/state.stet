@@ -11,6 +11,7 @@ import ./report { Line }
 // supersedes the others.
 pub type UploadKey = (Date, Int)
 
+// `uploaded_by` is a name and not an id, since the history outlasts the account.
 pub data Upload { table: TickTable, uploaded_at: Moment, uploaded_by: Text }
 
 // One firm's affected orders in one upload. Only access.stet can look inside a stored one.

@@ -48,7 +48,8 @@ fn upload(caller: Staff<Text>, request: Request, form: multipart.Form) -> Respon
     }
 
     revision = (state.latest_revision(effective_date) else 0) + 1
-    saved = Upload { table: assessment.table, uploaded_at: tx.now, uploaded_by: tx.user_id }
+    uploader = tx.members.get(tx.user_id) else panic("staff are members")
+    saved = Upload { table: assessment.table, uploaded_at: tx.now, uploaded_by: uploader.name }
     state.uploads.insert((effective_date, revision), saved)
 
     var receipt = Receipt {

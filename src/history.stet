@@ -1,0 +1,61 @@
+// The route that lists the stored tables. Staff and firms may both read it, so it says nothing
+// about anyone's orders.
+import json { Json }
+import time { Date }
+import server/http { MaybeStaff, Request }
+import server/verbs { Verbs }
+import ./grid { price_text, Band }
+import ./state { database }
+
+pub fn add_routes(edit router: http.Router<Text>) {
+  router.with(
+    http.Options { caller_kinds: ["_", "team_key"] },
+    group => group.read("GET /tables", list),
+  )
+}
+
+// Prices are sent as text, since many JSON readers round a long number.
+data BandView { from: Text, to: Text?, tick: Text }
+BandView is Json { writes_null = true }
+
+fn band_view(band: Band) -> BandView {
+  BandView {
+    from: price_text(band.from),
+    to: band.to.map(to => price_text(to)),
+    tick: price_text(band.tick),
+  }
+}
+
+data TableView is Json {
+  effective_date: Date,
+  revision: Int,
+  is_superseded: Bool,
+  uploaded_at: Moment,
+  uploaded_by: Text?,  // for staff only
+  bands: List<BandView>,
+}
+
+data History { tables: List<TableView>, next: Text? }
+History is Json { writes_null = true }
+
+type PageSize = Int where 1 <= it <= 100
+data Wanted is http.Query { from: Text = "", limit: PageSize = 20 }
+
+fn list(viewer: MaybeStaff<Text>, request: Request, wanted: Wanted) -> History {
+  is_staff = viewer.staff is not none
+  database.read(request, state => {
+    newest_first = state.uploads.all().reversed()
+    page = newest_first.page(wanted.from, wanted.limit, ((effective_date, revision), upload) => {
+      some(TableView {
+        effective_date,
+        revision,
+        is_superseded: state.latest_revision(effective_date) != some(revision),
+        uploaded_at: upload.uploaded_at,
+        uploaded_by: if is_staff { upload.uploaded_by } else { none },
+        bands: upload.table.bands.map(band => band_view(band)),
+      })
+    })
+
+    History { tables: page.items, next: page.next }
+  })
+}
