@@ -363,3 +363,47 @@ test "a firm reads the history, but not who uploaded it" with scenarios {
     expect anonymous().get("/tables").status() == 401
   })
 }
+
+fn add_staff(admin: TestClient, name: Str) -> Reply {
+  admin.post(
+    "/staff",
+    json.object().put("name", name).put("password", "{name} long password").finish(),
+  )
+}
+
+test "an admin adds and removes staff, whose uploads and keys outlast them" with scenarios {
+  with_server(() => {
+    admin = log_in("admin")
+    id = add_staff(admin, "olga").text_at("id")
+    olga = log_in("olga")
+    ann = firm_system(olga, "ann")
+    expect upload(olga).status() == 201
+    expect olga.get("/staff").int_at("staff.size") == 2
+    expect add_staff(olga, "pat").status() == 403
+    expect olga.delete("/staff/{id}").status() == 403
+
+    expect admin.delete("/staff/{id}").status() == 204
+    expect upload(olga).status() == 401
+    expect admin.get("/tables").text_at("tables.0.uploaded_by") == "olga"
+    expect ann.get("/reports/2027-04-01").body == sheet(ann_rows)
+
+    // The last admin can't lock everyone out.
+    expect admin.delete("/staff/{admin.get("/staff").text_at("staff.0.id")}").status() == 403
+  })
+}
+
+test "a new password ends the old one and its sessions" with scenarios {
+  with_server(() => {
+    admin = log_in("admin")
+    expect admin.put("/password", `{"password":"wrong","new_password":"another phrase"}`).status()
+      == 403
+    expect admin.put(
+      "/password",
+      `{"password":"admin long password","new_password":"another phrase"}`,
+    ).status() == 200
+    expect admin.get("/tables").status() == 401
+    expect anonymous().post("/login", "name=admin&password=admin+long+password", :form).status()
+      == 401
+    expect anonymous().post("/login", "name=admin&password=another+phrase", :form).status() == 200
+  })
+}
