@@ -1,6 +1,9 @@
 // These tests run the real server on a simulated network, disk and clock. It starts on 2027-03-01.
 import json
 import multipart
+import tasks
+import server/access_test { Customer }
+import server/request_search
 import server/scenarios { Reply, TestClient, anonymous, as_user, kill, power_loss, start, wait }
 
 fn with_server(scene: fn()) {
@@ -29,20 +32,27 @@ data Sent {
     "instrument,best_bid,best_ask\nABC,10.12,10.17\nXYZ,200.7,200.5\nNEW,0.004,\n",
 }
 
-fn post_form(client: TestClient, parts: [multipart.Part]) -> Reply {
-  form = multipart.encode(parts) catch _ { panic("the test's form is valid") }
-  client.with_header("content-type", form.content_type)
-    .call_with_bytes("POST", "/tables", form.body)
-}
-
-fn upload(client: TestClient, sent: Sent = Sent {}) -> Reply {
-  post_form(client, [
+fn encoded(sent: Sent) -> multipart.EncodedForm {
+  multipart.encode([
     :field("effective_date", sent.effective_date),
     :file("table", "table.csv", "text/csv", sent.table),
     :file("orders", "orders.csv", "text/csv", sent.orders),
     :file("best_prices", "best_prices.csv", "text/csv", sent.best_prices),
-  ])
+  ]) catch _ {
+    panic("the test's form is valid")
+  }
 }
+
+fn send_form(client: TestClient, form: multipart.EncodedForm) -> Reply {
+  client.with_header("content-type", form.content_type)
+    .call_with_bytes("POST", "/tables", form.body)
+}
+
+fn post_form(client: TestClient, parts: [multipart.Part]) -> Reply {
+  send_form(client, multipart.encode(parts) catch _ { panic("the test's form is valid") })
+}
+
+fn upload(client: TestClient, sent: Sent = Sent {}) -> Reply { send_form(client, encoded(sent)) }
 
 // Returns the message of a reply that has to be a 400.
 fn refusal(reply: Reply) -> Text {
@@ -406,4 +416,102 @@ test "a new password ends the old one and its sessions" with scenarios {
       == 401
     expect anonymous().post("/login", "name=admin&password=another+phrase", :form).status() == 200
   })
+}
+
+// An upload whose one order says which upload it is.
+fn numbered(number: Int) -> Sent { Sent { orders: orders_file("n{number},ann,ABC,buy,10.12") } }
+
+fn has_report(staff: TestClient, revision: Int, number: Int) -> Bool {
+  report = staff.get("/tables/2027-04-01/report?revision={revision}")
+  report.body == "\u{feff}" + sheet(["ann,n{number},ABC,buy,10.12,move,10.1,"])
+}
+
+test "uploads at the same time each get their own revision and report" with scenarios {
+  with_server(() => {
+    admin = log_in("admin")
+    receipts = simulate(only: [], () => tasks.map_index(3, i => upload(admin, numbered(i))))
+    expect receipts.map(receipt => receipt.int_at("revision")).sorted() == [1, 2, 3]
+    for i, receipt in receipts { expect has_report(admin, receipt.int_at("revision"), i) }
+  })
+}
+
+test "a firm that fetches during an upload gets the old sheet or the new one, whole"
+    with scenarios {
+  with_server(() => {
+    admin = log_in("admin")
+    ann = firm_system(admin, "ann")
+    expect upload(admin, numbered(1)).status() == 201
+    replies = simulate(only: [], () => tasks.map_index(3, i => {
+      if i == 0 { upload(admin) } else { ann.get("/reports/2027-04-01") }
+    }))
+
+    for fetched in replies[1..] {
+      is_new = fetched.header("content-disposition").contains("-r2.csv")
+      expect fetched.body
+        == if is_new { sheet(ann_rows) } else { sheet(["ann,n1,ABC,buy,10.12,move,10.1,"]) }
+    }
+  })
+}
+
+// This runs with a crash, a power loss, a full disk or a failed sync at each write in turn.
+test "whatever fails, an acknowledged upload is kept whole, and a retry doesn't save it twice"
+    with scenarios {
+  set_time_limit(5m)
+  with_server(() => {
+    admin = log_in("admin")
+    forms = List.filled_by(2, i => encoded(numbered(i)))
+    clients = List.filled_by(2, i => admin.with_header("idempotency-key", "key-{i}"))
+    replies = simulate(() => tasks.map_index(2, i => send_form(clients[i], forms[i])))
+    for i, reply in replies {
+      if reply.end is :status(201) { expect has_report(admin, reply.int_at("revision"), i) }
+    }
+
+    // The library doesn't keep the reply to a multipart form, so a saved upload's retry gets 409.
+    for i in 0..2 {
+      was_saved = has_report(admin, 1, i) or has_report(admin, 2, i)
+      retry = send_form(clients[i], forms[i])
+      expect if was_saved {
+        retry.text_at("error") == "already_done"
+      } else {
+        retry.status() == 201
+      }
+    }
+
+    expect admin.get("/tables").int_at("tables.size") == 2
+    for i in 0..2 { expect has_report(admin, 1, i) != has_report(admin, 2, i) }
+  })
+}
+
+// Sets up one firm, with a key that it keeps and one that's revoked. The next two tests find each
+// route by themselves.
+fn set_up_firm(name: Str) -> Customer {
+  admin = log_in("admin")
+  spare = issue_key(admin, name)
+  rows = access_test.names.map(firm => "{firm}-order,{firm},ABC,buy,10.12").join("\n")
+  _ = upload(admin, Sent { orders: orders_file(rows) })
+  firm = firm_system(admin, name)
+  _ = firm.get("/reports/2027-04-01")
+
+  // The tests can't make up a change of password, so they're shown one.
+  _ = add_staff(admin, "{name}_contact")
+  passwords = "password={name}_contact+long+password&new_password=another+phrase"
+  _ = log_in("{name}_contact").put("/password", passwords, :form)
+
+  revoke = admin.new_request("DELETE", "/firms/{name}/keys/{spare.text_at("id")}", "")
+  Customer {
+    people: [firm],
+    staff: [admin],
+    staff_only: ["/tables/:date/report", "/firms/*", "/staff/*", "/password", "/logout"],
+    refused: [(firm, "POST /tables")],
+    leavers: [(with_key(name, spare), revoke)],
+  }
+}
+
+test "each route keeps firms apart" with scenarios {
+  set_time_limit(5m)
+  access_test.run(with_server, set_up_firm, [:shared_reply("GET /tables")])
+}
+
+test "no sequence of requests breaks a rule" (seed: request_search.Seed) with scenarios {
+  request_search.run(with_server, seed, set_up_firm)
 }
