@@ -4,10 +4,10 @@ import server/api_keys
 import server/http { SignedIn, Staff }
 import server/members
 import server/private_rows { Private, Reader }
-import ./state { Report }
+import ./state { ReportPart }
 
 // Operations staff may read every firm's.
-pub fn read_as_staff(_caller: Staff<Text>, stored: Private<Report>) -> Report {
+pub fn read_as_staff(_caller: Staff<Text>, stored: Private<ReportPart>) -> ReportPart {
   stored.read(private_rows.read_as(stored.owner)) else panic("an owner can read its own row")
 }
 
@@ -24,7 +24,7 @@ pub fn firm_viewer(all: members.Members, caller: SignedIn<Text>) -> FirmViewer {
 pub fn FirmViewer.firm(self) -> Str { @reader.owner }
 
 // Returns none if the report is another firm's.
-pub fn read_as_firm(viewer: FirmViewer, stored: Private<Report>) -> Report? {
+pub fn read_as_firm(viewer: FirmViewer, stored: Private<ReportPart>) -> ReportPart? {
   claim (result is not none) == (stored.owner == viewer.reader.owner)
 
   stored.read(viewer.reader)

@@ -7,7 +7,7 @@ import server/sheets
 import server/verbs { Verbs }
 import ./access
 import ./grid { price_text }
-import ./state { database, Report }
+import ./state { database, ReportPart }
 
 pub fn add_routes(edit router: http.Router<Text>) {
   router.with(http.Options { memory: 1 << 30, cpu: 10s, slow: :finish }, large => {
@@ -30,7 +30,7 @@ fn whole_report(caller: Staff<Text>, request: Request, date: Date, wanted: Wante
     sheet.write_row(columns)
     for row in state.reports.all().under((date, revision)) {
       stored = row.value()
-      write_report(edit sheet, stored.owner, access.read_as_staff(caller, stored))
+      write_part(edit sheet, stored.owner, access.read_as_staff(caller, stored))
     }
 
     sheets.download(file_name(date, revision), sheet)
@@ -44,10 +44,10 @@ fn own_report(caller: SignedIn<Text>, request: Request, date: Date) -> Response 
     revision = error.found(state.latest_revision(date))
     var sheet = csv.Writer.for_programs(',')
     sheet.write_row(columns)
-    if state.reports.get((date, revision, viewer.firm())) is some(stored) {
-      report =
-        access.read_as_firm(viewer, stored) else panic("a report belongs to the firm in its key")
-      write_report(edit sheet, viewer.firm(), report)
+    for row in state.reports.all().under((date, revision, viewer.firm())) {
+      part = access.read_as_firm(viewer, row.value())
+        else panic("a report belongs to the firm in its key")
+      write_part(edit sheet, viewer.firm(), part)
     }
 
     sheets.download(file_name(date, revision), sheet)
@@ -60,8 +60,8 @@ const columns: List<Text> = [
   "firm", "order_id", "instrument", "side", "price", "action", "new_price", "reason",
 ]
 
-fn write_report(edit sheet: csv.Writer, firm: Str, report: Report) {
-  for line in report.lines {
+fn write_part(edit sheet: csv.Writer, firm: Str, part: ReportPart) {
+  for line in part.lines {
     order = line.order
     (action, new_price, reason): (Str, Text, Str) = match line.action {
       :move(proposed) => ("move", price_text(proposed), "")

@@ -515,3 +515,16 @@ test "each route keeps firms apart" with scenarios {
 test "no sequence of requests breaks a rule" (seed: request_search.Seed) with scenarios {
   request_search.run(with_server, seed, set_up_firm)
 }
+
+test "a report of several parts is sent whole and in order, and not to a firm with a shorter code"
+    with scenarios {
+  with_server(() => {
+    admin = log_in("admin")
+    orders = List.filled_by(2_001, i => "n{i},anna,ABC,buy,10.12")
+    expect upload(admin, Sent { orders: orders_file(orders.join("\n")) }).int_at("moved") == 2_001
+
+    rows = List.filled_by(2_001, i => "anna,n{i},ABC,buy,10.12,move,10.1,")
+    expect firm_system(admin, "anna").get("/reports/2027-04-01").body == sheet([rows.join("\r\n")])
+    expect firm_system(admin, "ann").get("/reports/2027-04-01").body == sheet([])
+  })
+}

@@ -14,14 +14,19 @@ pub type UploadKey = (Date, Int)
 // `uploaded_by` is a name and not an id, since the history outlasts the account.
 pub data Upload { table: TickTable, uploaded_at: Moment, uploaded_by: Text }
 
-// One firm's affected orders in one upload. Only access.stet can look inside a stored one.
-pub data Report { lines: List<Line> }
+// Some of one firm's affected orders in one upload. A report is saved in parts, since other
+// requests wait while a row is read or written. Only access.stet can look inside a stored one.
+pub data ReportPart { lines: List<Line> }
+
+pub const lines_per_part = 1_000
 
 pub type State {
   pub uploads: store.Table<UploadKey, Upload> = store.Table(),
 
-  // By effective date, revision and firm. These are large and kept for good, so they're on disk.
-  pub reports: store.Table<(Date, Int, Text), Private<Report>, store.OnDisk> = store.Table(),
+  // By effective date, revision, firm and part. These are large and kept for good, so they're on
+  // disk.
+  pub reports: store.Table<(Date, Int, Text, Int), Private<ReportPart>, store.OnDisk> =
+    store.Table(),
 }
 
 pub State is store.Tables
@@ -45,13 +50,13 @@ pub State is saved_state.Stored {
     tx.guard_rule("an upload is never changed or removed", uploads_fixed)
 
     // An upload's reports are complete once it's saved, so a firm never fetches part of one.
-    with_upload = reports.all_changes(before.reports, ((date, revision, _), _, _) => {
+    with_upload = reports.all_changes(before.reports, ((date, revision, _, _), _, _) => {
       uploads.has((date, revision)) and not before.uploads.has((date, revision))
     })
 
     tx.guard_rule("a report is only written along with its upload", with_upload)
 
-    true_owner = reports.all_changes(before.reports, ((_, _, firm), _, saved) => {
+    true_owner = reports.all_changes(before.reports, ((_, _, firm, _), _, saved) => {
       saved is not some(row) or row.owner == firm
     })
 

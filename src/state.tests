@@ -14,7 +14,7 @@ fn add_upload(edit state: State, revision: Int, tick: grid.Price = 1) {
 }
 
 fn add_report(edit state: State, revision: Int, firm: Str, owner: Str) {
-  state.reports.put((date, revision, firm), Private(owner, Report { lines: [] }))
+  state.reports.put((date, revision, firm, 0), Private(owner, ReportPart { lines: [] }))
 }
 
 // Whether the rules allow this edit to a State that has revision 1, with a report for Ann.
@@ -36,7 +36,7 @@ test "an upload is never changed or removed" {
 
 test "a report is only written along with its upload" {
   expect not is_allowed(state => add_report(edit state, each(1, 2), "bo", "bo"))
-  expect not is_allowed(state => state.reports.remove((date, 1, "ann")))
+  expect not is_allowed(state => state.reports.remove((date, 1, "ann", 0)))
 }
 
 test "a report belongs to the firm in its key" {

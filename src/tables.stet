@@ -9,7 +9,7 @@ import server/verbs { Verbs }
 import ./firm_keys
 import ./grid { TickTable }
 import ./report
-import ./state { database, Report, Upload }
+import ./state { database, lines_per_part, ReportPart, Upload }
 import ./upload_form
 
 pub fn add_routes(edit router: http.Router<Text>) {
@@ -61,7 +61,11 @@ fn upload(caller: Staff<Text>, request: Request, form: multipart.Form) -> Respon
     }
 
     for firm, lines in assessment.reports {
-      state.reports.insert((effective_date, revision, firm), Private(firm, Report { lines }))
+      for number, chunk in lines.chunks(lines_per_part).list() {
+        part = Private(firm, ReportPart { lines: chunk })
+        state.reports.insert((effective_date, revision, firm, number), part)
+      }
+
       if not firm_keys.has_key(tx.members, firm) { receipt.firms_without_keys.push(firm) }
       receipt.moved += lines.count(line => line.action is :move(_))
       receipt.cancelled += lines.count(line => line.action is :cancel(_))

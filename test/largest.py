@@ -110,7 +110,7 @@ def main():
         admin = post("/login", None, name="admin", password=PASSWORD)["token"]
         key = post("/firms/F0/keys", admin, label="gateway")["key"]
 
-        # The most rows that one upload can save, and then the largest single row.
+        # The most rows that one upload can save, and then the largest sheet for one firm.
         for date, firm_count in [("2999-01-01", FIRMS), ("2999-01-02", 1)]:
             files, expected = largest_case(random.Random(firm_count), firm_count)
             assert {row[7] for row in expected} == {"", "crosses_spread", "no_price_within_tick"}
