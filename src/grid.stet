@@ -41,7 +41,7 @@ fn is_contiguous(bands: [Band]) -> Bool {
   bands.size > 0 and every at in 0..bands.size { is_in_place(bands, at) }
 }
 
-fn Band.holds(self, price: Amount) -> Bool {
+spec fn Band.holds(self, price: Amount) -> Bool {
   @from <= price and (@to is not some(to) or price < to)
 }
 
@@ -66,6 +66,8 @@ fn fault_between(earlier: Band, later: Band, at: Size) -> Fault? {
     if later.from > end { return :gap(at, end, later.from) }
   }
 
+  if later.to is some(end) and end <= later.from { return :empty_band(at) }
+
   from = max(earlier.from, later.from)
   to = lower_end(earlier.to, later.to)
   if to is some(end) and end <= from { :out_of_order(at) } else { :overlap(at, from, to) }
@@ -82,7 +84,15 @@ fn lower_end(first: Bound?, second: Bound?) -> Amount? {
 spec fn is_first_fault(bands: [Band], fault: Fault) -> Bool {
   match fault {
     :no_bands => bands.size == 0
-    :empty_band(at) | :out_of_order(at) => is_first_misplaced(bands, at)
+    :empty_band(at) => {
+      is_first_misplaced(bands, at) and bands[at].to is some(end) and end <= bands[at].from
+    }
+    :out_of_order(at) => {
+      is_first_misplaced(bands, at)
+        and at > 0
+        and bands[at].to is some(end)
+        and bands[at].from < end <= bands[at - 1].from
+    }
     :gap(at, from, to) => {
       is_first_misplaced(bands, at)
         and at > 0
@@ -92,10 +102,13 @@ spec fn is_first_fault(bands: [Band], fault: Fault) -> Bool {
         and bands[at].from == to
     }
     :overlap(at, from, to) => {
-      is_first_misplaced(bands, at) and at > 0 and every price: Price {
-        (bands[at - 1].holds(price) and bands[at].holds(price))
-          == (from <= price and (to is not some(end) or price < end))
-      }
+      is_first_misplaced(bands, at)
+        and at > 0
+        and (to is not some(top) or from < top)
+        and every price: Price {
+          (bands[at - 1].holds(price) and bands[at].holds(price))
+            == (from <= price and (to is not some(end) or price < end))
+        }
     }
   }
 }
@@ -175,7 +188,7 @@ pub fn TickTable.at_or_above(self, price: Price) -> Amount? {
 
   below = band.step_at_or_below(price)
   found = if below == price { below } else { below + band.tick }
-  if band.holds(found) { return found }
+  if band.to is not some(to) or found < to { return found }
 
   // The band has ended, and the next one's start is always on the grid.
   next = try @bands.get(at + 1)

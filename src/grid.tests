@@ -18,6 +18,7 @@ test "bands that don't ascend are refused" {
   expect TickTable([]) fails :no_bands
   expect TickTable([band(1, 1)]) fails :empty_band(0)
   expect TickTable([band(0, 2), band(2, 1)]) fails :empty_band(1)
+  expect TickTable([band(0, 9), band(5, 3)]) fails :empty_band(1)
   expect TickTable([band(5, 9), band(0, 5)]) fails :out_of_order(1)
 }
 
