@@ -2,9 +2,12 @@
 import json
 import multipart
 import tasks
+import time
 import server/access_test { Customer }
 import server/request_search
-import server/scenarios { Reply, TestClient, anonymous, as_user, kill, power_loss, start, wait }
+import server/scenarios {
+  Reply, TestClient, anonymous, as_user, checkpoint, kill, power_loss, start, wait,
+}
 
 fn with_server(scene: fn()) {
   scenarios.run(main, settings: ["ADMIN_NAME=admin", "ADMIN_PASSWORD=admin long password"], scene)
@@ -86,6 +89,52 @@ test "the effective date is a real one, and isn't over" with scenarios {
     expect refusal(upload(admin, Sent { effective_date: "2027-04-31" }))
       == "effective_date: must be a date, such as 2027-03-01"
     expect refusal(post_form(admin, [])) == "effective_date: is required"
+  })
+}
+
+// Lets time pass until the server's clock reads `moment`.
+fn wait_until(moment: Str) {
+  target = time.parse(moment) else panic("the test's time is valid")
+  wait(target - Moment.from_ms(checkpoint().at))
+}
+
+test "an effective date is over at midnight in UTC, and no sooner" with scenarios {
+  with_server(() => {
+    admin = log_in("admin")
+    ann = firm_system(admin, "ann")
+    wait_until("2027-03-01T23:59:59Z")
+    expect upload(admin, Sent { effective_date: "2027-03-01" }).status() == 201
+
+    wait_until("2027-03-02T00:00:00Z")
+    expect refusal(upload(admin, Sent { effective_date: "2027-03-01", orders: orders_file("") }))
+      == "effective_date: has passed"
+    expect upload(admin, Sent { effective_date: "2027-03-02" }).status() == 201
+    expect ann.get("/reports/2027-03-01").body == sheet(ann_rows)
+  })
+}
+
+test "an upload that's still arriving at midnight is too late" with scenarios {
+  with_server(() => {
+    admin = log_in("admin")
+    wait_until("2027-03-01T23:59:55Z")
+    expect refusal(upload(admin.with_slow_body(10s), Sent { effective_date: "2027-03-01" }))
+      == "effective_date: has passed"
+    expect admin.get("/tables").int_at("tables.size") == 0
+  })
+}
+
+test "dates are in calendar order, up to the last one that can be written" with scenarios {
+  with_server(() => {
+    admin = log_in("admin")
+    expect refusal(upload(admin, Sent { effective_date: "2026-12-31" }))
+      == "effective_date: has passed"
+    for effective_date in ["2028-01-01", "9999-12-31", "2027-12-31", "2028-02-29"] {
+      expect upload(admin, Sent { effective_date }).int_at("revision") == 1
+    }
+
+    history = admin.get("/tables")
+    expect List.filled_by(4, i => history.text_at("tables.{i}.effective_date"))
+      == ["9999-12-31", "2028-02-29", "2028-01-01", "2027-12-31"]
   })
 }
 
@@ -415,6 +464,41 @@ test "a new password ends the old one and its sessions" with scenarios {
     expect anonymous().post("/login", "name=admin&password=admin+long+password", :form).status()
       == 401
     expect anonymous().post("/login", "name=admin&password=another+phrase", :form).status() == 200
+  })
+}
+
+test "logging out ends that session for good, and no other, nor a key that it issued"
+    with scenarios {
+  with_server(() => {
+    (leaving, staying) = (log_in("admin"), log_in("admin"))
+    ann = firm_system(leaving, "ann")
+    expect upload(leaving).status() == 201
+    expect leaving.post("/logout", "").status() == 204
+    if each(false, true) {
+      power_loss()
+      start([])
+    }
+
+    for path in ["/tables", "/tables/2027-04-01/report", "/firms/ann/keys", "/staff"] {
+      expect leaving.get(path).status() == 401 and staying.get(path).status() == 200
+    }
+
+    expect upload(leaving).status() == 401 and issue_key(leaving, "bo").status() == 401
+    expect ann.get("/reports/2027-04-01").body == sheet(ann_rows)
+  })
+}
+
+test "an upload isn't saved if its session ends while it's arriving" with scenarios {
+  with_server(() => {
+    admin = log_in("admin")
+    replies = tasks.map_index(2, i => {
+      if i == 0 { return upload(admin.with_slow_body(10s)) }
+      wait(5s)
+      admin.post("/logout", "")
+    })
+
+    expect replies.map(reply => reply.status()) == [401, 204]
+    expect log_in("admin").get("/tables").int_at("tables.size") == 0
   })
 }
 
