@@ -244,6 +244,84 @@ test "a snapshot may be empty, and other firms and instruments may reuse an orde
   })
 }
 
+test "a file that isn't UTF-8 is refused, even if the fault is in a column that's ignored"
+    with scenarios {
+  with_server(() => {
+    admin = log_in("admin")
+    files = [
+      ("table", "from,to,tick,note\n0,,1,"),
+      ("orders", "order_id,firm,instrument,side,price,note\n1,ann,A,buy,1.5,"),
+      ("best_prices", "instrument,best_bid,best_ask,note\nA,,,"),
+    ]
+
+    // Latin-1, a character that's cut off, an overlong one, and half of a UTF-16 pair.
+    endings: List<List<u8>> = [[0xe9, '\n'], [0xe2, 0x82], [0xc0, 0xac], [0xed, 0xa0, 0x80]]
+    for (damaged, _) in files {
+      for ending in endings {
+        expect refusal(post_files(admin, files, damaged, ending)) == "{damaged}: must be UTF-8 text"
+      }
+
+      expect post_files(admin, files, damaged, "é€").status() == 201
+    }
+
+    expect admin.get("/tables").int_at("tables.size") == files.size
+  })
+}
+
+// Uploads these files, with `ending` added to the one in the field `chosen`.
+fn post_files(client: TestClient, files: [(Str, Str)], chosen: Str, ending: [u8]) -> Reply {
+  contents = files.map(((field, text)) => concat([text, if field == chosen { ending } else { "" }]))
+  var parts: List<multipart.Part> = [:field("effective_date", "2027-04-01")]
+  for at, (field, _) in files {
+    parts.push(:file(field, "file.csv", "text/csv", contents[at]))
+  }
+
+  post_form(client, parts)
+}
+
+// test/limits.py has the limits that take a large upload to reach.
+test "a name, a price or a header may be at its limit, but not one over" with scenarios {
+  with_server(() => {
+    admin = log_in("admin")
+    (firm, label) = ("f".repeat(64), "é".repeat(100))
+    best_prices = "instrument,best_bid,best_ask\n{label},,\nA,,"
+    for (row, message) in [
+      ("{label}x,ann,A,buy,1", "order_id: must have 1 to 200 bytes"),
+      ("1,ann,{label}x,buy,1", "instrument: must have 1 to 200 bytes"),
+      ("1,{firm}x,A,buy,1", "firm: must be 1 to 64 letters, digits, hyphens or underscores"),
+      ("1,ann,A,buy,10000000000.00000001", "price: must be more than 0 and at most 10000000000"),
+      ("1,ann,A,buy,1.000000001", "price: must be a number with at most 8 decimal places"),
+    ] {
+      expect refusal(upload(admin, Sent { orders: orders_file(row), best_prices }))
+        == "orders.{message}, on line 2"
+    }
+
+    table = "from,to,tick{",".repeat(97)}\n0.00000001,,10000000000{",".repeat(97)}"
+    expect refusal(upload(admin, Sent { table: table.replace("tick", "tick,") }))
+      == "table: a row has too many cells, on line 1"
+
+    orders = orders_file("{label},{firm},{label},sell,10000000000")
+    expect upload(admin, Sent { table, orders, best_prices }).int_at("revision") == 1
+    expect firm_system(admin, firm).get("/reports/2027-04-01").body
+      == sheet(["{firm},{label},{label},sell,10000000000,move,10000000000.00000001,"])
+  })
+}
+
+test "a column, a file or a date that's given twice is refused, since either could be meant"
+    with scenarios {
+  with_server(() => {
+    admin = log_in("admin")
+    expect refusal(upload(admin, Sent { table: "from,to,tick, TICK\n0,,1,2" }))
+      == "table: two columns have the same name, on line 1"
+
+    table: multipart.Part = :file("table", "table.csv", "text/csv", "from,to,tick\n0,,1")
+    date: multipart.Part = :field("effective_date", "2027-04-01")
+    expect refusal(post_form(admin, [date, table, table])) == "table: it was sent more than once"
+    expect refusal(post_form(admin, [date, :field("effective_date", "2027-05-01"), table]))
+      == "effective_date: it was sent more than once"
+  })
+}
+
 fn sheet(rows: [Str]) -> Text {
   var text = "firm,order_id,instrument,side,price,action,new_price,reason\r\n"
   for row in rows { text.add("{row}\r\n") }

@@ -5,52 +5,19 @@ import bisect
 import csv
 import io
 import json
-import os
 import random
-import subprocess
-import time
-import urllib.error
-import urllib.request
 from decimal import Decimal
 
-BANDS, ORDERS, INSTRUMENTS, FIRMS, BODY_BYTES = 1_000, 500_000, 100_000, 5_000, 32 << 20
-PASSWORD = "a long password"
+from harness import BANDS, BODY_BYTES, FIRMS, FORM_TYPE, INSTRUMENTS, ORDERS, PASSWORD
+from harness import call, form, post, start
+
 COLUMNS = ["firm", "order_id", "instrument", "side", "price", "action", "new_price", "reason"]
 
 
-def start():
-    settings = {**os.environ, "ADMIN_NAME": "admin", "ADMIN_PASSWORD": PASSWORD}
-    server = subprocess.Popen([os.environ["PROGRAM"]], env=settings, stdout=subprocess.PIPE)
-    assert server.stdout.readline(), "the server didn't start"
-    return server
-
-
-def call(path, token=None, body=None, content_type="application/json"):
-    headers = {"content-type": content_type} if body else {}
-    if token:
-        headers["authorization"] = f"Bearer {token}"
-    began = time.monotonic()
-    request = urllib.request.Request(os.environ["URL"] + path, body, headers)
-    try:
-        reply = urllib.request.urlopen(request, timeout=120).read()
-    except urllib.error.HTTPError as refusal:
-        raise AssertionError(f"{path}: {refusal.code} {refusal.read()}") from None
-    print(f"{path}: {len(reply)} bytes in {time.monotonic() - began:.2f} s")
-    return reply
-
-
-def post(path, token, **fields):
-    return json.loads(call(path, token, json.dumps(fields).encode()))
-
-
 def upload(token, date, **files):
-    body = f'--cut\r\nContent-Disposition: form-data; name="effective_date"\r\n\r\n{date}\r\n'
-    for name, rows in files.items():
-        body += f'--cut\r\nContent-Disposition: form-data; name="{name}"; filename="f.csv"\r\n\r\n'
-        body += "\n".join(rows) + "\r\n"
-    body += "--cut--\r\n"
+    body = form(date, **files)
     assert 0.9 * BODY_BYTES < len(body) <= BODY_BYTES, len(body)
-    return json.loads(call("/tables", token, body.encode(), "multipart/form-data; boundary=cut"))
+    return json.loads(call("/tables", token, body, FORM_TYPE))
 
 
 def fetch(path, token):
