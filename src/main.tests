@@ -8,6 +8,7 @@ import server/request_search
 import server/scenarios {
   Reply, TestClient, anonymous, as_user, checkpoint, kill, power_loss, start, wait,
 }
+import server/two_worlds
 
 fn with_server(scene: fn()) {
   scenarios.run(main, settings: ["ADMIN_NAME=admin", "ADMIN_PASSWORD=admin long password"], scene)
@@ -688,5 +689,41 @@ test "a report of several parts is sent whole and in order, and not to a firm wi
     rows = List.filled_by(2_001, i => "anna,n{i},ABC,buy,10.12,move,10.1,")
     expect firm_system(admin, "anna").get("/reports/2027-04-01").body == sheet([rows.join("\r\n")])
     expect firm_system(admin, "ann").get("/reports/2027-04-01").body == sheet([])
+  })
+}
+
+// Ann has these orders in both worlds, and Bo has none. Only one world has anyone else's.
+const ann_orders = "1,ann,ABC,buy,10.12\n2,ann,XYZ,buy,200.7"
+
+test "a firm's replies are the same, whatever other firms' orders are" with scenarios {
+  set_time_limit(5m)
+  others = each(
+    // Her ids, instruments and prices, from the firms that are stored on either side of her.
+    "1,an,ABC,buy,10.12\n1,anna,ABC,sell,10.13\n2,anna,XYZ,buy,200.7\n1,ANN,ABC,buy,10.11",
+    // A report of two parts, and a firm with no key.
+    List.filled_by(1_001, i => "{i},anna,NEW,buy,0.004").join("\n") + "\n1,cy,ABC,sell,10.17",
+  )
+
+  two_worlds.run(with_server, worlds => {
+    admin = log_in("admin")
+    (ann, anna, bo) =
+      (firm_system(admin, "ann"), firm_system(admin, "anna"), firm_system(admin, "bo"))
+    expect upload(admin).status() == 201
+    _ = worlds.secretly_either(
+      owner: anna,
+      outsiders: [ann, bo, anonymous()],
+      () => upload(admin, Sent { orders: orders_file("{others}\n{ann_orders}") }),
+      () => upload(admin, Sent { orders: orders_file(ann_orders) }),
+    )
+
+    expect ann.get("/reports/2027-04-01").body
+      == sheet(["ann,1,ABC,buy,10.12,move,10.1,", "ann,2,XYZ,buy,200.7,cancel,,crosses_spread"])
+    worlds.also_get([
+      "/reports/2027-04-01",
+      "/reports/2027-04-01?revision=1&firm=anna",
+      "/reports/2027-04-02",
+      "/tables?limit=1",
+      "/tables/2027-04-01/report?revision=2",
+    ])
   })
 }
