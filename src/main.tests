@@ -9,6 +9,7 @@ import server/scenarios {
   Reply, TestClient, anonymous, as_user, checkpoint, kill, power_loss, start, wait,
 }
 import server/two_worlds
+import ./plain_model { Member, PlainUpload }
 
 fn with_server(scene: fn()) {
   scenarios.run(main, settings: ["ADMIN_NAME=admin", "ADMIN_PASSWORD=admin long password"], scene)
@@ -727,3 +728,60 @@ test "a firm's replies are the same, whatever other firms' orders are" with scen
     ])
   })
 }
+
+data PlainStep { is_for_may: Bool, upload: PlainUpload, then_loses_power: Bool }
+type PlainSteps = List<PlainStep> where it.size <= 5
+
+// Each sheet has to follow from the table that the history shows beside it, and from the best
+// prices of each order's own instrument, however many uploads come after it.
+test "the history and every sheet agree with a plain model" (steps: PlainSteps) with scenarios {
+  set_time_limit(5m)
+  with_server(() => {
+    admin = log_in("admin")
+    firms = Member.all.map(firm => firm_system(admin, firm.name))
+    dates = ["2027-04-01", "2027-05-01"]
+    var saved = [List<PlainUpload>(), List<PlainUpload>()]  // each date's revisions
+    for step in steps {
+      (day, plain) = (Int(step.is_for_may), step.upload)
+      saved[day].push(plain)
+      receipt = upload(admin, Sent {
+        effective_date: dates[day],
+        table: plain.table_file(),
+        orders: plain.orders_file(),
+        best_prices: plain.best_prices_file(),
+      })
+
+      rows = all_rows(plain)
+      expect receipt.int_at("revision") == saved[day].size
+      expect receipt.int_at("orders") == plain.orders().size
+      expect receipt.int_at("moved") == rows.count(row => row.contains(",move,"))
+      expect receipt.int_at("cancelled") == rows.count(row => row.contains(",cancel,"))
+      if step.then_loses_power {
+        power_loss()
+        start([])
+      }
+
+      for firm in Member.all {
+        expect firms[Int(firm)].get("/reports/{dates[day]}").body == sheet_of(plain.rows_for(firm))
+      }
+    }
+
+    history = firms[0].get("/tables")
+    expect history.int_at("tables.size") == steps.size
+    var position = 0
+    for day, date in reverse dates {
+      for at, plain in reverse saved[day] {
+        expect history.text_at("tables.{position}.effective_date") == date
+        expect history.int_at("tables.{position}.revision") == at + 1
+        expect history.json_at("tables.{position}.bands") == plain.bands_json()
+        expect admin.get("/tables/{date}/report?revision={at + 1}").body
+          == "\u{feff}" + sheet_of(all_rows(plain))
+        position += 1
+      }
+    }
+  })
+}
+
+fn all_rows(plain: PlainUpload) -> List<Text> { Member.all.flat_map(firm => plain.rows_for(firm)) }
+
+fn sheet_of(rows: [Text]) -> Text { sheet(rows.map(row => row[..])) }

@@ -1,0 +1,147 @@
+// A slow, plain account of an upload, written from SPEC.md and NOTES.md. It shares no code with the
+// server, and has few firms, instruments and prices, so that generated ones often meet.
+
+// Every price is a whole number of tenths.
+pub type Tenths = Int where 1 <= it <= 24
+pub type Step = Int where 1 <= it <= 7
+pub type Start = Int where 0 <= it <= 5
+
+pub type Member = ann | anna | bo
+pub type Stock = abc | xyz | new
+
+pub data PlainBand { width: Step, tick: Step }
+pub data PlainBook { bid: Tenths?, ask: Tenths? }
+pub data PlainOrder { firm: Member, stock: Stock, is_buy: Bool, price: Tenths }
+
+pub type LaterBands = List<PlainBand> where it.size <= 3
+
+pub data PlainUpload {
+  start: Start,
+  first_band: PlainBand,
+  later_bands: LaterBands,
+  has_upper_end: Bool,
+  books: [PlainBook; 3],  // by Stock
+  drawn_orders: List<PlainOrder>,
+  is_quiet: Bool,
+}
+
+// Drawn orders seldom land near a best price, so an upload that isn't quiet also has one on each
+// side of each book at every price.
+pub fn PlainUpload.orders(self) -> List<PlainOrder> {
+  var orders = copy @drawn_orders
+  if @is_quiet { return orders }
+  for price in 1..=24 {
+    for stock in Stock.all {
+      for is_buy in [true, false] {
+        orders.push(PlainOrder {
+          firm: Member.all[(price + orders.size) % 3],
+          stock,
+          is_buy,
+          price,
+        })
+      }
+    }
+  }
+
+  orders
+}
+
+data Span { from: Int, to: Int?, tick: Int }
+
+fn PlainUpload.spans(self) -> List<Span> {
+  var spans = List<Span>(), from: Int = @start
+  for band in [@first_band] + @later_bands {
+    spans.push(Span { from, to: from + band.width, tick: band.tick })
+    from += band.width
+  }
+
+  if not @has_upper_end { spans[spans.size - 1].to = none }
+  spans
+}
+
+fn text(tenths: Int?) -> Text {
+  n = tenths else return ""
+  if n % 10 == 0 { "{n / 10}" } else { "{n / 10}.{n % 10}" }
+}
+
+fn PlainOrder.cells(self, id: Int) -> Text {
+  "{@firm.name},n{id},{@stock.name},{if @is_buy { "buy" } else { "sell" }},{text(@price)}"
+}
+
+pub fn PlainUpload.table_file(self) -> Text {
+  rows = @spans().map(span => "{text(span.from)},{text(span.to)},{text(span.tick)}")
+  "from,to,tick\n" + rows.join("\n")
+}
+
+pub fn PlainUpload.orders_file(self) -> Text {
+  orders = @orders()
+  rows = List.filled_by(orders.size, id => orders[id].cells(id))
+  "firm,order_id,instrument,side,price\n" + rows.join("\n")
+}
+
+pub fn PlainUpload.best_prices_file(self) -> Text {
+  var file = "instrument,best_bid,best_ask\n"
+  for at, book in @books {
+    file.add("{Stock.all[at].name},{text(book.bid)},{text(book.ask)}\n")
+  }
+
+  file
+}
+
+// The table, as the history shows it.
+pub fn PlainUpload.bands_json(self) -> Text {
+  objects = @spans().map(span => {
+    to = if span.to is none { "null" } else { "\"{text(span.to)}\"" }
+    "\{\"from\":\"{text(span.from)}\",\"to\":{to},\"tick\":\"{text(span.tick)}\"}"
+  })
+
+  "[{objects.join(",")}]"
+}
+
+// Every price on the grid, up to well past the highest order.
+fn PlainUpload.grid(self) -> List<Int> {
+  var prices = List<Int>()
+  for span in @spans() {
+    var price = span.from
+    while price < (span.to else 50) {
+      if price > 0 { prices.push(price) }
+      price += span.tick
+    }
+  }
+
+  prices
+}
+
+// The last three cells of an order's row, or none if it has no row.
+fn PlainUpload.outcome(self, order: PlainOrder) -> Text? {
+  (grid, spans, book) = (@grid(), @spans(), @books[Int(order.stock)])
+  if grid.has(order.price) { return none }
+
+  tick = (spans.last_where(span => span.from <= order.price) else spans[0]).tick
+  next = if order.is_buy {
+    grid.filter(price => order.price - tick <= price < order.price).max()
+  } else {
+    grid.filter(price => order.price < price <= order.price + tick).min()
+  }
+
+  moved = next else return "cancel,,no_price_within_tick"
+  crosses = if order.is_buy {
+    book.ask is some(ask) and moved >= ask
+  } else {
+    book.bid is some(bid) and moved <= bid
+  }
+
+  if crosses { "cancel,,crosses_spread" } else { "move,{text(moved)}," }
+}
+
+// The rows of a firm's sheet.
+pub fn PlainUpload.rows_for(self, firm: Member) -> List<Text> {
+  var rows = List<Text>()
+  for id, order in @orders() {
+    if order.firm == firm and @outcome(order) is some(cells) {
+      rows.push("{order.cells(id)},{cells}")
+    }
+  }
+
+  rows
+}
