@@ -16,6 +16,51 @@ pub data Order { id: Label, instrument: Label, side: Side, price: Price }
 // An order in a snapshot, with its owner and its instrument's best prices.
 pub data Resting { firm: Firm, order: Order, best: BestPrices }
 
+// The best prices of each instrument, and the resting orders in the order that they were listed.
+pub type Snapshot {
+  pub readonly books: Map<Text, BestPrices> = Map(),
+  pub readonly orders: List<Resting> = [],
+}
+  // Each order has the bid and the ask of its own instrument.
+  claim every resting in @orders { @books.get(resting.order.instrument) == some(resting.best) }
+
+pub fn Snapshot.new() -> Snapshot {
+  claim result.books.is_empty() and result.orders.is_empty()
+
+  Snapshot {}
+}
+
+// Returns false, and changes nothing, if the instrument already has best prices.
+pub fn Snapshot.add_book(edit self, instrument: Label, best: BestPrices) -> Bool {
+  claim result == not (old @books).has(instrument)
+  claim every name: Text {
+    @books.get(name)
+      == if result and name == instrument { some(best) } else { (old @books).get(name) }
+  }
+
+  claim @orders == old @orders
+
+  if @books.has(instrument) { return false }
+  @books[instrument] = best
+  true
+}
+
+// Returns false, and changes nothing, if the order's instrument has no best prices. Taking that for
+// an empty book could move the order across the spread.
+pub fn Snapshot.add_order(edit self, take firm: Firm, take order: Order) -> Bool {
+  claim if @books.get(old order.instrument) is some(best) {
+    result and @orders == old @orders + [Resting { firm: old firm, order: old order, best }]
+  } else {
+    not result and @orders == old @orders
+  }
+
+  claim identical(@books, old @books)
+
+  best = @books.get(order.instrument) else return false
+  @orders.push(Resting { firm, order, best })
+  true
+}
+
 // An affected order, and what to do with it.
 pub data Line { order: Order, action: Action }
 

@@ -22,7 +22,7 @@ data Assessment { table: TickTable, orders: Int, reports: Map<Text, List<report.
 
 fn assess(form: multipart.Form) -> Assessment {
   table = upload_form.tick_table(form)
-  snapshot = upload_form.snapshot(form)
+  snapshot = upload_form.snapshot(form).orders
   Assessment { table, orders: snapshot.size, reports: report.by_firm(table, snapshot) }
 }
 

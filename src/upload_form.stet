@@ -5,7 +5,7 @@ import multipart
 import time { Date }
 import ./grid { Band, Bound, Price, TickTable }
 import ./impact { BestPrices, Side }
-import ./report { Firm, Label, Order, Resting }
+import ./report { Firm, Label, Order, Snapshot }
 
 const max_bands = 1_000
 const max_orders = 500_000
@@ -50,17 +50,12 @@ fn table_refusal(fault: grid.Fault, lines: [Int]) -> error.Error {
 
 data BestPricesRow is csv.Csv { instrument: Label, best_bid: Price?, best_ask: Price? }
 
-fn best_prices(form: multipart.Form) -> Map<Text, BestPrices> {
-  var books = Map<Text, BestPrices>()
+fn read_best_prices(form: multipart.Form, edit into: Snapshot) {
   read_rows<BestPricesRow>(form, "best_prices", max_instruments, (row, line) => {
-    if books.has(row.instrument) {
+    if not into.add_book(row.instrument, BestPrices { bid: row.best_bid, ask: row.best_ask }) {
       fail refusal("best_prices.instrument", "is repeated, on line {line}")
     }
-
-    books[row.instrument] = BestPrices { bid: row.best_bid, ask: row.best_ask }
   })
-
-  books
 }
 
 data OrderRow is csv.Csv {
@@ -71,15 +66,13 @@ data OrderRow is csv.Csv {
   price: Price,
 }
 
-pub fn snapshot(form: multipart.Form) -> List<Resting> {
-  books = best_prices(form)
-  var orders = List<Resting>(), firms = Set<Text>(), seen = Set<(Text, Text, Text)>()
+fn read_orders(form: multipart.Form, edit into: Snapshot) {
+  var firms = Set<Text>(), seen = Set<(Text, Text, Text)>()
   read_rows<OrderRow>(form, "orders", max_orders, (row, line) => {
     OrderRow { order_id, firm, instrument, side, price } = row
-
-    // Taking a missing row for an empty book could move an order across the spread.
-    best = books.get(instrument)
-      else fail refusal("orders.instrument", "has no row in best_prices, on line {line}")
+    if not into.add_order(firm, Order { id: order_id, instrument, side, price }) {
+      fail refusal("orders.instrument", "has no row in best_prices, on line {line}")
+    }
 
     if not seen.add((firm, instrument, order_id)) {
       fail refusal("orders.order_id", "is repeated, on line {line}")
@@ -87,10 +80,14 @@ pub fn snapshot(form: multipart.Form) -> List<Resting> {
 
     firms.add(firm)
     if firms.size > max_firms { fail refusal("orders", "has over {max_firms} firms") }
-    orders.push(Resting { firm, order: Order { id: order_id, instrument, side, price }, best })
   })
+}
 
-  orders
+pub fn snapshot(form: multipart.Form) -> Snapshot {
+  var listed = Snapshot()
+  read_best_prices(form, edit listed)
+  read_orders(form, edit listed)
+  listed
 }
 
 // Passes each row of the CSV file in `field` to `visit`, with its line number.
