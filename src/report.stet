@@ -64,8 +64,34 @@ pub fn Snapshot.add_order(edit self, take firm: Firm, take order: Order) -> Bool
 // An affected order, and what to do with it.
 pub data Line { order: Order, action: Action }
 
+// A table, with the reports that follow from it and a snapshot. Keeping them in one value means
+// that a report can't be saved beside another table.
+pub type Assessment {
+  pub readonly table: TickTable,
+  pub readonly reports: Map<Text, List<Line>>,
+  pub readonly order_count: Int,
+  pub readonly snapshot: ProofOnly<Snapshot>,
+}
+  claim @order_count == @snapshot.orders.size
+  claim every firm: Text {
+    lines_in(@reports, firm) == lines_due(@table, @snapshot.orders, firm)
+  }
+
+pub fn Assessment.new(table: TickTable, snapshot: Snapshot) -> Assessment {
+  claim result.table == table and identical(result.snapshot, snapshot)
+
+  Assessment {
+    table,
+    reports: by_firm(table, snapshot.orders),
+    order_count: snapshot.orders.size,
+    snapshot: proof_only(snapshot),
+  }
+}
+
+pub spec fn Assessment.lines_of(self, firm: Text) -> [Line] { lines_in(@reports, firm) }
+
 // Returns each firm's affected orders, in the snapshot's order. A firm with none is left out.
-pub fn by_firm(table: TickTable, snapshot: [Resting]) -> Map<Text, List<Line>> {
+fn by_firm(table: TickTable, snapshot: [Resting]) -> Map<Text, List<Line>> {
   claim every firm: Text { lines_in(result, firm) == lines_due(table, snapshot, firm) }
 
   var reports = Map<Text, List<Line>>()
@@ -84,7 +110,7 @@ pub fn by_firm(table: TickTable, snapshot: [Resting]) -> Map<Text, List<Line>> {
 
 spec fn lines_in(reports: Map<Text, List<Line>>, firm: Text) -> [Line] { reports.get(firm) else [] }
 
-spec fn lines_due(table: TickTable, snapshot: [Resting], firm: Text) -> [Line] {
+pub spec fn lines_due(table: TickTable, snapshot: [Resting], firm: Text) -> [Line] {
   snapshot.filter(resting => resting.firm == firm).filter_map(resting => {
     order = resting.order
     impact.action_for(table, order.side, order.price, resting.best)

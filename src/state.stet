@@ -5,7 +5,7 @@ import server/private_rows { Private }
 import server/saved_state { Tx }
 import server/store
 import ./grid { TickTable }
-import ./report { Line }
+import ./report { Assessment, Line }
 
 // An upload's effective date and revision. A date's uploads are numbered from 1, and the last one
 // supersedes the others.
@@ -18,14 +18,17 @@ pub data Upload { table: TickTable, uploaded_at: Moment, uploaded_by: Text }
 // requests wait while a row is read or written. Only access.stet can look inside a stored one.
 pub data ReportPart { lines: List<Line> }
 
-pub const lines_per_part = 1_000
+// A part's effective date, revision, firm and number. A report's parts are numbered from 0.
+pub type PartKey = (Date, Int, Text, Int)
 
+const lines_per_part = 1_000
+
+// Other modules can only change it by `add_upload`.
 pub type State {
-  pub uploads: store.Table<UploadKey, Upload> = store.Table(),
+  pub readonly uploads: store.Table<UploadKey, Upload> = store.Table(),
 
-  // By effective date, revision, firm and part. These are large and kept for good, so they're on
-  // disk.
-  pub reports: store.Table<(Date, Int, Text, Int), Private<ReportPart>, store.OnDisk> =
+  // These are large and kept for good, so they're on disk.
+  pub readonly reports: store.Table<(Date, Int, Text, Int), Private<ReportPart>, store.OnDisk> =
     store.Table(),
 }
 
@@ -33,8 +36,92 @@ pub State is store.Tables
 
 // The revision that counts for this effective date, or none if the date has no upload.
 pub fn State.latest_revision(self, date: Date) -> Int? {
-  (_, revision) = try @uploads.all().under(date).reversed().limit(1).keys().first()
+  claim @is_latest(date, result)
+
+  for row in @uploads.all().under(date).reversed() { return row.key().1 }
+  none
+}
+
+pub spec fn State.is_latest(self, date: Date, revision: Int?) -> Bool {
+  (revision is not some(latest) or @uploads.row((date, latest)) is not none) and every other: Int {
+    if @uploads.row((date, other)) is not none { revision is some(latest) and other <= latest }
+  }
+}
+
+// Saves a table and its reports as the date's next revision, which it returns.
+pub fn State.add_upload(
+  edit self,
+  date: Date,
+  assessment: Assessment,
+  uploaded_at: Moment,
+  uploaded_by: Str,
+) -> Int {
+  claim (old self).is_latest(date, result - 1) or (result == 1 and (old self).is_latest(date, none))
+  claim @is_latest(date, result)
+  claim @uploads.differs_only_at(old @uploads, (date, result))
+  claim @uploads.row((date, result)) is some(saved)
+    and saved.table == assessment.table
+    and saved.uploaded_at == uploaded_at
+    and saved.uploaded_by == uploaded_by
+
+  // Each firm's lines are saved under that revision and that firm, and no other report changes.
+  claim every key: PartKey {
+    lines = if upload_of(key) == (date, result) { assessment.lines_of(key.2) } else { [] }
+    adds_share(@reports, old @reports, key, lines)
+  }
+
+  revision = (@latest_revision(date) else 0) + 1
+  @uploads.insert((date, revision), Upload { table: assessment.table, uploaded_at, uploaded_by })
+  for firm, lines in assessment.reports {
+    invariant every key: PartKey {
+      is_done = upload_of(key) == (date, revision) and not _rest.has(key.2)
+      adds_share(@reports, old @reports, key, if is_done { assessment.lines_of(key.2) } else { [] })
+    }
+
+    add_parts(edit @reports, (date, revision), firm, lines)
+  }
+
   revision
+}
+
+type Reports = store.Table<PartKey, Private<ReportPart>, store.OnDisk>
+
+fn add_parts(edit reports: Reports, upload: UploadKey, firm: Text, lines: [Line]) {
+  claim every key: PartKey {
+    is_own = upload_of(key) == upload and key.2 == firm
+    adds_share(reports, old reports, key, if is_own { lines } else { [] })
+  }
+
+  (date, revision) = upload
+  for number in 0..lines.size.ceil_div(lines_per_part) {
+    invariant every key: PartKey {
+      is_done = upload_of(key) == upload and key.2 == firm and key.3 < number
+      adds_share(reports, old reports, key, if is_done { lines } else { [] })
+    }
+
+    part = ReportPart { lines: lines[number * lines_per_part..].first_items(lines_per_part) }
+    reports.insert((date, revision, firm, number), Private(firm, part))
+  }
+}
+
+spec fn upload_of(key: PartKey) -> UploadKey { (key.0, key.1) }
+
+// The row at `key` is new, and has that part's share of `lines`. If there's no such part, the row
+// is as it was.
+spec fn adds_share(reports: Reports, was: Reports, key: PartKey, lines: [Line]) -> Bool {
+  (_, _, firm, number) = key
+  start = number * lines_per_part
+  if not 0 <= start < lines.size { return identical(reports.row(key), was.row(key)) }
+
+  was.row(key) is none
+    and reports.row(key) is some(stored)
+    and stored.owner == firm
+    and lines_inside(stored) == lines[start..min(start + lines_per_part, lines.size)]
+}
+
+// Only proofs can call this, so it gives no route a way into a report.
+pub spec fn lines_inside(stored: Private<ReportPart>) -> [Line] {
+  stored.read(private_rows.read_as(stored.owner))?.lines else []
 }
 
 pub const database = saved_state.Database<State>.new()

@@ -4,12 +4,10 @@ import json { Json }
 import multipart
 import time { Date }
 import server/http { Created, Reply, Request, Response, Staff }
-import server/private_rows { Private }
 import server/verbs { Verbs }
 import ./firm_keys
-import ./grid { TickTable }
-import ./report
-import ./state { database, lines_per_part, ReportPart, Upload }
+import ./report { Assessment }
+import ./state { database }
 import ./upload_form
 
 pub fn add_routes(edit router: http.Router<Text>) {
@@ -17,13 +15,8 @@ pub fn add_routes(edit router: http.Router<Text>) {
   router.with(large, group => group.write("POST /tables", upload))
 }
 
-// What an upload's files come to.
-data Assessment { table: TickTable, orders: Int, reports: Map<Text, List<report.Line>> }
-
 fn assess(form: multipart.Form) -> Assessment {
-  table = upload_form.tick_table(form)
-  snapshot = upload_form.snapshot(form).orders
-  Assessment { table, orders: snapshot.size, reports: report.by_firm(table, snapshot) }
+  Assessment(upload_form.tick_table(form), upload_form.snapshot(form))
 }
 
 data Receipt is Json {
@@ -47,25 +40,18 @@ fn upload(caller: Staff<Text>, request: Request, form: multipart.Form) -> Respon
       fail error.with_field(error.bad_request("has passed", "date_passed"), "effective_date")
     }
 
-    revision = (state.latest_revision(effective_date) else 0) + 1
     uploader = tx.members.get(tx.user_id) else panic("staff are members")
-    saved = Upload { table: assessment.table, uploaded_at: tx.now, uploaded_by: uploader.name }
-    state.uploads.insert((effective_date, revision), saved)
+    revision = state.add_upload(effective_date, assessment, tx.now, uploader.name)
 
     var receipt = Receipt {
       effective_date,
       revision,
-      orders: assessment.orders,
+      orders: assessment.order_count,
       moved: 0,
       cancelled: 0,
     }
 
     for firm, lines in assessment.reports {
-      for number, chunk in lines.chunks(lines_per_part).list() {
-        part = Private(firm, ReportPart { lines: chunk })
-        state.reports.insert((effective_date, revision, firm, number), part)
-      }
-
       if not firm_keys.has_key(tx.members, firm) { receipt.firms_without_keys.push(firm) }
       receipt.moved += lines.count(line => line.action is :move(_))
       receipt.cancelled += lines.count(line => line.action is :cancel(_))
