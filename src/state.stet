@@ -4,6 +4,7 @@ import time { Date }
 import server/private_rows { Private }
 import server/saved_state { Tx }
 import server/store
+import ./accounts { staff_role }
 import ./grid { TickTable }
 import ./report { Assessment, Line }
 
@@ -134,19 +135,29 @@ pub State is saved_state.Stored {
     State { uploads, reports } = after
 
     uploads_fixed = uploads.all_old_rows(before.uploads, _ => false)
-    tx.guard_rule("an upload is never changed or removed", uploads_fixed)
+    kept_uploads_fixed = tx.keeps_rule("an upload is never changed or removed", uploads_fixed)
+    proved require kept_uploads_fixed
+
+    in_time = uploads.all_changes(before.uploads, ((date, _), _, _) => date >= time.date(tx.now))
+    kept_in_time = tx.keeps_rule("a date that's over gets no upload", in_time)
+    proved require kept_in_time
+
+    by_staff = uploads.all_changes(before.uploads, (_, _, _) => tx.role >= staff_role)
+    tx.guard_rule("only staff upload a table", by_staff)
 
     // An upload's reports are complete once it's saved, so a firm never fetches part of one.
     with_upload = reports.all_changes(before.reports, ((date, revision, _, _), _, _) => {
       uploads.has((date, revision)) and not before.uploads.has((date, revision))
     })
 
-    tx.guard_rule("a report is only written along with its upload", with_upload)
+    kept_with_upload = tx.keeps_rule("a report is only written along with its upload", with_upload)
+    proved require kept_with_upload
 
     true_owner = reports.all_changes(before.reports, ((_, _, firm, _), _, saved) => {
       saved is not some(row) or row.owner == firm
     })
 
-    tx.guard_rule("a report belongs to the firm in its key", true_owner)
+    kept_true_owner = tx.keeps_rule("a report belongs to the firm in its key", true_owner)
+    proved require kept_true_owner
   }
 }

@@ -18,11 +18,15 @@ fn add_report(edit state: State, revision: Int, firm: Str, owner: Str) {
 }
 
 // Whether the rules allow this edit to a State that has revision 1, with a report for Ann.
-fn is_allowed(make_edit: fn(edit State)) -> Bool {
+fn is_allowed(
+  make_edit: fn(edit State),
+  role: Int = staff_role,
+  now: Moment = Moment.epoch(),
+) -> Bool {
   var before = State {}
   add_upload(edit before, 1)
   add_report(edit before, 1, "ann", "ann")
-  var after = copy before, tx = saved_state.fake_tx("op", Moment.epoch())
+  var after = copy before, tx = saved_state.fake_tx("op", now, role)
   make_edit(edit after)
   saved_state.run_rules(before, after, edit tx)
   tx.broken_rule is none
@@ -32,6 +36,17 @@ test "an upload is never changed or removed" {
   expect is_allowed(state => add_upload(edit state, 2))
   expect not is_allowed(state => add_upload(edit state, 1, tick: 2))
   expect not is_allowed(state => state.uploads.remove((date, 1)))
+}
+
+test "only staff upload a table" {
+  role = each(0, 1, 2)
+  expect is_allowed(state => add_upload(edit state, 2), role) == (role > 0)
+}
+
+test "a date that's over gets no upload" {
+  midnight = time.parse("2027-04-02T00:00:00Z") else panic("that's a valid time")
+  expect is_allowed(state => add_upload(edit state, 2), now: midnight - 1ms)
+  expect not is_allowed(state => add_upload(edit state, 2), now: midnight)
 }
 
 test "a report is only written along with its upload" {
