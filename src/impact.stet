@@ -34,6 +34,8 @@ pub fn action_for(table: TickTable, side: Side, price: Price, best: BestPrices) 
     }
   }
 
+  claim if result is some(action) { follows_from(table, side, price, action) }
+
   // The harm: a firm never pays more or takes less than it asked, or trades for nothing.
   claim if result is some(:move(proposed)) {
     proposed > 0 and if side is :buy { proposed < price } else { proposed > price }
@@ -59,6 +61,20 @@ pub fn action_for(table: TickTable, side: Side, price: Price, best: BestPrices) 
   if is_clear { :move(proposed) } else { :cancel(:crosses_spread) }
 }
 
+// All that can be said of an action without the best prices, which aren't stored.
+pub spec fn follows_from(table: TickTable, side: Side, price: Price, action: Action) -> Bool {
+  can_move = any next: Amount {
+    is_next_on_grid(table, side, price, next) and is_within_tick(table, price, next)
+  }
+
+  not table.is_on_grid(price) and match action {
+    :move(proposed) =>
+      is_next_on_grid(table, side, price, proposed) and is_within_tick(table, price, proposed)
+    :cancel(:crosses_spread) => can_move
+    :cancel(:no_price_within_tick) => not can_move
+  }
+}
+
 // `next` is the first grid price below a buy's price, or above a sell's.
 spec fn is_next_on_grid(table: TickTable, side: Side, price: Price, next: Amount) -> Bool {
   table.is_on_grid(next) and match side {
@@ -77,7 +93,7 @@ spec fn is_within_tick(table: TickTable, price: Price, other: Amount) -> Bool {
 }
 
 // An order at this price would trade with the best one on the other side.
-spec fn crosses(side: Side, price: Amount, best: BestPrices) -> Bool {
+pub spec fn crosses(side: Side, price: Amount, best: BestPrices) -> Bool {
   match side {
     :buy => best.ask is some(ask) and price >= ask
     :sell => best.bid is some(bid) and price <= bid

@@ -64,6 +64,17 @@ pub fn Snapshot.add_order(edit self, take firm: Firm, take order: Order) -> Bool
 // An affected order, and what to do with it.
 pub data Line { order: Order, action: Action }
 
+pub spec fn Line.follows_from(self, table: TickTable) -> Bool {
+  opaque
+  impact.follows_from(table, @order.side, @order.price, @action)
+}
+
+// It doesn't move the order onto or across the other side of its own instrument's book.
+pub spec fn Line.stays_clear_in(self, books: Map<Text, BestPrices>) -> Bool {
+  books.get(@order.instrument) is some(best)
+    and (@action is not :move(proposed) or not impact.crosses(@order.side, proposed, best))
+}
+
 // A table, with the reports that follow from it and a snapshot. Keeping them in one value means
 // that a report can't be saved beside another table.
 pub type Assessment {
@@ -77,12 +88,19 @@ pub type Assessment {
     lines_in(@reports, firm) == lines_due(@table, @snapshot.orders, firm)
   }
 
+  // The harm: no line is wrong for this table, or for its own instrument's best prices.
+  claim every firm: Text {
+    every line in lines_in(@reports, firm) {
+      line.follows_from(@table) and line.stays_clear_in(@snapshot.books)
+    }
+  }
+
 pub fn Assessment.new(table: TickTable, snapshot: Snapshot) -> Assessment {
   claim result.table == table and identical(result.snapshot, snapshot)
 
   Assessment {
     table,
-    reports: by_firm(table, snapshot.orders),
+    reports: by_firm(table, snapshot),
     order_count: snapshot.orders.size,
     snapshot: proof_only(snapshot),
   }
@@ -91,13 +109,27 @@ pub fn Assessment.new(table: TickTable, snapshot: Snapshot) -> Assessment {
 pub spec fn Assessment.lines_of(self, firm: Text) -> [Line] { lines_in(@reports, firm) }
 
 // Returns each firm's affected orders, in the snapshot's order. A firm with none is left out.
-fn by_firm(table: TickTable, snapshot: [Resting]) -> Map<Text, List<Line>> {
-  claim every firm: Text { lines_in(result, firm) == lines_due(table, snapshot, firm) }
+fn by_firm(table: TickTable, snapshot: Snapshot) -> Map<Text, List<Line>> {
+  claim every firm: Text {
+    lines_in(result, firm) == lines_due(table, snapshot.orders, firm)
+  }
+
+  claim every firm: Text {
+    every line in lines_in(result, firm) {
+      line.follows_from(table) and line.stays_clear_in(snapshot.books)
+    }
+  }
 
   var reports = Map<Text, List<Line>>()
-  for done, resting in snapshot {
+  for done, resting in snapshot.orders {
     invariant every firm: Text {
-      lines_in(reports, firm) == lines_due(table, snapshot[..done], firm)
+      lines_in(reports, firm) == lines_due(table, snapshot.orders[..done], firm)
+    }
+
+    invariant every firm: Text {
+      every line in lines_in(reports, firm) {
+        line.follows_from(table) and line.stays_clear_in(snapshot.books)
+      }
     }
 
     Resting { firm, order, best } = resting

@@ -1,28 +1,32 @@
 import ./grid { Band }
 
-fn resting(firm: Firm, id: Label, price: Price, ask: Price? = none) -> Resting {
-  order = Order { id, instrument: "ABC", side: :buy, price }
-  Resting { firm, order, best: BestPrices { bid: none, ask } }
+fn buy(id: Label, instrument: Label, price: Price) -> Order {
+  Order { id, instrument, side: :buy, price }
 }
 
 test "each firm gets its own affected orders, in the snapshot's order" {
-  snapshot = [
-    resting("ann", "9", 2.5),
-    resting("bo", "1", 3.5, ask: 3),
-    resting("cy", "2", 4),
-    resting("ann", "3", 5),
-    resting("ann", "4", 1.5),
+  orders = [
+    ("ann", buy("9", "ABC", 2.5)),
+    ("bo", buy("1", "XYZ", 3.5)),
+    ("cy", buy("2", "ABC", 4)),
+    ("ann", buy("3", "ABC", 5)),
+    ("ann", buy("4", "ABC", 1.5)),
   ]
+
+  var snapshot = Snapshot()
+  expect snapshot.add_book("ABC", BestPrices { bid: none, ask: none })
+  expect snapshot.add_book("XYZ", BestPrices { bid: none, ask: 3 })
+  for (firm, order) in orders { expect snapshot.add_order(firm, order) }
 
   reports = by_firm(TickTable([Band { from: 0, to: none, tick: 1 }]), snapshot)
   expect reports == Map.of_pairs([
     (
       "ann",
       [
-        Line { order: snapshot[0].order, action: :move(2) },
-        Line { order: snapshot[4].order, action: :move(1) },
+        Line { order: orders[0].1, action: :move(2) },
+        Line { order: orders[4].1, action: :move(1) },
       ],
     ),
-    ("bo", [Line { order: snapshot[1].order, action: :cancel(:crosses_spread) }]),
+    ("bo", [Line { order: orders[1].1, action: :cancel(:crosses_spread) }]),
   ])
 }

@@ -71,6 +71,8 @@ pub fn State.add_upload(
     adds_share(@reports, old @reports, key, lines)
   }
 
+  claim if (old self).is_valid() { @is_valid() }
+
   revision = (@latest_revision(date) else 0) + 1
   @uploads.insert((date, revision), Upload { table: assessment.table, uploaded_at, uploaded_by })
   for firm, lines in assessment.reports {
@@ -125,6 +127,19 @@ pub spec fn lines_inside(stored: Private<ReportPart>) -> [Line] {
   stored.read(private_rows.read_as(stored.owner))?.lines else []
 }
 
+// Each stored line is under its own firm, and follows from the table that's stored beside it.
+pub spec fn State.is_valid(self) -> Bool {
+  every key: PartKey {
+    if @reports.row(key) is some(stored) {
+      stored.owner == key.2
+        and @uploads.row(upload_of(key)) is some(upload)
+        and every line in lines_inside(stored) { line.follows_from(upload.table) }
+    }
+  }
+}
+
+pub proof fn new_state_is_valid() { claim State {}.is_valid() }
+
 pub const database = saved_state.Database<State>.new()
 
 pub State is saved_state.Stored {
@@ -159,5 +174,10 @@ pub State is saved_state.Stored {
 
     kept_true_owner = tx.keeps_rule("a report belongs to the firm in its key", true_owner)
     proved require kept_true_owner
+
+    // This is only proved, since checking every line here would hold up other writers.
+    if not tx.skips_proof {
+      proved require if before.is_valid() { after.is_valid() }
+    }
   }
 }
