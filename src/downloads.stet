@@ -5,9 +5,9 @@ import time { Date }
 import server/http { Request, Response, SignedIn, Staff }
 import server/sheets
 import server/verbs { Verbs }
-import ./access
+import ./access { FirmViewer, Report }
 import ./grid { price_text }
-import ./state { database, ReportPart }
+import ./state { database, ReportPart, State }
 
 pub fn add_routes(edit router: http.Router<Text>) {
   router.with(http.Options { memory: 1 << 30, cpu: 10s, slow: :finish }, large => {
@@ -37,21 +37,20 @@ fn whole_report(caller: Staff<Text>, request: Request, date: Date, wanted: Wante
   })
 }
 
-// A firm only gets the latest revision, so that it can't act on a superseded one.
 fn own_report(caller: SignedIn<Text>, request: Request, date: Date) -> Response {
   viewer = access.firm_viewer(database.members(), caller)
-  database.read(request, state => {
-    revision = error.found(state.latest_revision(date))
-    var sheet = csv.Writer.for_programs(',')
-    sheet.write_row(columns)
-    for row in state.reports.all().under((date, revision, viewer.firm())) {
-      part = access.read_as_firm(viewer, row.value())
-        else panic("a report belongs to the firm in its key")
-      write_part(edit sheet, viewer.firm(), part)
-    }
+  database.read(request, state => firm_reply(state, viewer, date))
+}
 
-    sheets.download(file_name(date, revision), sheet)
-  })
+pub fn firm_reply(state: State, viewer: FirmViewer, date: Date) -> Response {
+  firm_sheet(viewer.firm(), date, error.found(access.own_report(state, viewer, date)))
+}
+
+fn firm_sheet(firm: Str, date: Date, report: Report) -> Response {
+  var sheet = csv.Writer.for_programs(',')
+  sheet.write_row(columns)
+  for part in report.parts { write_part(edit sheet, firm, part) }
+  sheets.download(file_name(date, report.revision), sheet)
 }
 
 fn file_name(date: Date, revision: Int) -> Text { "tick-report-{date}-r{revision}.csv" }

@@ -16,6 +16,7 @@ import ./access
 import ./accounts
 import ./downloads
 import ./firm_keys
+import ./guarantees
 import ./history
 import ./state { database }
 import ./tables

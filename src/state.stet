@@ -22,7 +22,7 @@ pub data ReportPart { lines: List<Line> }
 // A part's effective date, revision, firm and number. A report's parts are numbered from 0.
 pub type PartKey = (Date, Int, Text, Int)
 
-const lines_per_part = 1_000
+pub const lines_per_part = 1_000
 
 // Other modules can only change it by `add_upload`.
 pub type State {

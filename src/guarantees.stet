@@ -1,0 +1,49 @@
+// What a firm can count on, from an upload to its own request. Nothing calls this code, which is
+// only here to be proved.
+import time { Date }
+import ./access { FirmViewer }
+import ./report { lines_due, Assessment, Line }
+import ./state { lines_per_part, ReportPart, State }
+
+// After an upload, a firm's report for that date is the new revision, and has just the lines that
+// follow from the new table and the firm's own orders.
+pub fn firm_gets_its_due(
+  edit state: State,
+  viewer: FirmViewer,
+  date: Date,
+  assessment: Assessment,
+  uploaded_at: Moment,
+  uploaded_by: Str,
+) -> ProofOnly<Bool> fails nothing {
+  proved require state.is_valid()
+  claim result
+
+  spec was = state
+  revision = state.add_upload(date, assessment, uploaded_at, uploaded_by)
+  fetched = access.own_report(state, viewer, date) else return proof_only(false)
+  spec due = lines_due(assessment.table, assessment.snapshot.orders, viewer.firm())
+  prove fetched.revision == revision
+  prove due == assessment.lines_of(viewer.firm())
+  prove every number: Int {
+    was.reports.row((date, revision, viewer.firm(), number)) is none
+  }
+
+  prove are_shares_of(fetched.parts, due)
+  prove fetched.parts.size * lines_per_part >= due.size
+  proof shares_join_up(fetched.parts, due)
+  proof_only(fetched.revision == revision and fetched.parts.flat_map(part => part.lines) == due)
+}
+
+spec fn are_shares_of(parts: [ReportPart], lines: [Line]) -> Bool {
+  every number, part in parts {
+    start = number * lines_per_part
+    start < lines.size and part.lines == lines[start..min(start + lines_per_part, lines.size)]
+  }
+}
+
+proof fn shares_join_up(parts: [ReportPart], lines: [Line]) {
+  require are_shares_of(parts, lines)
+  claim parts.flat_map(part => part.lines) == lines[..min(parts.size * lines_per_part, lines.size)]
+
+  if parts.size > 0 { shares_join_up(parts[..parts.size - 1], lines) }
+}
