@@ -5,7 +5,7 @@ import time { Date }
 import server/http { MaybeStaff, Request }
 import server/verbs { Verbs }
 import ./grid { price_text, Band }
-import ./state { database }
+import ./state { database, Uploads }
 
 pub fn add_routes(edit router: http.Router<Text>) {
   router.with(
@@ -15,7 +15,7 @@ pub fn add_routes(edit router: http.Router<Text>) {
 }
 
 // Prices are sent as text, since many JSON readers round a long number.
-data BandView { from: Text, to: Text?, tick: Text }
+pub data BandView { from: Text, to: Text?, tick: Text }
 BandView is Json { writes_null = true }
 
 fn band_view(band: Band) -> BandView {
@@ -26,7 +26,7 @@ fn band_view(band: Band) -> BandView {
   }
 }
 
-data TableView is Json {
+pub data TableView is Json {
   effective_date: Date,
   revision: Int,
   is_superseded: Bool,
@@ -35,27 +35,30 @@ data TableView is Json {
   bands: List<BandView>,
 }
 
-data History { tables: List<TableView>, next: Text? }
+pub data History { tables: List<TableView>, next: Text? }
 History is Json { writes_null = true }
 
-type PageSize = Int where 1 <= it <= 100
-data Wanted is http.Query { from: Text = "", limit: PageSize = 20 }
+pub type PageSize = Int where 1 <= it <= 100
+pub data Wanted is http.Query { from: Text = "", limit: PageSize = 20 }
 
 fn list(viewer: MaybeStaff<Text>, request: Request, wanted: Wanted) -> History {
   is_staff = viewer.staff is not none
-  database.read(request, state => {
-    newest_first = state.uploads.all().reversed()
-    page = newest_first.page(wanted.from, wanted.limit, ((effective_date, revision), upload) => {
-      some(TableView {
-        effective_date,
-        revision,
-        is_superseded: state.latest_revision(effective_date) != some(revision),
-        uploaded_at: upload.uploaded_at,
-        uploaded_by: if is_staff { upload.uploaded_by } else { none },
-        bands: upload.table.bands.map(band => band_view(band)),
-      })
-    })
+  database.read(request, state => reply(state.uploads, is_staff, wanted))
+}
 
-    History { tables: page.items, next: page.next }
+// This is only given the uploads, so that it can't depend on a report.
+pub fn reply(uploads: Uploads, is_staff: Bool, wanted: Wanted) -> History {
+  newest_first = uploads.all().reversed()
+  page = newest_first.page(wanted.from, wanted.limit, ((effective_date, revision), upload) => {
+    some(TableView {
+      effective_date,
+      revision,
+      is_superseded: uploads.has((effective_date, revision + 1)),
+      uploaded_at: upload.uploaded_at,
+      uploaded_by: if is_staff { upload.uploaded_by } else { none },
+      bands: upload.table.bands.map(band => band_view(band)),
+    })
   })
+
+  History { tables: page.items, next: page.next }
 }

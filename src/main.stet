@@ -18,6 +18,7 @@ import ./downloads
 import ./firm_keys
 import ./guarantees
 import ./history
+import ./privacy
 import ./state { database }
 import ./tables
 

@@ -15,6 +15,8 @@ pub type UploadKey = (Date, Int)
 // `uploaded_by` is a name and not an id, since the history outlasts the account.
 pub data Upload { table: TickTable, uploaded_at: Moment, uploaded_by: Text }
 
+pub type Uploads = store.Table<UploadKey, Upload>
+
 // Some of one firm's affected orders in one upload. A report is saved in parts, since other
 // requests wait while a row is read or written. Only access.stet can look inside a stored one.
 pub data ReportPart { lines: List<Line> }

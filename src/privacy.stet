@@ -1,0 +1,74 @@
+// Proves that a firm's replies don't depend on other firms' orders. It takes two servers that have
+// been sent different orders for the others. Their states look alike to the firm at first, and
+// after each upload, and states that look alike give it the same replies. Nothing calls this code.
+import error
+import time { Date }
+import server/http { Response }
+import ./access { FirmViewer }
+import ./downloads
+import ./history { History }
+import ./report { Assessment, Resting }
+import ./state { lines_inside, PartKey, State }
+
+// They have the same uploads, and the same reports for this firm. The others' may be anything.
+spec fn look_alike(one: State, other: State, firm: Text) -> Bool {
+  identical(one.uploads, other.uploads) and every key: PartKey {
+    if key.2 == firm {
+      one.reports.row(key).map(stored => lines_inside(stored))
+        == other.reports.row(key).map(stored => lines_inside(stored))
+    }
+  }
+}
+
+pub proof fn they_start_alike(start: State, firm: Text) { claim look_alike(start, start, firm) }
+
+// The firm's orders, with their instruments' best prices.
+spec fn own_orders(assessment: Assessment, firm: Text) -> [Resting] {
+  assessment.snapshot.orders.filter(resting => resting.firm == firm)
+}
+
+pub fn upload_leaves_them_alike(
+  edit one: State,
+  edit other: State,
+  firm: Text,
+  date: Date,
+  sent_to_one: Assessment,
+  sent_to_other: Assessment,
+  uploaded_at: Moment,
+  uploaded_by: Str,
+) fails nothing {
+  proved require look_alike(one, other, firm)
+  proved require sent_to_one.table == sent_to_other.table
+  proved require own_orders(sent_to_one, firm) == own_orders(sent_to_other, firm)
+  claim look_alike(one, other, firm)
+
+  _ = one.add_upload(date, sent_to_one, uploaded_at, uploaded_by)
+  _ = other.add_upload(date, sent_to_other, uploaded_at, uploaded_by)
+}
+
+// Each route that takes a firm's key. Add a case for a new one.
+pub type Get = report(Date) | tables(history.Wanted)
+
+// A Response has its status and headers.
+type Outcome = sheet(Response) | listed(History) | refused(error.Error)
+
+fn outcome_of(state: State, viewer: FirmViewer, get: Get) -> Outcome {
+  match get {
+    :report(date) =>
+      :sheet(downloads.firm_reply(state, viewer, date) catch e { return :refused(e) })
+    :tables(wanted) => :listed(history.reply(state.uploads, false, wanted))
+  }
+}
+
+pub fn alike_states_reply_alike(
+  one: State,
+  other: State,
+  viewer: FirmViewer,
+  get: Get,
+) -> ProofOnly<Bool> fails nothing {
+  proved require look_alike(one, other, viewer.firm())
+  claim result
+
+  (first, second) = (outcome_of(one, viewer, get), outcome_of(other, viewer, get))
+  proof_only(identical(first, second))
+}
