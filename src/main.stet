@@ -26,6 +26,19 @@ import ./tables
 claim never uses private_rows.read_as except [access.read_as_staff, access.firm_viewer]
 
 fn add_routes(edit router: http.Router<Text>) {
+  // A route is for staff alone unless it's listed here. privacy.stet covers the two that firms
+  // call.
+  claim before http.Router.adds(_, route, _) {
+    match route.text {
+      "POST /login" | "GET /healthz" => true
+      "GET /tables" => route.entry is :maybe_staff
+      "GET /reports/:date" | "POST /logout" | "PUT /password" => route.entry is :credential
+      // Its `HasRole` asks for staff, which `entry` doesn't show.
+      "POST /firms/:firm/keys" => route.entry is :credential
+      else => route.entry is :staff
+    }
+  }
+
   accounts.add_routes(edit router)
   tables.add_routes(edit router)
   history.add_routes(edit router)
