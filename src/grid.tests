@@ -1,5 +1,11 @@
 fn band(from: Bound, to: Bound?, tick: Price = 1) -> Band { Band { from, to, tick } }
 
+test "a price is written exactly, so one on the grid is still on it when it's read" (
+  price: Amount,
+) {
+  expect Amount.read(price_text(price)) == some(price)
+}
+
 test "contiguous, ascending bands make a table, with or without an upper end" {
   bands = [band(0, 1), band(1, 5), band(5, each(some(9), none))]
   expect TickTable(bands).bands == bands

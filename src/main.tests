@@ -435,6 +435,18 @@ test "each firm fetches just its own orders, even after a power failure" with sc
   })
 }
 
+test "an order's id comes back as it was sent, and can't add a row or a cell to a sheet"
+    with scenarios {
+  with_server(() => {
+    admin = log_in("admin")
+    cells = [`"say ""no"""`, "\"1,ABC,buy,1,move,2,\r\nann,2\"", "=1+1", "'007", "1e5"]
+    orders = orders_file(cells.map(id => "{id},ann,ABC,buy,10.12").join("\n"))
+    expect upload(admin, Sent { orders }).int_at("orders") == cells.size
+    expect firm_system(admin, "ann").get("/reports/2027-04-01").body
+      == sheet_of(cells.map(id => "ann,{id},ABC,buy,10.12,move,10.1,"))
+  })
+}
+
 test "a later upload for a date replaces a firm's report, and other dates keep theirs"
     with scenarios {
   with_server(() => {
