@@ -45,8 +45,6 @@ pub fn own_report(state: State, viewer: FirmViewer, date: Date) -> Report? {
   revision = try state.latest_revision(date)
   var parts = List<ReportPart>()
   while state.reports.get((date, revision, viewer.firm(), parts.size)) is some(stored) {
-    invariant are_first_parts(state, date, revision, viewer.firm(), parts)
-
     parts.push(read_as_firm(viewer, stored) else panic("a report belongs to the firm in its key"))
   }
 

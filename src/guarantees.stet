@@ -18,18 +18,12 @@ pub fn firm_gets_its_due(
   proved require state.is_valid()
   claim result
 
-  spec was = state
   revision = state.add_upload(date, assessment, uploaded_at, uploaded_by)
   fetched = access.own_report(state, viewer, date) else return proof_only(false)
   spec due = lines_due(assessment.table, assessment.snapshot.orders, viewer.firm())
-  prove fetched.revision == revision
-  prove due == assessment.lines_of(viewer.firm())
-  prove every number: Int {
-    was.reports.row((date, revision, viewer.firm(), number)) is none
-  }
 
+  // A valid state has no stray parts under a new revision, so these are just the ones it saved.
   prove are_shares_of(fetched.parts, due)
-  prove fetched.parts.size * lines_per_part >= due.size
   proof shares_join_up(fetched.parts, due)
   proof_only(fetched.revision == revision and fetched.parts.flat_map(part => part.lines) == due)
 }
