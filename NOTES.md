@@ -14,7 +14,7 @@
 3. My buy is never moved to or above the best ask, nor my sell to or below the best bid.
 4. My order is only cancelled if the next grid price on its side breaks rule 2 or 3, or there is none.
 5. A table whose bands aren't contiguous and ascending is never stored, and the refusal names its first gap or overlap.
-6. No other firm sees my orders, and only operations staff upload a table.
+6. No other firm sees my orders, or can tell from its sheet or the history what they are, and only operations staff upload a table.
 7. An upload is saved whole or not at all, and is never changed or lost afterward.
 
 ## Other rules
@@ -22,6 +22,8 @@
 - A last band's `to` isn't on the grid.
 - Best prices are taken as uploaded, and aren't compared with the orders. They may be locked or crossed, as in an auction. An order that's on the grid is left alone even then.
 - One bad row refuses the whole upload. So does an order whose instrument has no row of best prices, an instrument with two such rows, or an order id that a firm has twice in one instrument.
+- A column, a file or an effective date that's given twice refuses the upload too.
+- An upload's date and session are judged when it's saved, so one that's still arriving at midnight, or when its session ends, is refused.
 - Column names may be in any order and case, and other columns are ignored. Spaces around cells are dropped, and blank rows are skipped.
 - Firm codes, instruments and order ids are compared exactly, case included. A firm's code has 1 to 64 letters, digits, hyphens or underscores, and the other two have 1 to 200 bytes.
 - Firms aren't registered. A firm with no affected orders gets a sheet with just its header, and a date with no upload gets 404. An upload's receipt lists the affected firms that have no key, which is how a misspelled code shows.
@@ -30,4 +32,5 @@
 - The staff's sheet has a byte-order mark, and a ' before any cell that a spreadsheet would run or alter. A firm's sheet has neither.
 - An upload that repeats an `idempotency-key` isn't saved again, and gets 409 `already_done`.
 - A key is shown once, and works until it's revoked, even if whoever issued it is removed. Ten minutes after logging in, issuing one needs the `password` too.
+- Logging out ends only that session.
 - Admins come from the settings `ADMIN_NAME` and `ADMIN_PASSWORD`, and can't be removed. Only staff see who uploaded a table.

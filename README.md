@@ -29,7 +29,7 @@ The last two print:
 A cancellation's reason is `crosses_spread` or `no_price_within_tick`.
 
 ## An upload
-It's a multipart form of up to 32 MiB, with an `effective_date` and three UTF-8 CSV files. Prices have up to 8 decimal places, and go up to 10,000,000,000.
+It's a multipart form of up to 32 MiB, with an `effective_date` and three UTF-8 CSV files of up to 100 columns. A larger form gets 413. Prices have up to 8 decimal places, and go up to 10,000,000,000.
 
 | File | Columns | Most rows |
 |-|-|-|
@@ -55,13 +55,31 @@ Staff send their session's token as a bearer token, and firms send a key.
 | `GET /healthz` | anyone | Says whether it's up |
 
 ## How it's checked
-**Proved,** for every table and snapshot once their files have been read:
+The proofs begin once an upload's cells have been read as prices, names and sides. They're about the calls that finish, and take the store and the sign-in library on trust.
+
+**Proved of every table and snapshot:**
 - A firm's report has exactly its orders that are off the new grid, in the snapshot's order.
-- A proposed price is the next one on the grid, down for a buy and up for a sell, and is within one tick of the original. A proposed buy is below the best ask, and a proposed sell is above the best bid.
+- A proposed price is the next one on the grid, down for a buy and up for a sell, and is within one tick of the original. A proposed buy is below the best ask of its own instrument, and a proposed sell is above that instrument's best bid.
 - An order is only cancelled if that next price is missing, is over a tick away or would cross, and the reason given is true.
 - A table is accepted exactly when it has bands and they're contiguous and ascending. Otherwise the fault that's found is the first, with the exact prices of a gap or an overlap.
-- A stored report can only be opened for staff, or for a key of the firm that owns it. That takes sign-in on trust.
 
-**Checked on every change:** an upload is never changed or removed, and its reports are only written along with it, each under its own firm.
+**Proved of saving and fetching:**
+- An upload saves its table as the date's next revision, with those reports beside it, and changes no other upload or report.
+- The report that a firm then gets for that date is the new revision, with just those lines, in order (src/guarantees.stet). This stops before the lines are written as CSV, and doesn't cover the staff's sheet.
+- A firm's sheet, with its status and headers, its 404 and the history that it's shown are the same whatever other firms' orders are (src/privacy.stet). That compares uploads that were accepted at the same moment, so a firm can still see that there's no new revision when another's bad row got one refused. It says nothing of how long a reply takes, and stops at the two functions that the routes call.
 
-**Only tested:** reading the files, matching each order with its best prices, wording a refusal, saving the reports and writing the sheets, signing in and who may call each route, and uploads that race or are cut off by a crash. test/largest.py, which needs Python 3, also runs the largest upload through the built server and compares its sheets with a plain model. That upload takes a little over a second, and runs within 1 GB of memory.
+**Proved of every route,** including any that's added later:
+- An upload is never changed or removed, or saved for a date that's over in UTC. Its reports are only written along with it, each under its own firm. These are also checked on every change.
+- Each stored line is off the grid of the table that's stored beside it, and its new price or its reason for cancelling is right for that table. Best prices aren't stored, so the spread is only covered by the proofs above. Rows that were saved before this was proved aren't checked again.
+- A stored report can only be opened for staff, or for a key of the firm that owns it.
+- A route asks for staff, unless it's one of the seven that src/main.stet lists. Who may call those is only tested, as is what takes an admin.
+
+**Checked on every change:** only staff upload a table.
+
+**Only tested:**
+- Reading the form and its files, including each limit, one over it, and files that aren't UTF-8.
+- Wording a refusal, the receipt, the history's contents, and writing the sheets. Generated uploads go through the whole server and are compared with a plain model (src/plain_model.tests).
+- That the routes pass the right date and caller to the proved functions. A test plays the same scene with and without other firms' orders, and compares every reply that a firm gets.
+- Logging in and out, keys, and uploads that race, arrive across midnight or are cut off by a crash.
+
+Two scripts, which need Python 3, run the built server. test/limits.py tries the limits on rows, firms and bytes. test/largest.py compares the largest upload's sheets with a plain model. That upload takes under two seconds, and runs within 1 GB of memory.
