@@ -362,6 +362,25 @@ test "an order's id can't run as a formula in the staff's sheet" with scenarios 
   })
 }
 
+test "the staff's sheet marks a code that looks like a date, and a price too long to show"
+    with scenarios {
+  with_server(() => {
+    admin = log_in("admin")
+    sent = Sent {
+      table: "from,to,tick\n0,,0.00000005",
+      orders: orders_file("MAR12,OCT1,DEC27,buy,12345.12345678\n7,ann,ABC,sell,12.12345678"),
+      best_prices: "instrument,best_bid,best_ask\nDEC27,,\nABC,,",
+    }
+
+    expect upload(admin, sent).status() == 201
+    expect admin.get("/tables/2027-04-01/report").body
+      == "\u{feff}" + sheet([
+        `"'OCT1","'MAR12","'DEC27","buy","'12345.12345678","move","'12345.12345675",""`,
+        "ann,7,ABC,sell,12.12345678,move,12.1234568,",
+      ])
+  })
+}
+
 test "the bid and the ask are each read from their own column" with scenarios {
   with_server(() => {
     admin = log_in("admin")
