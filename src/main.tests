@@ -1,4 +1,5 @@
 // These tests run the real server on a simulated network, disk and clock. It starts on 2027-03-01.
+import csv
 import json
 import multipart
 import tasks
@@ -9,6 +10,7 @@ import server/scenarios {
   Reply, TestClient, anonymous, as_user, checkpoint, kill, power_loss, start, wait,
 }
 import server/two_worlds
+import ./grid
 import ./plain_model { Member, PlainUpload }
 
 fn with_server(scene: fn()) {
@@ -378,6 +380,43 @@ test "the staff's sheet marks a code that looks like a date, and a price too lon
         `"'OCT1","'MAR12","'DEC27","buy","'12345.12345678","move","'12345.12345675",""`,
         "ann,7,ABC,sell,12.12345678,move,12.1234568,",
       ])
+  })
+}
+
+type CodePiece = letter | month | digit | zero | hyphen | exponent
+type Code = List<CodePiece> where 1 <= it.size <= 15
+
+fn code_text(code: Code) -> Text {
+  code.map(piece => ["x", "Mar", "1", "0", "-", "E"][Int(piece)]).join("")
+}
+
+// A spreadsheet shows a cell as it is if it's marked, is only words, or is a short, plain number.
+fn is_shown_intact(cell: Str) -> Bool {
+  is_words = not cell.starts_with("-") and cell.bytes.all(c => c.is_letter() or c is '_' | '-')
+  if is_words or cell.starts_with("'") { return true }
+  number = grid.Amount.read(cell) else return false
+  cell.size <= 11 and cell == grid.price_text(number)
+}
+
+test "a spreadsheet alters no cell of the staff's sheet, which is otherwise the firm's" (
+  codes: [Code; 3],
+  price: grid.Price,
+  tick: grid.Price,
+) with scenarios {
+  [id, firm, instrument] = codes.map(code => code_text(code)) else panic("there are three")
+  with_server(() => {
+    admin = log_in("admin")
+    sent = Sent {
+      table: "from,to,tick\n0,,{tick}",
+      orders: orders_file("{id},{firm},{instrument},sell,{price}"),
+      best_prices: "instrument,best_bid,best_ask\n{instrument},,",
+    }
+
+    expect upload(admin, sent).status() == 201
+    rows = csv.rows(admin.get("/tables/2027-04-01/report").body, ',')
+    expect rows.all(row => row.all(cell => is_shown_intact(cell)))
+    expect rows.map(row => row.map(cell => csv.unescape_formula(cell)))
+      == csv.rows(firm_system(admin, firm).get("/reports/2027-04-01").body, ',')
   })
 }
 
