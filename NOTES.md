@@ -29,7 +29,7 @@
 - Firms aren't registered. A firm with no affected orders gets a sheet with just its header, and a date with no upload gets 404. An upload's receipt lists the affected firms that have no key, which is how a misspelled code shows.
 - A report can still be fetched after its effective date. Its file name has the date and the revision.
 - An upload can't be withdrawn. For one with the wrong date, upload the table that should apply then, with no orders.
-- The staff's sheet has a byte-order mark, and a ' before any cell that a spreadsheet would run or alter. A firm's sheet has neither.
+- The staff's sheet has a byte-order mark, and a ' before any cell that a spreadsheet would run or alter. So a code with a digit gets one, unless it's a short whole number, and if any price is over 11 characters, the sheet's prices are marked in the same way. A firm's sheet has no marks of either kind.
 - An upload that repeats an `idempotency-key` isn't saved again, and gets 409 `already_done`.
 - A key is shown once, and works until it's revoked, even if whoever issued it is removed. Ten minutes after logging in, issuing one needs the `password` too.
 - Logging out ends only that session.

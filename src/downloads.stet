@@ -7,6 +7,7 @@ import server/sheets
 import server/verbs { Verbs }
 import ./access { FirmViewer, Report }
 import ./grid { price_text }
+import ./report { Line }
 import ./state { database, ReportPart, State }
 
 pub fn add_routes(edit router: http.Router<Text>) {
@@ -25,8 +26,13 @@ fn whole_report(caller: Staff<Text>, request: Request, date: Date, wanted: Wante
     revision = wanted.revision else error.found(state.latest_revision(date))
     if not state.uploads.has((date, revision)) { fail error.not_found() }
 
-    // Staff open this in a spreadsheet, which mustn't run an order's id as a formula.
-    var sheet = csv.Writer.for_people(',', [:words, :words, :words])
+    var has_long_price = false
+    for row in state.reports.all().under((date, revision)) {
+      has_long_price = access.read_as_staff(caller, row.value()).lines.any(line => is_long(line))
+      if has_long_price { break }
+    }
+
+    var sheet = spreadsheet(has_long_price)
     sheet.write_row(columns)
     for row in state.reports.all().under((date, revision)) {
       stored = row.value()
@@ -35,6 +41,21 @@ fn whole_report(caller: Staff<Text>, request: Request, date: Date, wanted: Wante
 
     sheets.download(file_name(date, revision), sheet)
   })
+}
+
+// A spreadsheet shows and saves only this many characters of a number.
+const longest_shown_number = 11
+
+fn is_long(line: Line) -> Bool {
+  price_text(line.order.price).size > longest_shown_number
+    or (line.action is :move(proposed) and price_text(proposed).size > longest_shown_number)
+}
+
+// A spreadsheet mustn't take a code for a formula or a date, or round a price off the grid. Prices
+// are otherwise left as numbers, so that staff can sort and add them.
+fn spreadsheet(has_long_price: Bool) -> csv.Writer {
+  price: csv.ColumnFormat = if has_long_price { :codes } else { :general }
+  csv.Writer.for_people(',', [:codes, :codes, :codes, :general, price, :general, price])
 }
 
 fn own_report(caller: SignedIn<Text>, request: Request, date: Date) -> Response {

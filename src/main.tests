@@ -332,6 +332,15 @@ fn sheet(rows: [Str]) -> Text {
   text
 }
 
+// The staff's sheet of rows whose ids, such as n1, have a letter and a digit, and so are marked.
+fn marked_sheet(rows: [Text]) -> Text {
+  "\u{feff}" + sheet_of(rows.map(row => {
+    (firm, rest) = row.cut(',')
+    cells = "{firm},'{rest else panic("a row has several cells")}"
+    "\"{cells.replace(",", `","`)}\""
+  }))
+}
+
 const ann_rows: [Str] = [
   "ann,ann-1,ABC,buy,10.12,move,10.1,", "ann,ann-3,XYZ,buy,200.7,cancel,,crosses_spread",
 ]
@@ -348,7 +357,7 @@ test "staff download every firm's affected orders, of any revision" with scenari
     expect upload(admin, Sent { orders: orders_file("") }).status() == 201
 
     first = admin.get("/tables/2027-04-01/report?revision=1")
-    expect first.body == "\u{feff}" + sheet(ann_rows + bo_rows)
+    expect first.body == marked_sheet((ann_rows + bo_rows).map(row => "{row}"))
     expect first.header("content-disposition").contains("tick-report-2027-04-01-r1.csv")
     expect admin.get("/tables/2027-04-01/report").body == "\u{feff}" + sheet([])
     expect admin.get("/tables/2027-04-01/report?revision=3").status() == 404
@@ -378,8 +387,14 @@ test "the staff's sheet marks a code that looks like a date, and a price too lon
     expect admin.get("/tables/2027-04-01/report").body
       == "\u{feff}" + sheet([
         `"'OCT1","'MAR12","'DEC27","buy","'12345.12345678","move","'12345.12345675",""`,
-        "ann,7,ABC,sell,12.12345678,move,12.1234568,",
+        `"ann","7","ABC","sell","'12.12345678","move","'12.1234568",""`,
       ])
+
+    // With no price of over 11 characters, they all stay numbers.
+    orders = orders_file("7,ann,ABC,sell,12.12345678")
+    expect upload(admin, Sent { ..sent, orders }).status() == 201
+    expect admin.get("/tables/2027-04-01/report").body
+      == "\u{feff}" + sheet(["ann,7,ABC,sell,12.12345678,move,12.1234568,"])
   })
 }
 
@@ -657,7 +672,7 @@ fn numbered(number: Int) -> Sent { Sent { orders: orders_file("n{number},ann,ABC
 
 fn has_report(staff: TestClient, revision: Int, number: Int) -> Bool {
   report = staff.get("/tables/2027-04-01/report?revision={revision}")
-  report.body == "\u{feff}" + sheet(["ann,n{number},ABC,buy,10.12,move,10.1,"])
+  report.body == marked_sheet(["ann,n{number},ABC,buy,10.12,move,10.1,"])
 }
 
 test "uploads at the same time each get their own revision and report" with scenarios {
@@ -845,7 +860,7 @@ test "the history and every sheet agree with a plain model" (steps: PlainSteps) 
         expect history.int_at("tables.{position}.revision") == at + 1
         expect history.json_at("tables.{position}.bands") == plain.bands_json()
         expect admin.get("/tables/{date}/report?revision={at + 1}").body
-          == "\u{feff}" + sheet_of(all_rows(plain))
+          == marked_sheet(all_rows(plain))
         position += 1
       }
     }

@@ -89,7 +89,8 @@ def main():
             server.kill()
             server.wait()
             server = start()
-            assert fetch(f"/tables/{date}/report", admin) == expected
+            marked = [[f"'{code}" for code in row[:3]] + row[3:] for row in expected]
+            assert fetch(f"/tables/{date}/report", admin) == marked
             assert fetch(f"/reports/{date}", key) == [row for row in expected if row[0] == "F0"]
 
         history = json.loads(call("/tables", key))["tables"]
