@@ -326,6 +326,21 @@ test "a column, a file or a date that's given twice is refused, since either cou
   })
 }
 
+test "orders that are sent both as a file and as text are refused" with scenarios {
+  with_server(() => {
+    sent = Sent {}
+    reply = post_form(log_in("admin"), [
+      :field("effective_date", sent.effective_date),
+      :file("table", "table.csv", "text/csv", sent.table),
+      :file("orders", "orders.csv", "text/csv", sent.orders),
+      :field("orders", orders_file("cy-2,cy,ABC,buy,10.12")),
+      :file("best_prices", "best_prices.csv", "text/csv", sent.best_prices),
+    ])
+
+    expect refusal(reply) == "orders: it was sent more than once"
+  })
+}
+
 fn sheet(rows: [Str]) -> Text {
   var text = "firm,order_id,instrument,side,price,action,new_price,reason\r\n"
   for row in rows { text.add("{row}\r\n") }
