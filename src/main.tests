@@ -341,6 +341,29 @@ test "orders that are sent both as a file and as text are refused" with scenario
   })
 }
 
+test "every part of the form is refused if it's repeated, in either way and at either end"
+    with scenarios {
+  with_server(() => {
+    (admin, sent) = (log_in("admin"), Sent {})
+    parts: List<multipart.Part> = [
+      :field("effective_date", sent.effective_date),
+      :file("table", "table.csv", "text/csv", sent.table),
+      :file("orders", "orders.csv", "text/csv", sent.orders),
+      :file("best_prices", "best_prices.csv", "text/csv", sent.best_prices),
+    ]
+
+    for name in ["effective_date", "table", "orders", "best_prices"] {
+      repeats: List<multipart.Part> = [:field(name, "more"), :file(name, "more.csv", "", "more")]
+      for repeat in repeats {
+        expect refusal(post_form(admin, [repeat] + parts)) == "{name}: it was sent more than once"
+        expect refusal(post_form(admin, parts + [repeat])) == "{name}: it was sent more than once"
+      }
+    }
+
+    expect post_form(admin, parts).int_at("revision") == 1
+  })
+}
+
 fn sheet(rows: [Str]) -> Text {
   var text = "firm,order_id,instrument,side,price,action,new_price,reason\r\n"
   for row in rows { text.add("{row}\r\n") }
