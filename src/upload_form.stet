@@ -14,6 +14,7 @@ const max_firms = 5_000  // Each has a row to save, and other writers wait for t
 const max_columns = 100
 
 pub fn effective_date(form: multipart.Form) -> Date {
+  refuse_repeat(form, "effective_date")
   text = error.check_field("effective_date", form.fields.get("effective_date"), "is required")
   error.check_field("effective_date", Date.parse(text), "must be a date, such as 2027-03-01")
 }
@@ -97,6 +98,7 @@ fn read_rows<Row: csv.Csv + Owned>(
   max_rows: Int,
   visit: fn(Row, Int) fails error.Error,
 ) {
+  refuse_repeat(form, field)
   file = form.file(field) else fail refusal(field, "is required, as a file")
   text = file.content.utf8() else fail refusal(field, "must be UTF-8 text")
 
@@ -121,6 +123,13 @@ fn read_rows<Row: csv.Csv + Owned>(
       csv.RecordError(problem) => fail error.with_field(problem.error(), "{field}.{problem.column}")
       error.Error(problem) => fail problem
     }
+  }
+}
+
+// The library refuses two files or two text fields with one name, but not one of each.
+fn refuse_repeat(form: multipart.Form, field: Str) {
+  if form.fields.get(field) is not none and form.file(field) is not none {
+    fail refusal(field, "it was sent more than once")
   }
 }
 
