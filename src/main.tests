@@ -205,6 +205,19 @@ test "a table that isn't contiguous and ascending is refused, and isn't stored" 
   })
 }
 
+test "an overlap is named even if the two bands aren't neighbors" with scenarios {
+  with_server(() => {
+    admin = log_in("admin")
+    for (rows, message) in [
+      ("0,10,1\n10,,5\n0,10,1\n10,,5", "from 0.00000000 to 10.00000000, between lines 2 and 4"),
+      ("0,5,1\n5,9,1\n2,7,1", "from 2.00000000 to 5.00000000, between lines 2 and 4"),
+    ] {
+      reply = upload(admin, Sent { table: "from,to,tick\n{rows}" })
+      expect refusal(reply) == "table: overlap {message}" and reply.text_at("error") == "overlap"
+    }
+  })
+}
+
 fn orders_file(rows: Str) -> Text { "order_id,firm,instrument,side,price\n{rows}" }
 
 test "a snapshot with a bad order is refused whole" with scenarios {
