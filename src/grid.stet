@@ -51,6 +51,11 @@ pub fn TickTable.new(take bands: List<Band>) -> TickTable fails Fault {
   claim if succeeds { result.bands == old bands }
   claim if fails fault { is_first_fault(old bands, fault) }
 
+  // The harm: staff are never told only that a band is out of order, when it overlaps another.
+  claim if fails fault {
+    fault is not :out_of_order(at) or overlaps_none(old bands, at, at)
+  }
+
   if bands.is_empty() { fail Fault.no_bands }
   for at, band in bands {
     if at > 0 and fault_between(bands[at - 1], band, at) is some(fault) { fail fault }
@@ -110,6 +115,13 @@ spec fn is_first_fault(bands: [Band], fault: Fault) -> Bool {
             == (from <= price and (to is not some(end) or price < end))
         }
     }
+  }
+}
+
+// The band at `at` shares no price with any of the first `count` bands.
+spec fn overlaps_none(bands: [Band], at: Size, count: Size) -> Bool {
+  count <= at < bands.size and every earlier in 0..count {
+    every price: Amount { not (bands[earlier].holds(price) and bands[at].holds(price)) }
   }
 }
 
