@@ -19,6 +19,7 @@
 
 ## Other rules
 - "One tick" is the tick of the band that holds the order's price, or of the nearest band if it's outside the table. A move of exactly one tick is allowed.
+- Bands are judged in the order that they're listed, and the first that's out of place is named. If it's empty, or is wholly below all those before it, the refusal says that, and names no gap or overlap.
 - A last band's `to` isn't on the grid.
 - Best prices are taken as uploaded, and aren't compared with the orders. They may be locked or crossed, as in an auction. An order that's on the grid is left alone even then.
 - One bad row refuses the whole upload. So does an order whose instrument has no row of best prices, an instrument with two such rows, or an order id that a firm has twice in one instrument.

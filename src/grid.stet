@@ -21,12 +21,12 @@ pub type TickTable { pub readonly bands: List<Band> }
 pub TickTable is store.Row
 
 // Why a list of bands isn't a table. `at` is a band's position, and a fault between two bands is at
-// the second.
+// the second. An overlap is with the band at `earlier`, the first one that it shares a price with.
 pub type Fault =
   | no_bands
   | empty_band(at: Size)
   | gap(at: Size, from: Amount, to: Amount)
-  | overlap(at: Size, from: Amount, to: Amount?)
+  | overlap(at: Size, earlier: Size, from: Amount, to: Amount?)
   | out_of_order(at: Size)
 
 // The band ends above its start, and starts just where the one before it ends.
@@ -58,24 +58,32 @@ pub fn TickTable.new(take bands: List<Band>) -> TickTable fails Fault {
 
   if bands.is_empty() { fail Fault.no_bands }
   for at, band in bands {
-    if at > 0 and fault_between(bands[at - 1], band, at) is some(fault) { fail fault }
+    if at > 0 and fault_at(bands, at) is some(fault) { fail fault }
     if band.to is some(to) and to <= band.from { fail Fault.empty_band(at) }
   }
 
   TickTable { bands }
 }
 
-fn fault_between(earlier: Band, later: Band, at: Size) -> Fault? {
-  if earlier.to is some(end) {
-    if later.from == end { return none }
-    if later.from > end { return :gap(at, end, later.from) }
+// Returns none if the band starts just where the one before it ends.
+fn fault_at(bands: [Band], at: Size) -> Fault? {
+  require 0 < at < bands.size
+
+  band = bands[at]
+  if bands[at - 1].to is some(end) {
+    if band.from == end { return none }
+    if band.from > end { return :gap(at, end, band.from) }
   }
 
-  if later.to is some(end) and end <= later.from { return :empty_band(at) }
+  if band.to is some(end) and end <= band.from { return :empty_band(at) }
 
-  from = max(earlier.from, later.from)
-  to = lower_end(earlier.to, later.to)
-  if to is some(end) and end <= from { :out_of_order(at) } else { :overlap(at, from, to) }
+  for earlier in 0..at {
+    from = max(bands[earlier].from, band.from)
+    to = lower_end(bands[earlier].to, band.to)
+    if to is not some(end) or from < end { return :overlap(at, earlier, from, to) }
+  }
+
+  :out_of_order(at)
 }
 
 fn lower_end(first: Bound?, second: Bound?) -> Amount? {
@@ -106,12 +114,13 @@ spec fn is_first_fault(bands: [Band], fault: Fault) -> Bool {
         and end == from
         and bands[at].from == to
     }
-    :overlap(at, from, to) => {
+    :overlap(at, earlier, from, to) => {
       is_first_misplaced(bands, at)
-        and at > 0
+        and earlier < at
+        and overlaps_none(bands, at, earlier)
         and (to is not some(top) or from < top)
         and every price: Price {
-          (bands[at - 1].holds(price) and bands[at].holds(price))
+          (bands[earlier].holds(price) and bands[at].holds(price))
             == (from <= price and (to is not some(end) or price < end))
         }
     }

@@ -13,11 +13,11 @@ test "contiguous, ascending bands make a table, with or without an upper end" {
 
 test "a gap or an overlap is named by its prices" {
   expect TickTable([band(0, 1), band(1.00000001, 2)]) fails :gap(1, 1, 1.00000001)
-  expect TickTable([band(0, 2), band(1, 3)]) fails :overlap(1, 1, some(2))
-  expect TickTable([band(0, 9), band(1, 3)]) fails :overlap(1, 1, some(3))
-  expect TickTable([band(0, none), band(1, 3)]) fails :overlap(1, 1, some(3))
-  expect TickTable([band(0, none), band(1, none)]) fails :overlap(1, 1, none)
-  expect TickTable([band(1, 2), band(1, 2)]) fails :overlap(1, 1, some(2))
+  expect TickTable([band(0, 2), band(1, 3)]) fails :overlap(1, 0, 1, some(2))
+  expect TickTable([band(0, 9), band(1, 3)]) fails :overlap(1, 0, 1, some(3))
+  expect TickTable([band(0, none), band(1, 3)]) fails :overlap(1, 0, 1, some(3))
+  expect TickTable([band(0, none), band(1, none)]) fails :overlap(1, 0, 1, none)
+  expect TickTable([band(1, 2), band(1, 2)]) fails :overlap(1, 0, 1, some(2))
 }
 
 test "bands that don't ascend are refused" {
@@ -30,7 +30,7 @@ test "bands that don't ascend are refused" {
 
 test "of several faults, the first is named" {
   expect TickTable([band(0, 1), band(1, 2), band(3, 5), band(4, 6)]) fails :gap(2, 2, 3)
-  expect TickTable([band(0, 2), band(1, 3), band(4, 5)]) fails :overlap(1, 1, some(2))
+  expect TickTable([band(0, 2), band(1, 3), band(4, 5)]) fails :overlap(1, 0, 1, some(2))
 }
 
 // 0.25, 0.5, 0.75, 1, 1.4, 1.8, 2, 3 and 4. The second band isn't a whole number of ticks wide.

@@ -40,10 +40,10 @@ fn table_refusal(fault: grid.Fault, lines: [Int]) -> error.Error {
       ("not_ascending", "the band on line {lines[at]} is below the one on line {lines[at - 1]}")
     :gap(at, from, to) =>
       ("gap", "gap from {from} to {to}, between lines {lines[at - 1]} and {lines[at]}")
-    :overlap(at, from, some(to)) =>
-      ("overlap", "overlap from {from} to {to}, between lines {lines[at - 1]} and {lines[at]}")
-    :overlap(at, from, none) =>
-      ("overlap", "overlap from {from} up, between lines {lines[at - 1]} and {lines[at]}")
+    :overlap(at, earlier, from, some(to)) =>
+      ("overlap", "overlap from {from} to {to}, between lines {lines[earlier]} and {lines[at]}")
+    :overlap(at, earlier, from, none) =>
+      ("overlap", "overlap from {from} up, between lines {lines[earlier]} and {lines[at]}")
   }
 
   error.with_field(error.bad_request(reason, code), "table")
