@@ -149,6 +149,21 @@ test "a table is read as a spreadsheet saves it" with scenarios {
   })
 }
 
+test "blank rows and spaces around cells don't get an upload refused" with scenarios {
+  with_server(() => {
+    admin = log_in("admin")
+    for table in [
+      "from,to,tick\n0,,1\n  \n",
+      "from,to,tick\n,\n0,,1\n",
+      ",,\nfrom,to,tick\n0,,1\n",
+      "from, to, tick, note\n0, , 1, \"low, and all\"\n",
+      "from,to,tick, , \n0,,1, , \n",
+    ] {
+      expect upload(admin, Sent { table }).status() == 201
+    }
+  })
+}
+
 test "a malformed table is refused, with where and why" with scenarios {
   with_server(() => {
     admin = log_in("admin")
