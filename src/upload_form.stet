@@ -103,8 +103,8 @@ fn read_rows<Row: csv.Csv + Owned>(
   text = file.content.utf8() else fail refusal(field, "must be UTF-8 text")
 
   {
-    var reader = csv.named_reader(text, ',', max_cells: max_columns), row_count = 0
-    reader.rename_columns(name => name.trim().lower_ascii())
+    tidy = tidied(text)
+    var reader = csv.named_reader(tidy, ','), row_count = 0
 
     // Without this, a file with the wrong columns and no rows would pass for an empty one.
     for column in csv.column_names<Row>() {
@@ -112,7 +112,6 @@ fn read_rows<Row: csv.Csv + Owned>(
     }
 
     while reader.next() {
-      if reader.row.all(cell => cell.is_blank()) { continue }
       row_count += 1
       if row_count > max_rows { fail refusal(field, "has over {max_rows} rows") }
       visit(reader.decode<Row>(csv.RecordOptions { trim_cells: true }), reader.line)
@@ -124,6 +123,29 @@ fn read_rows<Row: csv.Csv + Owned>(
       error.Error(problem) => fail problem
     }
   }
+}
+
+// Rewrites a file as the strict CSV that a named reader takes: with no blank rows, no spaces around
+// quotes, and plain column names. Each row stays on its line, so that a refusal can point to it.
+fn tidied(text: Str) -> Text {
+  repaired = csv.repair(text, ',', csv.Leniency { trim_around_quotes: true })
+  var reader = csv.reader(repaired, ','), tidy = "", line = 1
+  reader.max_cells = max_columns
+  while reader.next() {
+    if reader.row.all(cell => cell.is_blank()) { continue }
+
+    start = tidy.size
+    tidy.add("\n".repeat(reader.line - line))
+    if start == 0 {
+      csv.add_exact_row(edit tidy, reader.row.map(name => name.trim().lower_ascii()), ',')
+    } else {
+      csv.add_exact_row(edit tidy, reader.row, ',')
+    }
+
+    line += tidy[start..].count("\n")
+  }
+
+  tidy
 }
 
 // The library refuses two files or two text fields with one name, but not one of each.
