@@ -1,6 +1,10 @@
 # Notes
 
 ## Open questions for the owner
+- **How should an admin lose access?** Today they can't. One who leaves, or whose password is stolen, can go on reading every firm's orders and uploading tables. A new `ADMIN_NAME` adds a second admin, who can't remove the first, and a new `ADMIN_PASSWORD` changes nothing. The alternative is that the admin whom the settings name replaces any other.
+- **Should removing staff end the keys that they issued?** Taken as no, so that firms' systems keep working. But someone who kept a copy of a key can read that firm's orders until it's revoked. Each listed key has its `creator`.
+- **Should a snapshot be checked for being complete?** It isn't. A file that was cut short, or has only its header, is accepted and replaces the date's reports, so a firm's sheet can be wrongly empty. Only the receipt's counts show it. The alternative is to send a count of orders with the upload.
+- **Should best prices be checked against the orders?** They aren't. If the ask is blank or out of date, a buy can be moved onto a sell that's in the same snapshot, though only if the two already crossed. The alternative is to refuse such an upload.
 - **Where does a band's grid start?** Ticks are counted from the band's `from`. That's the same as "a multiple of the tick" whenever `from` is one. If it isn't, the two differ: from 0.015 by 0.01 gives 0.025, and not 0.02.
 - **May an order skip a grid price to stay clear of the spread?** No. It goes to the next grid price, or is cancelled, even where a finer band next door has another price within one of its own ticks.
 - **What about an order that has no grid price within one tick,** such as a buy below the whole table? The spec only cancels for crossing, but no proposal could meet its rules, so it's cancelled too, with a reason of its own.
@@ -23,7 +27,7 @@
 - A last band's `to` isn't on the grid.
 - Best prices are taken as uploaded, and aren't compared with the orders. They may be locked or crossed, as in an auction. An order that's on the grid is left alone even then.
 - One bad row refuses the whole upload. So does an order whose instrument has no row of best prices, an instrument with two such rows, or an order id that a firm has twice in one instrument.
-- A column, a file or an effective date that's given twice refuses the upload too.
+- A column, a file or an effective date that's given twice refuses the upload too. Parts of the form with other names are ignored.
 - An upload's date and session are judged when it's saved, so one that's still arriving at midnight, or when its session ends, is refused.
 - Column names may be in any order and case, and other columns are ignored. Spaces around cells are dropped, and blank rows are skipped.
 - Firm codes, instruments and order ids are compared exactly, case included. A firm's code has 1 to 64 letters, digits, hyphens or underscores, and the other two have 1 to 200 bytes.
@@ -31,7 +35,8 @@
 - A report can still be fetched after its effective date. Its file name has the date and the revision.
 - An upload can't be withdrawn. For one with the wrong date, upload the table that should apply then, with no orders.
 - The staff's sheet has a byte-order mark, and a ' before any cell that a spreadsheet would run or alter. So a code with a digit gets one, unless it's a short whole number, and if any price is over 11 characters, the sheet's prices are marked in the same way. A firm's sheet has no marks of either kind.
-- An upload that repeats an `idempotency-key` isn't saved again, and gets 409 `already_done`.
+- An upload that repeats an `idempotency-key` isn't saved, and gets 409 `already_done`, even if its date or its files differ.
 - A key is shown once, and works until it's revoked, even if whoever issued it is removed. Ten minutes after logging in, issuing one needs the `password` too.
+- A page of the history may have fewer tables than its `limit`, if they're large. Only a `next` of null ends it.
 - Logging out ends only that session.
-- Admins come from the settings `ADMIN_NAME` and `ADMIN_PASSWORD`, and can't be removed. Only staff see who uploaded a table.
+- Admins come from the settings `ADMIN_NAME` and `ADMIN_PASSWORD`, which are only used the first time that the name is seen. They can't be removed. Only staff see who uploaded a table.

@@ -59,9 +59,9 @@ The proofs begin once an upload's cells have been read as prices, names and side
 
 **Proved of every table and snapshot:**
 - A firm's report has exactly its orders that are off the new grid, in the snapshot's order.
-- A proposed price is the next one on the grid, down for a buy and up for a sell, and is within one tick of the original. A proposed buy is below the best ask of its own instrument, and a proposed sell is above that instrument's best bid.
+- A proposed price is the next one on the grid, down for a buy and up for a sell, and is within one tick of the original. A proposed buy is below the best ask that was uploaded for its own instrument, and a proposed sell is above the best bid.
 - An order is only cancelled if that next price is missing, is over a tick away or would cross, and the reason given is true.
-- A table is accepted exactly when it has bands and they're contiguous and ascending. Otherwise the fault that's found is the first, with the exact prices of a gap or an overlap.
+- A table is accepted exactly when it has bands and they're contiguous and ascending. Otherwise the fault that's found is at the first band that's out of place. A gap has its exact prices, and so does an overlap, which is with the first band that shares a price with that one.
 
 **Proved of saving and fetching:**
 - An upload saves its table as the date's next revision, with those reports beside it, and changes no other upload or report.
@@ -78,8 +78,8 @@ The proofs begin once an upload's cells have been read as prices, names and side
 
 **Only tested:**
 - Reading the form and its files, including each limit, one over it, and files that aren't UTF-8.
-- Wording a refusal, the receipt, the history's contents, and writing the sheets. Generated uploads go through the whole server and are compared with a plain model (src/plain_model.tests).
+- Wording a refusal, the receipt, the history's contents, and writing the sheets, including the marks that keep a spreadsheet from altering a cell. Generated uploads go through the whole server and are compared with a plain model (src/plain_model.tests).
 - That the routes pass the right date and caller to the proved functions. A test plays the same scene with and without other firms' orders, and compares every reply that a firm gets.
 - Logging in and out, keys, and uploads that race, arrive across midnight or are cut off by a crash.
 
-Two scripts, which need Python 3, run the built server. test/limits.py tries the limits on rows, firms and bytes. test/largest.py compares the largest upload's sheets with a plain model. That upload takes under two seconds, and runs within 1 GB of memory.
+Two scripts, which need Python 3, run the built server. test/limits.py tries the limits on rows, firms and bytes. test/largest.py compares the largest upload's sheets with a plain model. That upload takes under two seconds, and runs within 1 GB of memory. A sheet is built whole in memory, so in 1 GB about eight of the largest can be fetched at once, and more may get 503 or 507.
