@@ -4,13 +4,6 @@
 - **How should an admin lose access?** Today they can't. One who leaves, or whose password is stolen, can go on reading every firm's orders and uploading tables. A new `ADMIN_NAME` adds a second admin, who can't remove the first, and a new `ADMIN_PASSWORD` changes nothing. The alternative is that the admin whom the settings name replaces any other.
 - **Should removing staff end the keys that they issued?** Taken as no, so that firms' systems keep working. But someone who kept a copy of a key can read that firm's orders until it's revoked. Each listed key has its `creator`.
 - **Should a snapshot be checked for being complete?** It isn't. A file that was cut short, or has only its header, is accepted and replaces the date's reports, so a firm's sheet can be wrongly empty. Only the receipt's counts show it. The alternative is to send a count of orders with the upload.
-- **Should best prices be checked against the orders?** They aren't. If the ask is blank or out of date, a buy can be moved onto a sell that's in the same snapshot, though only if the two already crossed. The alternative is to refuse such an upload.
-- **Where does a band's grid start?** Ticks are counted from the band's `from`. That's the same as "a multiple of the tick" whenever `from` is one. If it isn't, the two differ: from 0.015 by 0.01 gives 0.025, and not 0.02.
-- **May an order skip a grid price to stay clear of the spread?** No. It goes to the next grid price, or is cancelled, even where a finer band next door has another price within one of its own ticks.
-- **What about an order that has no grid price within one tick,** such as a buy below the whole table? The spec only cancels for crossing, but no proposal could meet its rules, so it's cancelled too, with a reason of its own.
-- **Can a price be zero or negative?** Taken as no. A buy is cancelled sooner than moved to zero.
-- **Is there one table for the whole venue?** Taken as yes: an upload's table applies to every instrument in its snapshot.
-- **When does a date begin?** The spec gives no time zone or hour. An upload is refused once its effective date is over in UTC, so past tables can't be loaded.
 
 ## Rules that must always hold
 1. My order is reported exactly when its price is off the new grid.
@@ -22,10 +15,15 @@
 7. An upload is saved whole or not at all, and is never changed or lost afterward.
 
 ## Other rules
+- An order goes to the next grid price on its side, or is cancelled. It never skips one to stay clear of the spread, even where a finer band next door has another price within one of its own ticks.
+- An order that has no grid price within one tick, such as a buy below the whole table, is cancelled with a reason of its own.
+- Prices are positive, so a buy is cancelled sooner than moved to zero.
+- An upload's table applies to every instrument in its snapshot.
+- Dates are in UTC. An upload is refused once its effective date is over, so past tables can't be loaded.
 - "One tick" is the tick of the band that holds the order's price, or of the nearest band if it's outside the table. A move of exactly one tick is allowed.
 - Bands are judged in the order that they're listed, and the first that's out of place is named. If it's empty, or is wholly below all those before it, the refusal says that, and names no gap or overlap.
 - A last band's `to` isn't on the grid.
-- Best prices are taken as uploaded, and aren't compared with the orders. They may be locked or crossed, as in an auction. An order that's on the grid is left alone even then.
+- Best prices are taken as uploaded, and aren't compared with the orders. They may be locked or crossed, as in an auction. An order that's on the grid is left alone even then. If the ask is blank or out of date, a buy can be moved onto a sell in the same snapshot that it already crossed.
 - One bad row refuses the whole upload. So does an order whose instrument has no row of best prices, an instrument with two such rows, or an order id that a firm has twice in one instrument.
 - A column, a file or an effective date that's given twice refuses the upload too. Parts of the form with other names are ignored.
 - An upload's date and session are judged when it's saved, so one that's still arriving at midnight, or when its session ends, is refused.

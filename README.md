@@ -37,6 +37,8 @@ It's a multipart form of up to 32 MiB, with an `effective_date` and three UTF-8 
 | `orders` | `order_id`, `firm`, `instrument`, `side` (`buy` or `sell`), `price` | 500,000, of 5,000 firms |
 | `best_prices` | `instrument`, `best_bid`, `best_ask`. An empty side of the book is blank | 100,000 |
 
+Ticks are counted from a band's `from`, and not from zero. So a band from 0.015 by 0.01 has the prices 0.015, 0.025, 0.035 and so on, and 0.02 is off its grid.
+
 A refusal is a 400 that says where and why, as in `table: gap from 1.00000000 to 1.50000000, between lines 2 and 3`. To correct a table or refresh its snapshot, upload again for the same date. That makes a new revision, and the old ones stay in the history.
 
 ## Routes
