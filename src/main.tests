@@ -17,10 +17,11 @@ fn with_server(scene: fn()) {
   scenarios.run(main, settings: ["ADMIN_NAME=admin", "ADMIN_PASSWORD=admin long password"], scene)
 }
 
-fn log_in(name: Str) -> TestClient {
-  reply = anonymous().post("/login", "name={name}&password={name}+long+password", :form)
-  as_user(name).with_login(reply)
+fn try_log_in(name: Str) -> Reply {
+  anonymous().post("/login", "name={name}&password={name}+long+password", :form)
 }
+
+fn log_in(name: Str) -> TestClient { as_user(name).with_login(try_log_in(name)) }
 
 // An upload's form. A test changes the parts that it's about.
 data Sent {
@@ -679,6 +680,33 @@ test "an admin adds and removes staff, whose uploads and keys outlast them" with
 
     // The last admin can't lock everyone out.
     expect admin.delete("/staff/{admin.get("/staff").text_at("staff.0.id")}").status() == 403
+  })
+}
+
+fn restart_with_admin(name: Str) {
+  start(["ADMIN_NAME={name}", "ADMIN_PASSWORD={name} long password"])
+}
+
+test "a later admin removes an earlier one, whom a restart doesn't bring back" with scenarios {
+  with_server(() => {
+    admin = log_in("admin")
+    expect upload(admin).status() == 201
+    restart_with_admin("ann")
+    ann = log_in("ann")
+    staff = admin.get("/staff")
+    (admin_id, ann_id) = (staff.text_at("staff.0.id"), staff.text_at("staff.1.id"))
+
+    expect admin.delete("/staff/{ann_id}").status() == 403
+    expect ann.delete("/staff/{ann_id}").status() == 403
+    expect ann.delete("/staff/{admin_id}").status() == 204
+    expect admin.get("/tables/2027-04-01/report").status() == 401
+    expect try_log_in("admin").status() == 401
+    expect ann.get("/tables").text_at("tables.0.uploaded_by") == "admin"
+
+    name = each("admin", "ADMIN")
+    restart_with_admin(name)
+    expect try_log_in(name).status() == 401 and ann.get("/staff").int_at("staff.size") == 1
+    expect add_staff(ann, "olga").status() == 201
   })
 }
 
