@@ -7,7 +7,7 @@ import time
 import server/access_test { Customer }
 import server/request_search
 import server/scenarios {
-  Reply, TestClient, anonymous, as_user, checkpoint, kill, power_loss, start, wait,
+  Reply, TestClient, anonymous, as_user, checkpoint, kill, move_clock, power_loss, start, wait,
 }
 import server/two_worlds
 import ./grid
@@ -707,6 +707,105 @@ test "a later admin removes an earlier one, whom a restart doesn't bring back" w
     restart_with_admin(name)
     expect try_log_in(name).status() == 401 and ann.get("/staff").int_at("staff.size") == 1
     expect add_staff(ann, "olga").status() == 201
+  })
+}
+
+// A test's own record of someone who has been added.
+data Person { name: Text, id: Text, client: TestClient, is_admin: Bool, is_removed: Bool = false }
+
+fn logged_in(name: Str, is_admin: Bool) -> Person {
+  login = try_log_in(name)
+  Person { name, id: login.text_at("id"), client: as_user(name).with_login(login), is_admin }
+}
+
+// A Pick chooses among everyone so far, including those who have been removed.
+type Pick = Int where 0 <= it <= 11
+
+type StaffStep =
+  | new_admin(sets_clock_back: Bool)
+  | restart_as(Pick)
+  | add(by: Pick)
+  | remove(by: Pick, whom: Pick)
+
+type StaffSteps = List<StaffStep> where it.size <= 12
+
+test "people have access from when they're added until an admin with the right removes them" (
+  steps: StaffSteps,
+) with scenarios {
+  set_time_limit(5m)
+  with_server(() => {
+    var people: List<Person> = [logged_in("admin", true)]
+    for step in [:new_admin(false)] + steps {
+      name = "p{99 - people.size}"  // so that the names aren't in the order of joining
+      match step {
+        :new_admin(sets_clock_back) => {
+          if sets_clock_back { move_clock(-24h) }
+          restart_with_admin(name)
+          people.push(logged_in(name, true))
+        }
+        :restart_as(pick) => {
+          admins = people.filter(person => person.is_admin)
+          restart_with_admin(admins[pick % admins.size].name)
+        }
+        :add(by) => {
+          caller = people[by % people.size]
+          status = add_staff(caller.client, name).status()
+          expect status == if caller.is_removed { 401 } else if caller.is_admin { 201 } else { 403 }
+          if status == 201 { people.push(logged_in(name, false)) }
+        }
+        :remove(by, whom) => try_removal(edit people, by % people.size, whom % people.size)
+      }
+
+      for person in people {
+        expect person.client.get("/staff").status() == if person.is_removed { 401 } else { 200 }
+      }
+    }
+
+    // Drawn removals are seldom allowed, so every pair is tried too.
+    for by in 0..people.size {
+      for whom in reverse 0..people.size { try_removal(edit people, by, whom) }
+    }
+
+    for person in people {
+      expect try_log_in(person.name).status() == if person.is_removed { 401 } else { 200 }
+    }
+  })
+}
+
+// `people` is in the order that they were added.
+fn try_removal(edit people: List<Person>, by: Int, whom: Int) {
+  (caller, target) = (people[by], people[whom])
+  status = caller.client.delete("/staff/{target.id}").status()
+  expect status
+    == if caller.is_removed {
+      401
+    } else if not caller.is_admin {
+      403
+    } else if target.is_removed {
+      404
+    } else if target.is_admin and whom >= by {
+      403
+    } else {
+      204
+    }
+
+  if status == 204 { people[whom].is_removed = true }
+  expect people.any(person => person.is_admin and not person.is_removed)
+}
+
+test "when every admin removes every admin at once, the latest is left" with scenarios {
+  set_time_limit(5m)
+  with_server(() => {
+    admins = ["admin", "ann", "bo"].map(name => {
+      restart_with_admin(name)
+      logged_in(name, true)
+    })
+
+    _ = simulate(only: [], () => tasks.map_index(9, i => {
+      admins[i / 3].client.delete("/staff/{admins[i % 3].id}")
+    }))
+
+    expect admins.map(admin => admin.client.get("/staff").status()) == [401, 401, 200]
   })
 }
 
