@@ -1,7 +1,6 @@
 # Notes
 
 ## Open questions for the owner
-- **How should an admin lose access?** Today they can't. One who leaves, or whose password is stolen, can go on reading every firm's orders and uploading tables. A new `ADMIN_NAME` adds a second admin, who can't remove the first, and a new `ADMIN_PASSWORD` changes nothing. The alternative is that the admin whom the settings name replaces any other.
 - **Should removing staff end the keys that they issued?** Taken as no, so that firms' systems keep working. But someone who kept a copy of a key can read that firm's orders until it's revoked. Each listed key has its `creator`.
 - **Should a snapshot be checked for being complete?** It isn't. A file that was cut short, or has only its header, is accepted and replaces the date's reports, so a firm's sheet can be wrongly empty. Only the receipt's counts show it. The alternative is to send a count of orders with the upload.
 
@@ -13,6 +12,7 @@
 5. A table whose bands aren't contiguous and ascending is never stored, and the refusal names its first gap or overlap.
 6. No other firm sees my orders, or can tell from its sheet or the history what they are, and only operations staff upload a table.
 7. An upload is saved whole or not at all, and is never changed or lost afterward.
+8. Once someone is removed, neither their password nor any of their sessions works, and no removal leaves us without an admin.
 
 ## Other rules
 - An order goes to the next grid price on its side, or is cancelled. It never skips one to stay clear of the spread, even where a finer band next door has another price within one of its own ticks.
@@ -37,4 +37,6 @@
 - A key is shown once, and works until it's revoked, even if whoever issued it is removed. Ten minutes after logging in, issuing one needs the `password` too.
 - A page of the history may have fewer tables than its `limit`, if they're large. Only a `next` of null ends it.
 - Logging out ends only that session.
-- Admins come from the settings `ADMIN_NAME` and `ADMIN_PASSWORD`, which are only used the first time that the name is seen. They can't be removed. Only staff see who uploaded a table.
+- Admins come from the settings `ADMIN_NAME` and `ADMIN_PASSWORD`, which are only used the first time that the name is seen, whatever its case. So a restart doesn't change an admin's password or bring back one who was removed, and it removes nobody.
+- An admin can remove any admin who was added before them. Removing themselves or a later one gets 403. Admins from before that order was recorded come first, in the order of the clock when each was added.
+- Only staff see who uploaded a table.

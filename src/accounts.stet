@@ -23,6 +23,16 @@ pub fn add_routes(edit router: http.Router<Text>) {
   })
 }
 
+pub fn add_admin_from_settings() {
+  members.add_admin_from_env_with(
+    "ADMIN_NAME",
+    "ADMIN_PASSWORD",
+    database,
+    admin_role,
+    (draft, admin) => { draft.state.added_admins.push(admin.id) },
+  )
+}
+
 // server/members limits the rate of logins itself.
 fn log_in(_: Anyone<NoLimit>, request: Request) -> Response {
   members.log_in_by_name(request, database)
@@ -66,8 +76,32 @@ fn add_staff(caller: Staff<Text>, request: Request, new: NewStaff) -> Response {
 
 fn remove_staff(caller: Staff<Text>, request: Request, id: Str) -> Response {
   require_admin(caller)
-  database.write(request, caller, (_, tx) => {
-    members.remove_account(edit tx, id, members.as_staff(caller), database)
+  database.write(request, caller, (state, tx) => {
+    admins = admins_in_order(tx.members.list().items, state.added_admins)
+
+    // `as_staff` only covers lower roles, so it refuses any other admin with 403.
+    permission = if comes_before(admins, id, tx.user_id) {
+      members.allowed_by_app()
+    } else {
+      members.as_staff(caller)
+    }
+
+    members.remove_account(edit tx, id, permission, database)
     http.empty(204)
   })
+}
+
+// The admins' ids, earliest first. Any that aren't in `added` are from before it was kept.
+fn admins_in_order(staff: [members.Member], added: [Text]) -> List<Text> {
+  unrecorded = staff.filter(member => member.role >= admin_role and not added.has(member.id))
+  unrecorded.map(member => member.id) + added
+}
+
+fn comes_before(admins: [Text], id: Str, other: Str) -> Bool {
+  // Whoever removes an admin is another admin, and the two can't remove each other.
+  claim if result {
+    id != other and admins.has(other) and not comes_before(admins, other, id)
+  }
+
+  admins[..admins.find(other) else return false].has(id)
 }

@@ -25,6 +25,9 @@ import ./tables
 // Only access.stet can open a stored report.
 claim never uses private_rows.read_as except [access.read_as_staff, access.firm_viewer]
 
+// Nothing else can override the rule that staff only act on lower roles.
+claim never uses members.allowed_by_app except [accounts.remove_staff]
+
 fn add_routes(edit router: http.Router<Text>) {
   // A route is for staff alone unless it's listed here. privacy.stet covers the two that firms
   // call.
@@ -60,7 +63,7 @@ fn main() {
   // Check the settings first, since opening the data may upgrade it, and that can't be undone.
   http_config.validate(host)
   with saved_state.Store = saved_state_disk.open(database) {
-    members.add_admin_from_env("ADMIN_NAME", "ADMIN_PASSWORD", database, accounts.admin_role)
+    accounts.add_admin_from_settings()
     cores.each(config.core_count(port), _ => {
       http.serve(
         host,

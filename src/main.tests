@@ -710,6 +710,49 @@ test "a later admin removes an earlier one, whom a restart doesn't bring back" w
   })
 }
 
+// `admins` is in the order that they were added.
+fn expect_only_later_removes_earlier(admins: [Person]) {
+  for at in 1..admins.size {
+    expect admins[at - 1].client.delete("/staff/{admins[at].id}").status() == 403
+    expect admins[at].client.delete("/staff/{admins[at - 1].id}").status() == 204
+  }
+}
+
+test "an admin is still the later one if the clock was set back first" with scenarios {
+  with_server(() => {
+    admin = logged_in("admin", true)
+    move_clock(-24h)
+    restart_with_admin("ann")
+    expect_only_later_removes_earlier([admin, logged_in("ann", true)])
+  })
+}
+
+// Adds an admin as builds did before they recorded the order, and then runs the server.
+fn main_with_old_admin() -> u8 {
+  {
+    with saved_state.Store = saved_state_disk.open(database) {
+      members.add_admin_from_env("OLD_NAME", "OLD_PASSWORD", database, accounts.admin_role)
+    }
+  } catch _ {
+    return 1
+  }
+
+  main()
+}
+
+test "admins in older data can remove each other in order, and be removed by a new one"
+    with scenarios {
+  scenarios.run(main_with_old_admin, autostart: false, () => {
+    for name in ["cy", "bo"] {
+      start(["OLD_NAME={name}", "OLD_PASSWORD={name} long password"])
+    }
+
+    move_clock(-24h)
+    restart_with_admin("ann")
+    expect_only_later_removes_earlier(["cy", "bo", "ann"].map(name => logged_in(name, true)))
+  })
+}
+
 // A test's own record of someone who has been added.
 data Person { name: Text, id: Text, client: TestClient, is_admin: Bool, is_removed: Bool = false }
 

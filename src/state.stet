@@ -26,13 +26,17 @@ pub type PartKey = (Date, Int, Text, Int)
 
 pub const lines_per_part = 1_000
 
-// Other modules can only change it by `add_upload`.
+// Other modules can only change its uploads and reports by `add_upload`.
 pub type State {
   pub readonly uploads: store.Table<UploadKey, Upload> = store.Table(),
 
   // These are large and kept for good, so they're on disk.
   pub readonly reports: store.Table<(Date, Int, Text, Int), Private<ReportPart>, store.OnDisk> =
     store.Table(),
+
+  // The ids of the admins whom the settings have added, in order, including any since removed. The
+  // library lists members by the clock, which may have been set back between two of them.
+  pub added_admins: List<Text> = [],
 }
 
 pub State is store.Tables
@@ -149,7 +153,7 @@ pub State is saved_state.Stored {
 
   // This runs after every change. If a rule is broken, nothing is saved.
   fn rules(before: State, after: State, edit tx: Tx) {
-    State { uploads, reports } = after
+    State { uploads, reports, added_admins } = after
 
     uploads_fixed = uploads.all_old_rows(before.uploads, _ => false)
     kept_uploads_fixed = tx.keeps_rule("an upload is never changed or removed", uploads_fixed)
@@ -176,6 +180,10 @@ pub State is saved_state.Stored {
 
     kept_true_owner = tx.keeps_rule("a report belongs to the firm in its key", true_owner)
     proved require kept_true_owner
+
+    in_order = added_admins.first_items(before.added_admins.size) == before.added_admins
+    kept_in_order = tx.keeps_rule("admins keep the order that they were added in", in_order)
+    proved require kept_in_order
 
     // This is only proved, since checking every line here would hold up other writers.
     if not tx.skips_proof {

@@ -17,13 +17,14 @@ fn add_report(edit state: State, revision: Int, firm: Str, owner: Str) {
   state.reports.put((date, revision, firm, 0), Private(owner, ReportPart { lines: [] }))
 }
 
-// Whether the rules allow this edit to a State that has revision 1, with a report for Ann.
+// Whether the rules allow this edit to a State that has an admin, and revision 1 with a report for
+// Ann.
 fn is_allowed(
   make_edit: fn(edit State),
   role: Int = staff_role,
   now: Moment = Moment.epoch(),
 ) -> Bool {
-  var before = State {}
+  var before = State { added_admins: ["op"] }
   add_upload(edit before, 1)
   add_report(edit before, 1, "ann", "ann")
   var after = copy before, tx = saved_state.fake_tx("op", now, role)
@@ -62,4 +63,10 @@ test "a report belongs to the firm in its key" {
   })
 
   expect allowed == (owner == "ann")
+}
+
+test "admins keep the order that they were added in" {
+  expect is_allowed(state => state.added_admins.push("new"))
+  expect not is_allowed(state => state.added_admins.insert(0, "new"))
+  expect not is_allowed(state => state.added_admins.clear())
 }
