@@ -38,17 +38,23 @@ data Sent {
     """,
   best_prices: Text =
     "instrument,best_bid,best_ask\nABC,10.12,10.17\nXYZ,200.7,200.5\nNEW,0.004,\n",
+  order_count: Text? = none,
 }
 
-fn encoded(sent: Sent) -> multipart.EncodedForm {
-  multipart.encode([
+fn parts_of(sent: Sent) -> List<multipart.Part> {
+  var parts: List<multipart.Part> = [
     :field("effective_date", sent.effective_date),
     :file("table", "table.csv", "text/csv", sent.table),
     :file("orders", "orders.csv", "text/csv", sent.orders),
     :file("best_prices", "best_prices.csv", "text/csv", sent.best_prices),
-  ]) catch _ {
-    panic("the test's form is valid")
-  }
+  ]
+
+  if sent.order_count is some(count) { parts.push(:field("order_count", count)) }
+  parts
+}
+
+fn encoded(sent: Sent) -> multipart.EncodedForm {
+  multipart.encode(parts_of(sent)) catch _ { panic("the test's form is valid") }
 }
 
 fn send_form(client: TestClient, form: multipart.EncodedForm) -> Reply {
@@ -601,6 +607,89 @@ test "a later upload for a date replaces a firm's report, and other dates keep t
     expect fetched.header("content-disposition").contains("tick-report-2027-04-01-r2.csv")
     expect bo.get("/reports/2027-04-01").body == sheet([])
     expect bo.get("/reports/2027-05-01").body == sheet(bo_rows)
+  })
+}
+
+const acme_orders = "A1,ACME,ABC,buy,10.07\n\nA2,ACME,ABC,buy,10.02\nA3,ACME,ABC,sell,10.27\n"
+
+const acme_rows: [Str] = [
+  "ACME,A1,ABC,buy,10.07,move,10.05,", "ACME,A2,ABC,buy,10.02,move,10,",
+  "ACME,A3,ABC,sell,10.27,move,10.3,",
+]
+
+// An upload of these orders in ABC, with one band.
+fn counted(rows: Str, take order_count: Text?) -> Sent {
+  Sent {
+    table: "from,to,tick\n0,,0.05",
+    orders: orders_file(rows),
+    best_prices: "instrument,best_bid,best_ask\nABC,10.10,10.20",
+    order_count,
+  }
+}
+
+test "a snapshot that was cut short doesn't replace a good one" with scenarios {
+  with_server(() => {
+    admin = log_in("admin")
+    acme = firm_system(admin, "ACME")
+    expect upload(admin, counted(acme_orders, "3")).int_at("revision") == 1
+    for (rows, count, message) in [
+      ("A1,ACME,ABC,buy,10.07\nA2,ACME,ABC,buy,10.02", "3", "is 3, but the orders file has 2"),
+      (acme_orders, "2", "is 2, but the orders file has 3"),
+      (acme_orders, "0", "is 0, but the orders file has 3"),
+      ("", "3", "is 3, but the orders file has 0"),
+    ] {
+      reply = upload(admin, counted(rows, count))
+      expect refusal(reply) == "order_count: {message}" and reply.text_at("error") == "wrong_count"
+    }
+
+    uncounted = upload(admin, counted("", none))
+    expect refusal(uncounted) == "orders: has no orders. If that's meant, send an order_count of 0"
+    expect uncounted.text_at("error") == "no_orders"
+    expect acme.get("/reports/2027-04-01").body == sheet(acme_rows)
+
+    expect upload(admin, counted("", "0")).int_at("revision") == 2
+    expect acme.get("/reports/2027-04-01").body == sheet([])
+    expect upload(admin, counted(acme_orders, none)).int_at("revision") == 3
+    expect upload(admin, counted(acme_orders, "003")).int_at("revision") == 4
+  })
+}
+
+test "a count that's malformed, misspelled or sent as a file is refused" with scenarios {
+  with_server(() => {
+    admin = log_in("admin")
+    for count in ["", "three", "-3", "+3", "3.0", " 3", "0x3", "٣", "18446744073709551619"] {
+      expect refusal(upload(admin, counted(acme_orders, count)))
+        == "order_count: must be a number of orders, in digits alone"
+    }
+
+    sent = counted(acme_orders, none)
+    count: multipart.Part = :field("order_count", "3")
+    extras: List<(List<multipart.Part>, Str)> = [
+      ([count, count], "order_count: it was sent more than once"),
+      ([:file("order_count", "count.txt", "", "3")], "order_count: must be text, and not a file"),
+      ([:field("orders_count", "3")], "orders_count: isn't a part of an upload"),
+      ([count, :field("Order_Count", "")], "Order_Count: isn't a part of an upload"),
+      ([:file("orders2", "more.csv", "", "")], "orders2: isn't a part of an upload"),
+    ]
+
+    for (extra, message) in extras {
+      expect refusal(post_form(admin, parts_of(sent) + extra)) == message
+    }
+
+    expect admin.get("/tables").int_at("tables.size") == 0
+  })
+}
+
+test "a fault in any file is reported ahead of the count" with scenarios {
+  with_server(() => {
+    admin = log_in("admin")
+    expect refusal(upload(admin, counted(acme_orders.replace("10.02", "x"), "9")))
+      == "orders.price: must be a number with at most 8 decimal places, on line 4"
+
+    sent = each(counted(acme_orders, "9"), counted("", none))
+    expect refusal(upload(admin, Sent { ..sent, table: "from,to,tick" })) == "table: has no bands"
+    expect refusal(upload(admin, Sent { ..sent, best_prices: "" }))
+      == "best_prices.instrument: is a required column"
   })
 }
 
