@@ -654,6 +654,38 @@ test "a snapshot that was cut short doesn't replace a good one" with scenarios {
   })
 }
 
+// How an order's row is written. One that has a line break in its id takes two lines.
+data RowShape { has_blank_row_above: Bool, has_line_break: Bool, ends_in_crlf: Bool }
+type RowShapes = List<RowShape> where 1 <= it.size <= 3
+
+test "only the true count gets a snapshot saved, and no cut before its last cell does" (
+  shapes: RowShapes,
+) with scenarios {
+  set_time_limit(5m)
+  var rows = ""
+  for at, shape in shapes {
+    if shape.has_blank_row_above { rows.add(",,,,\n") }
+    rows.add(if shape.has_line_break { "\"A\n{at}\"" } else { "A{at}" })
+    rows.add(",ACME,ABC,buy,10.07{if shape.ends_in_crlf { "\r\n" } else { "\n" }}")
+  }
+
+  with_server(() => {
+    admin = log_in("admin")
+    for count in 0..=7 {
+      expect upload(admin, counted(rows, "{count}")).status()
+        == if count == shapes.size { 201 } else { 400 }
+    }
+
+    whole = counted(rows, "{shapes.size}")
+    last_comma = whole.orders.find_last(',') else panic("there's a row")
+    for size in 0..=last_comma + 1 {
+      expect upload(admin, Sent { ..whole, orders: whole.orders[..size] }).status() == 400
+    }
+
+    expect admin.get("/tables").int_at("tables.size") == 1
+  })
+}
+
 test "a count that's malformed, misspelled or sent as a file is refused" with scenarios {
   with_server(() => {
     admin = log_in("admin")
