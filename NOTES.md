@@ -2,7 +2,6 @@
 
 ## Open questions for the owner
 - **Should removing staff end the keys that they issued?** Taken as no, so that firms' systems keep working. But someone who kept a copy of a key can read that firm's orders until it's revoked. Each listed key has its `creator`.
-- **Should a snapshot be checked for being complete?** It isn't. A file that was cut short, or has only its header, is accepted and replaces the date's reports, so a firm's sheet can be wrongly empty. Only the receipt's counts show it. The alternative is to send a count of orders with the upload.
 
 ## Rules that must always hold
 1. My order is reported exactly when its price is off the new grid.
@@ -13,6 +12,7 @@
 6. No other firm sees my orders, or can tell from its sheet or the history what they are, and only operations staff upload a table.
 7. An upload is saved whole or not at all, and is never changed or lost afterward.
 8. Once someone is removed, neither their password nor any of their sessions works, and no removal leaves us without an admin.
+9. An upload that gives a count is only saved if it has exactly that many orders.
 
 ## Other rules
 - An order goes to the next grid price on its side, or is cancelled. It never skips one to stay clear of the spread, even where a finer band next door has another price within one of its own ticks.
@@ -25,13 +25,15 @@
 - A last band's `to` isn't on the grid.
 - Best prices are taken as uploaded, and aren't compared with the orders. They may be locked or crossed, as in an auction. An order that's on the grid is left alone even then. If the ask is blank or out of date, a buy can be moved onto a sell in the same snapshot that it already crossed.
 - One bad row refuses the whole upload. So does an order whose instrument has no row of best prices, an instrument with two such rows, or an order id that a firm has twice in one instrument.
-- A column, a file or an effective date that's given twice refuses the upload too. Parts of the form with other names are ignored.
+- A column or a part of the form that's given twice refuses the upload too. A browser's file input that was left empty counts as not sent, whatever its name.
+- An `order_count` may have leading zeros. One that's sent as a file, or is 2^63 or more, is refused as malformed.
+- An unknown part of the form is reported first. A fault in a file, and then a date that's over, are reported ahead of `wrong_count` and `no_orders`.
 - An upload's date and session are judged when it's saved, so one that's still arriving at midnight, or when its session ends, is refused.
 - Column names may be in any order and case, and other columns are ignored. Spaces around cells are dropped, and blank rows are skipped.
 - Firm codes, instruments and order ids are compared exactly, case included. A firm's code has 1 to 64 letters, digits, hyphens or underscores, and the other two have 1 to 200 bytes.
 - Firms aren't registered. A firm with no affected orders gets a sheet with just its header, and a date with no upload gets 404. An upload's receipt lists the affected firms that have no key, which is how a misspelled code shows.
 - A report can still be fetched after its effective date. Its file name has the date and the revision.
-- An upload can't be withdrawn. For one with the wrong date, upload the table that should apply then, with no orders.
+- An upload can't be withdrawn. For one with the wrong date, upload the table that should apply then, with no orders and an `order_count` of 0.
 - The staff's sheet has a byte-order mark, and a ' before any cell that a spreadsheet would run or alter. So a code with a digit gets one, unless it's a short whole number, and if any price is over 11 characters, the sheet's prices are marked in the same way. A firm's sheet has no marks of either kind.
 - An upload that repeats an `idempotency-key` isn't saved, and gets 409 `already_done`, even if its date or its files differ.
 - A key is shown once, and works until it's revoked, even if whoever issued it is removed. Ten minutes after logging in, issuing one needs the `password` too.

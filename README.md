@@ -13,7 +13,7 @@ It listens on `HOST` and `PORT` (127.0.0.1:8080), and keeps its data in the fold
     token=$(curl -s $url/login --json '{"name": "admin", "password": "a long password"}' | jq -r .token)
     key=$(curl -s $url/firms/ACME/keys --oauth2-bearer $token --json '{"label": "gateway"}' | jq -r .key)
 
-    curl -s $url/tables --oauth2-bearer $token -F effective_date=2035-04-02 \
+    curl -s $url/tables --oauth2-bearer $token -F effective_date=2035-04-02 -F order_count=5 \
       -F table=@sample/table.csv -F orders=@sample/orders.csv -F best_prices=@sample/best_prices.csv
     curl -s $url/reports/2035-04-02 --oauth2-bearer $key
 
@@ -29,7 +29,7 @@ The last two print:
 A cancellation's reason is `crosses_spread` or `no_price_within_tick`.
 
 ## An upload
-It's a multipart form of up to 32 MiB, with an `effective_date` and three UTF-8 CSV files of up to 100 columns. A larger form gets 413. Prices have up to 8 decimal places, and go up to 10,000,000,000.
+It's a multipart form of up to 32 MiB, with an `effective_date`, an optional `order_count` and three UTF-8 CSV files of up to 100 columns. A part with any other name gets 400, and a larger form gets 413. Prices have up to 8 decimal places, and go up to 10,000,000,000.
 
 | File | Columns | Most rows |
 |-|-|-|
@@ -38,6 +38,10 @@ It's a multipart form of up to 32 MiB, with an `effective_date` and three UTF-8 
 | `best_prices` | `instrument`, `best_bid`, `best_ask`. An empty side of the book is blank | 100,000 |
 
 Ticks are counted from a band's `from`, and not from zero. So a band from 0.015 by 0.01 has the prices 0.015, 0.025, 0.035 and so on, and 0.02 is off its grid.
+
+Send `order_count`, so that a snapshot that was cut short can't replace a good one. It's the number of orders as the exporting system gave it, in digits alone, and leaves out the header and blank rows. If `orders` has any other number, the upload gets 400 `wrong_count`. A snapshot with no orders gets 400 `no_orders`, unless a count of 0 says that it's meant.
+
+**A cut isn't seen without a count, or when it falls inside the last row's last cell,** where it can turn a price of 10.27 into 10.2. The count says nothing about the other two files.
 
 A refusal is a 400 that says where and why, as in `table: gap from 1.00000000 to 1.50000000, between lines 2 and 3`. To correct a table or refresh its snapshot, upload again for the same date. That makes a new revision, and the old ones stay in the history.
 
@@ -83,6 +87,7 @@ The proofs begin once an upload's cells have been read as prices, names and side
 - An upload is never changed or removed, or saved for a date that's over in UTC. Its reports are only written along with it, each under its own firm. These are also checked on every change.
 - Each stored line is off the grid of the table that's stored beside it, and its new price or its reason for cancelling is right for that table. Best prices aren't stored, so the spread is only covered by the proofs above. Rows that were saved before this was proved aren't checked again.
 - A stored report can only be opened for staff, or for a key of the firm that owns it.
+- An upload is only saved if the number of orders that were read equals the count that was read, or is above 0 if there's no count. That check refuses no other number. Reading the count and the rows is only tested.
 - The recorded order of admins is only ever added to, at its end. This is also checked on every change.
 - A route asks for staff, unless it's one of the seven that src/main.stet lists. Who may call those is only tested, as is what takes an admin.
 
@@ -91,7 +96,7 @@ The proofs begin once an upload's cells have been read as prices, names and side
 **Checked on every change:** only staff upload a table.
 
 **Only tested:**
-- Reading the form and its files, including each limit, one over it, and files that aren't UTF-8.
+- Reading the form and its files, including each limit, one over it, files that aren't UTF-8, and snapshots that are cut at each byte.
 - Wording a refusal, the receipt, the history's contents, and writing the sheets, including the marks that keep a spreadsheet from altering a cell. Generated uploads go through the whole server and are compared with a plain model (src/plain_model.tests).
 - That the routes pass the right date and caller to the proved functions. A test plays the same scene with and without other firms' orders, and compares every reply that a firm gets.
 - Who can remove whom, that it ends their password and sessions, and that an admin is always left. Generated histories of restarts and removals are compared with a plain model.

@@ -19,11 +19,19 @@ import ./firm_keys
 import ./guarantees
 import ./history
 import ./privacy
-import ./state { database }
+import ./state { database, State }
 import ./tables
+import ./upload_form
 
 // Only access.stet can open a stored report.
 claim never uses private_rows.read_as except [access.read_as_staff, access.firm_viewer]
+
+// An upload is only saved with as many orders as its form says, or with some if it doesn't say.
+claim before State.add_upload(_, _, assessment, _, _) inside tables.upload {
+  any upload_form.order_count(_) returned stated {
+    if stated is some(count) { assessment.order_count == count } else { assessment.order_count > 0 }
+  }
+}
 
 // Nothing else can override the rule that staff only act on lower roles.
 claim never uses members.allowed_by_app except [accounts.remove_staff]

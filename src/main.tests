@@ -276,7 +276,7 @@ test "a snapshot may be empty, and other firms and instruments may reuse an orde
     with scenarios {
   with_server(() => {
     admin = log_in("admin")
-    expect upload(admin, Sent { orders: orders_file("") }).int_at("orders") == 0
+    expect upload(admin, Sent { orders: orders_file(""), order_count: "0" }).int_at("orders") == 0
 
     orders = orders_file("1,ann,ABC,buy,1.001\n1,bo,ABC,buy,1.001\n1,ann,XYZ,buy,1.001")
     expect upload(admin, Sent { orders }).int_at("moved") == 3
@@ -379,15 +379,9 @@ test "orders that are sent both as a file and as text are refused" with scenario
 test "every part of the form is refused if it's repeated, in either way and at either end"
     with scenarios {
   with_server(() => {
-    (admin, sent) = (log_in("admin"), Sent {})
-    parts: List<multipart.Part> = [
-      :field("effective_date", sent.effective_date),
-      :file("table", "table.csv", "text/csv", sent.table),
-      :file("orders", "orders.csv", "text/csv", sent.orders),
-      :file("best_prices", "best_prices.csv", "text/csv", sent.best_prices),
-    ]
-
-    for name in ["effective_date", "table", "orders", "best_prices"] {
+    (admin, sent) = (log_in("admin"), Sent { order_count: "6" })
+    parts = parts_of(sent)
+    for name in ["effective_date", "table", "orders", "best_prices", "order_count"] {
       repeats: List<multipart.Part> = [:field(name, "more"), :file(name, "more.csv", "", "more")]
       for repeat in repeats {
         expect refusal(post_form(admin, [repeat] + parts)) == "{name}: it was sent more than once"
@@ -427,7 +421,7 @@ test "staff download every firm's affected orders, of any revision" with scenari
     admin = log_in("admin")
     expect admin.get("/tables/2027-04-01/report").status() == 404
     expect upload(admin).status() == 201
-    expect upload(admin, Sent { orders: orders_file("") }).status() == 201
+    expect upload(admin, Sent { orders: orders_file(""), order_count: "0" }).status() == 201
 
     first = admin.get("/tables/2027-04-01/report?revision=1")
     expect first.body == marked_sheet((ann_rows + bo_rows).map(row => "{row}"))
@@ -1171,7 +1165,7 @@ test "a firm's replies are the same, whatever other firms' orders are" with scen
   })
 }
 
-data PlainStep { is_for_may: Bool, upload: PlainUpload, then_loses_power: Bool }
+data PlainStep { is_for_may: Bool, upload: PlainUpload, sends_count: Bool, then_loses_power: Bool }
 type PlainSteps = List<PlainStep> where it.size <= 5
 
 // Each sheet has to follow from the table that the history shows beside it, and from the best
@@ -1186,16 +1180,18 @@ test "the history and every sheet agree with a plain model" (steps: PlainSteps) 
     for step in steps {
       (day, plain) = (Int(step.is_for_may), step.upload)
       saved[day].push(plain)
+      count = plain.orders().size
       receipt = upload(admin, Sent {
         effective_date: dates[day],
         table: plain.table_file(),
         orders: plain.orders_file(),
         best_prices: plain.best_prices_file(),
+        order_count: if step.sends_count or count == 0 { "{count}" } else { none },
       })
 
       rows = all_rows(plain)
       expect receipt.int_at("revision") == saved[day].size
-      expect receipt.int_at("orders") == plain.orders().size
+      expect receipt.int_at("orders") == count
       expect receipt.int_at("moved") == rows.count(row => row.contains(",move,"))
       expect receipt.int_at("cancelled") == rows.count(row => row.contains(",cancel,"))
       if step.then_loses_power {

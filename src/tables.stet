@@ -32,14 +32,17 @@ data Receipt is Json {
 }
 
 fn upload(caller: Staff<Text>, request: Request, form: multipart.Form) -> Response {
+  upload_form.refuse_unknown_parts(form)
   effective_date = upload_form.effective_date(form)
   assessment = request.compute(() => Frozen.of(assess(form)))
+  stated_count = upload_form.order_count(form)
 
   database.write(request, caller, (state, tx) => {
     if effective_date < time.date(tx.now) {
       fail error.with_field(error.bad_request("has passed", "date_passed"), "effective_date")
     }
 
+    upload_form.check_count(stated_count, assessment.order_count)
     uploader = tx.members.get(tx.user_id) else panic("staff are members")
     revision = state.add_upload(effective_date, assessment, tx.now, uploader.name)
 
