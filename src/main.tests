@@ -967,6 +967,40 @@ test "when every admin removes every admin at once, the latest is left" with sce
   })
 }
 
+// A key as `GET /keys` should show it, which is as its firm's list does, with two more fields.
+fn listed_key(staff: TestClient, firm: Str, at: Int, creator_removed: Bool) -> Text {
+  fields = staff.get("/firms/{firm}/keys").json_at("keys.{at}").trim_suffix("}")
+  "{fields},\"firm\":\"{firm}\",\"creator_removed\":{creator_removed}}"
+}
+
+fn key_list(keys: [Text]) -> Text { "\{\"keys\":[{keys.join(",")}]}" }
+
+test "staff find the keys that a removed person issued, even if their name is reused"
+    with scenarios {
+  with_server(() => {
+    admin = log_in("admin")
+    expect admin.get("/keys").body == key_list([])
+    bob_id = add_staff(admin, "bob").text_at("id")
+    bob = log_in("bob")
+    issued = [issue_key(bob, "BOLT"), issue_key(admin, "ACME"), issue_key(bob, "ACME")]
+    expect admin.delete("/staff/{bob_id}").status() == 204
+    expect add_staff(admin, "bob").status() == 201
+    if each(false, true) { start([]) }
+
+    acme_keys = [listed_key(admin, "ACME", 0, false), listed_key(admin, "ACME", 1, true)]
+    listed = log_in("bob").get("/keys")
+    expect listed.body == key_list(acme_keys + [listed_key(admin, "BOLT", 0, true)])
+    expect listed.text_at("keys.0.id") == issued[1].text_at("id")
+    expect not issued.any(key => listed.contains(key.text_at("key")))
+
+    bolt = with_key("BOLT", issued[0])
+    expect bolt.get("/tables").status() == 200
+    expect bolt.get("/keys").status() == 401 and anonymous().get("/keys").status() == 401
+    expect admin.delete("/firms/BOLT/keys/{issued[0].text_at("id")}").status() == 204
+    expect admin.get("/keys").body == key_list(acme_keys)
+  })
+}
+
 test "a new password ends the old one and its sessions" with scenarios {
   with_server(() => {
     admin = log_in("admin")
