@@ -1001,6 +1001,68 @@ test "staff find the keys that a removed person issued, even if their name is re
   })
 }
 
+type KeyStep = issue(by: Pick, firm: Pick) | revoke(Pick) | replace_staff | lose_power
+type KeySteps = List<KeyStep> where it.size <= 12
+
+// `creator` is a position among everyone who has been added.
+data IssuedKey { firm: Text, id: Text, client: TestClient, creator: Int }
+
+test "the staff's list has just the keys that work, in order" (steps: KeySteps) with scenarios {
+  set_time_limit(5m)
+  with_server(() => {
+    admin = logged_in("admin", true)
+    expect add_staff(admin.client, "bob").status() == 201
+    var people: List<Person> = [admin, logged_in("bob", false)], working = List<IssuedKey>()
+    for step in steps {
+      match step {
+        :issue(by, pick) => {
+          (creator, firm) = ([0, people.size - 1][by % 2], ["b", "A1", "a", "A"][pick % 4])
+          issued = issue_key(people[creator].client, firm)
+          client = with_key(firm, issued)
+          working.push(IssuedKey { firm, id: issued.text_at("id"), client, creator })
+        }
+        :revoke(pick) => if not working.is_empty() {
+          key = working.remove(pick % working.size)
+          expect admin.client.delete("/firms/{key.firm}/keys/{key.id}").status() == 204
+          expect key.client.get("/tables").status() == 401
+        }
+        :replace_staff => {
+          try_removal(edit people, 0, people.size - 1)
+          expect add_staff(admin.client, "bob").status() == 201
+          people.push(logged_in("bob", false))
+        }
+        :lose_power => {
+          power_loss()
+          start([])
+        }
+      }
+
+      listed = admin.client.get("/keys")
+      expect listed.int_at("keys.size") == working.size
+      for at, key in working.sorted_by(key => key.firm[..]) {
+        expect key.client.get("/tables").status() == 200
+        expect listed.text_at("keys.{at}.id") == key.id
+        expect listed.text_at("keys.{at}.firm") == key.firm
+        expect listed.json_at("keys.{at}.creator_removed") == "{people[key.creator].is_removed}"
+      }
+    }
+  })
+}
+
+test "whatever fails while keys are issued at once, each that's saved is in the staff's list"
+    with scenarios {
+  set_time_limit(5m)
+  with_server(() => {
+    admin = log_in("admin")
+    firms = ["ACME", "BOLT"]
+    _ = simulate(() => tasks.map_index(2, i => issue_key(admin, firms[i])))
+    expect admin.get("/keys").body == key_list(firms.flat_map(firm => {
+      count = admin.get("/firms/{firm}/keys").int_at("keys.size")
+      List.filled_by(count, at => listed_key(admin, firm, at, false))
+    }))
+  })
+}
+
 test "a new password ends the old one and its sessions" with scenarios {
   with_server(() => {
     admin = log_in("admin")
