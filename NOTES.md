@@ -1,7 +1,7 @@
 # Notes
 
 ## Open questions for the owner
-- **Should removing staff end the keys that they issued?** Taken as no, so that firms' systems keep working. But someone who kept a copy of a key can read that firm's orders until it's revoked. Each listed key has its `creator`.
+None.
 
 ## Rules that must always hold
 1. My order is reported exactly when its price is off the new grid.
@@ -13,6 +13,7 @@
 7. An upload is saved whole or not at all, and is never changed or lost afterward.
 8. Once someone is removed, neither their password nor any of their sessions works, and no removal leaves us without an admin.
 9. An upload that gives a count is only saved if it has exactly that many orders.
+10. Every key that's been issued since `GET /keys` was added is in that list for as long as it works.
 
 ## Other rules
 - An order goes to the next grid price on its side, or is cancelled. It never skips one to stay clear of the spread, even where a finer band next door has another price within one of its own ticks.
@@ -37,6 +38,7 @@
 - The staff's sheet has a byte-order mark, and a ' before any cell that a spreadsheet would run or alter. So a code with a digit gets one, unless it's a short whole number, and if any price is over 11 characters, the sheet's prices are marked in the same way. A firm's sheet has no marks of either kind.
 - An upload that repeats an `idempotency-key` isn't saved, and gets 409 `already_done`, even if its date or its files differ.
 - A key is shown once, and works until it's revoked, even if whoever issued it is removed. Ten minutes after logging in, issuing one needs the `password` too.
+- Firm codes are ordered by their bytes, so `B` comes before `a`.
 - A page of the history may have fewer tables than its `limit`, if they're large. Only a `next` of null ends it.
 - Logging out ends only that session.
 - Admins come from the settings `ADMIN_NAME` and `ADMIN_PASSWORD`, which are only used the first time that the name is seen, whatever its case. So a restart doesn't change an admin's password or bring back one who was removed, and it removes nobody.

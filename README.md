@@ -55,10 +55,13 @@ Staff send their session's token as a bearer token, and firms send a key.
 | `GET /tables/:date/report` | staff | Every firm's affected orders, for a spreadsheet. Takes `revision` |
 | `GET /reports/:date` | firms | The firm's own affected orders, from the latest revision |
 | `POST`, `GET /firms/:firm/keys`, `DELETE /firms/:firm/keys/:id` | staff | Issues (`label`), lists and revokes a firm's keys |
+| `GET /keys` | staff | Every firm's working keys, by firm code and then oldest first. Each has its `firm`, its `creator`'s id and `creator_removed`, but never its secret |
 | `POST /login`, `POST /logout`, `PUT /password` | staff | Logs in (`name`, `password`) or out, or changes a password (`password`, `new_password`) |
 | `GET /staff` | staff | Lists staff |
 | `POST /staff`, `DELETE /staff/:id` | admin | Adds staff (`name`, `password`), or removes staff or an earlier admin |
 | `GET /healthz` | anyone | Says whether it's up |
+
+**A key that was issued before `GET /keys` was added is left out of it,** until its firm is issued another. It still works, and is in `GET /firms/:firm/keys`.
 
 ## If a password is stolen
 If it isn't an admin's, start at step 2, as any admin.
@@ -66,7 +69,7 @@ If it isn't an admin's, start at step 2, as any admin.
 1. Restart with a new `ADMIN_NAME` and `ADMIN_PASSWORD`. The name has to be one that no admin has ever had, and that none of the staff has now. Otherwise nobody is added, and you won't be able to log in with it. The restart removes nobody, so go straight on.
 2. Log in, find the stolen account's id in `GET /staff`, and remove it by `DELETE /staff/:id`. Its password and sessions stop working at once.
 3. List the staff again, and remove any account that the thief may have added.
-4. Revoke the keys that those accounts issued, by `DELETE /firms/:firm/keys/:id`. They work until you do, so first give each firm a new one.
+4. Find the keys that those accounts issued in `GET /keys`, where they have `creator_removed`. They still work, so give each firm a new key, and revoke the old by `DELETE /firms/:firm/keys/:id`.
 5. Look in `GET /tables` for uploads by those accounts, and upload again for any date that's wrong.
 
 ## How it's checked
@@ -88,7 +91,7 @@ The proofs begin once an upload's cells have been read as prices, names and side
 - Each stored line is off the grid of the table that's stored beside it, and its new price or its reason for cancelling is right for that table. Best prices aren't stored, so the spread is only covered by the proofs above. Rows that were saved before this was proved aren't checked again.
 - A stored report can only be opened for staff, or for a key of the firm that owns it.
 - An upload is only saved if the number of orders that were read equals the count that was read, or is above 0 if there's no count. That check refuses no other number. Reading the count and the rows is only tested.
-- The recorded order of admins is only ever added to, at its end. This is also checked on every change.
+- The recorded order of admins is only ever added to, at its end, and a firm is never dropped from those whose keys `GET /keys` looks up. These are also checked on every change.
 - A route asks for staff, unless it's one of the seven that src/main.stet lists. Who may call those is only tested, as is what takes an admin.
 
 **Proved of removing an admin:** the rule that allows it never lets an admin remove themselves, or two remove each other. That the route follows that rule, with the right order, is only tested.
@@ -100,6 +103,7 @@ The proofs begin once an upload's cells have been read as prices, names and side
 - Wording a refusal, the receipt, the history's contents, and writing the sheets, including the marks that keep a spreadsheet from altering a cell. Generated uploads go through the whole server and are compared with a plain model (src/plain_model.tests).
 - That the routes pass the right date and caller to the proved functions. A test plays the same scene with and without other firms' orders, and compares every reply that a firm gets.
 - Who can remove whom, that it ends their password and sessions, and that an admin is always left. Generated histories of restarts and removals are compared with a plain model.
+- That issuing a key records its firm, and that `GET /keys` has just the keys that work, through generated histories and crashes. The compiler checks that no other route issues a key.
 - Logging in and out, keys, and uploads that race, arrive across midnight or are cut off by a crash.
 
 Two scripts, which need Python 3, run the built server. test/limits.py tries the limits on rows, firms and bytes. test/largest.py compares the largest upload's sheets with a plain model. That upload takes under two seconds, and runs within 1 GB of memory. A sheet is built whole in memory, so in 1 GB about eight of the largest can be fetched at once, and more may get 503 or 507.

@@ -1,4 +1,5 @@
 // The routes by which staff manage member firms' keys. To server/api_keys, a firm is a team.
+import format
 import json { Json }
 import server/account
 import server/api_keys
@@ -10,6 +11,7 @@ import ./report { Firm }
 import ./state { database }
 
 pub fn add_routes(edit router: http.Router<Text>) {
+  router.read("GET /keys", list_all)
   router.read("GET /firms/:firm/keys", list)
   router.write("DELETE /firms/:firm/keys/:id", revoke)
   router.with(members.slow, group => group.write("POST /firms/:firm/keys", create))
@@ -24,7 +26,10 @@ fn create(staff: HasRole<Text, staff_role>, request: Request, firm: Firm) -> Res
     account.text_in(request, "label"),
     database,
     password_grace: 10m,
-    (_, _, key) => http.json_of(201, key),
+    (state, _, key) => {
+      state.keyed_firms.put(firm, ())
+      http.json_of(201, key)
+    },
     rights: :team(firm),
   )
 }
@@ -33,6 +38,28 @@ data Keys is Json { keys: List<api_keys.Key> }
 
 fn list(_: Staff<Text>, firm: Firm) -> Keys {
   Keys { keys: api_keys.list(database.members(), :team(firm)) }
+}
+
+data FirmKey { key: format.Flat<api_keys.Key>, firm: Text, creator_removed: Bool }
+data FirmKeys is Json { keys: List<FirmKey> }
+
+fn list_all(_: Staff<Text>, request: Request) -> Response {
+  all = database.members()
+  database.read(request, state => {
+    var keys = List<FirmKey>()
+    for firm in state.keyed_firms.all().keys() {
+      for key in api_keys.list(all, :team(firm)) {
+        creator = key.creator else panic("a team's key has a creator")
+        keys.push(FirmKey {
+          key: format.Flat(key),
+          firm,
+          creator_removed: all.get(creator) is none,
+        })
+      }
+    }
+
+    http.json_of(200, FirmKeys { keys })
+  })
 }
 
 fn revoke(caller: Staff<Text>, request: Request, firm: Firm, id: Str) -> Response {

@@ -5,6 +5,7 @@
 import cores
 import settings
 import system
+import server/api_keys
 import server/auth
 import server/config
 import server/http
@@ -32,6 +33,10 @@ claim before State.add_upload(_, _, assessment, _, _) inside tables.upload {
     if stated is some(count) { assessment.order_count == count } else { assessment.order_count > 0 }
   }
 }
+
+// Keys only come from the route that records their firm, so that `GET /keys` finds them.
+claim never uses api_keys.create except [firm_keys.create]
+claim never uses api_keys.add except [firm_keys.create]
 
 // Nothing else can override the rule that staff only act on lower roles.
 claim never uses members.allowed_by_app except [accounts.remove_staff]

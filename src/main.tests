@@ -1091,7 +1091,7 @@ test "logging out ends that session for good, and no other, nor a key that it is
       start([])
     }
 
-    for path in ["/tables", "/tables/2027-04-01/report", "/firms/ann/keys", "/staff"] {
+    for path in ["/tables", "/tables/2027-04-01/report", "/keys", "/firms/ann/keys", "/staff"] {
       expect leaving.get(path).status() == 401 and staying.get(path).status() == 200
     }
 
@@ -1197,7 +1197,7 @@ fn set_up_firm(name: Str) -> Customer {
   Customer {
     people: [firm],
     staff: [admin],
-    staff_only: ["/tables/:date/report", "/firms/*", "/staff/*", "/password", "/logout"],
+    staff_only: ["/tables/:date/report", "/keys", "/firms/*", "/staff/*", "/password", "/logout"],
     refused: [(firm, "POST /tables")],
     leavers: [(with_key(name, spare), revoke)],
   }

@@ -37,6 +37,9 @@ pub type State {
   // The ids of the admins whom the settings have added, in order, including any since removed. The
   // library lists members by the clock, which may have been set back between two of them.
   pub added_admins: List<Text> = [],
+
+  // The firms that have been issued a key. The library can only list keys for a firm that's named.
+  pub keyed_firms: store.Table<Text, ()> = store.Table(),
 }
 
 pub State is store.Tables
@@ -153,7 +156,7 @@ pub State is saved_state.Stored {
 
   // This runs after every change. If a rule is broken, nothing is saved.
   fn rules(before: State, after: State, edit tx: Tx) {
-    State { uploads, reports, added_admins } = after
+    State { uploads, reports, added_admins, keyed_firms } = after
 
     uploads_fixed = uploads.all_old_rows(before.uploads, _ => false)
     kept_uploads_fixed = tx.keeps_rule("an upload is never changed or removed", uploads_fixed)
@@ -184,6 +187,10 @@ pub State is saved_state.Stored {
     in_order = added_admins.first_items(before.added_admins.size) == before.added_admins
     kept_in_order = tx.keeps_rule("admins keep the order that they were added in", in_order)
     proved require kept_in_order
+
+    firms_stay = keyed_firms.all_changes(before.keyed_firms, (_, _, saved) => saved is not none)
+    kept_firms_stay = tx.keeps_rule("a firm that was issued a key stays listed", firms_stay)
+    proved require kept_firms_stay
 
     // This is only proved, since checking every line here would hold up other writers.
     if not tx.skips_proof {

@@ -18,13 +18,14 @@ fn add_report(edit state: State, revision: Int, firm: Str, owner: Str) {
 }
 
 // Whether the rules allow this edit to a State that has an admin, and revision 1 with a report for
-// Ann.
+// Ann, who has a key.
 fn is_allowed(
   make_edit: fn(edit State),
   role: Int = staff_role,
   now: Moment = Moment.epoch(),
 ) -> Bool {
   var before = State { added_admins: ["op"] }
+  before.keyed_firms.put("ann", ())
   add_upload(edit before, 1)
   add_report(edit before, 1, "ann", "ann")
   var after = copy before, tx = saved_state.fake_tx("op", now, role)
@@ -69,4 +70,9 @@ test "admins keep the order that they were added in" {
   expect is_allowed(state => state.added_admins.push("new"))
   expect not is_allowed(state => state.added_admins.insert(0, "new"))
   expect not is_allowed(state => state.added_admins.clear())
+}
+
+test "a firm that was issued a key stays listed" {
+  expect is_allowed(state => state.keyed_firms.put(each("ann", "bo"), ()))
+  expect not is_allowed(state => state.keyed_firms.remove("ann"))
 }
