@@ -465,6 +465,28 @@ test "the staff's sheet marks a code that looks like a date, and a price too lon
   })
 }
 
+test "staff can have the codes as they were uploaded" with scenarios {
+  with_server(() => {
+    admin = log_in("admin")
+    path = "/tables/2027-04-01/report"
+    sent = counted("007,M042,ABC,buy,10.07\nMAR12,ACME,ABC,sell,10.27", none)
+    expect upload(admin, sent).status() == 201
+    plain = sheet(["ACME,MAR12,ABC,sell,10.27,move,10.3,", "M042,007,ABC,buy,10.07,move,10.05,"])
+    expect admin.get("{path}?format=plain").body == plain
+    expect ["'MAR12", "'M042", "'007"].all(cell => admin.get(path).body.contains(cell))
+
+    expect upload(admin).status() == 201
+    expect admin.get("{path}?format=plain&revision=1").body == plain
+    expect admin.get("{path}?format=plain&revision=").body == sheet(ann_rows + bo_rows)
+    expect admin.get("{path}?format=plain&revision=3").status() == 404
+    for format in ["excel", "PLAIN", "", "plain&format=excel"] {
+      expect admin.get("{path}?format={format}").status() == 400
+    }
+
+    expect firm_system(admin, "ACME").get("{path}?format=plain").status() == 401
+  })
+}
+
 type CodePiece = letter | month | digit | zero | hyphen | exponent
 type Code = List<CodePiece> where 1 <= it.size <= 15
 
