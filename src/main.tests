@@ -502,7 +502,7 @@ fn is_shown_intact(cell: Str) -> Bool {
   cell.size <= 11 and cell == grid.price_text(number)
 }
 
-test "a spreadsheet alters no cell of the staff's sheet, which is otherwise the firm's" (
+test "a spreadsheet alters no cell of the staff's sheet, and their plain one is the firm's" (
   codes: [Code; 3],
   price: grid.Price,
   tick: grid.Price,
@@ -519,8 +519,9 @@ test "a spreadsheet alters no cell of the staff's sheet, which is otherwise the 
     expect upload(admin, sent).status() == 201
     rows = csv.rows(admin.get("/tables/2027-04-01/report").body, ',')
     expect rows.all(row => row.all(cell => is_shown_intact(cell)))
-    expect rows.map(row => row.map(cell => csv.unescape_formula(cell)))
-      == csv.rows(firm_system(admin, firm).get("/reports/2027-04-01").body, ',')
+    firms_own = firm_system(admin, firm).get("/reports/2027-04-01").body
+    expect rows.map(row => row.map(cell => csv.unescape_formula(cell))) == csv.rows(firms_own, ',')
+    expect admin.get("/tables/2027-04-01/report?format=plain").body == firms_own
   })
 }
 
@@ -604,8 +605,9 @@ test "an order's id comes back as it was sent, and can't add a row or a cell to 
     cells = [`"say ""no"""`, "\"1,ABC,buy,1,move,2,\r\nann,2\"", "=1+1", "'007", "1e5"]
     orders = orders_file(cells.map(id => "{id},ann,ABC,buy,10.12").join("\n"))
     expect upload(admin, Sent { orders }).int_at("orders") == cells.size
-    expect firm_system(admin, "ann").get("/reports/2027-04-01").body
-      == sheet_of(cells.map(id => "ann,{id},ABC,buy,10.12,move,10.1,"))
+    as_sent = sheet_of(cells.map(id => "ann,{id},ABC,buy,10.12,move,10.1,"))
+    expect firm_system(admin, "ann").get("/reports/2027-04-01").body == as_sent
+    expect admin.get("/tables/2027-04-01/report?format=plain").body == as_sent
   })
 }
 
@@ -1332,6 +1334,8 @@ test "the history and every sheet agree with a plain model" (steps: PlainSteps) 
         expect history.json_at("tables.{position}.bands") == plain.bands_json()
         expect admin.get("/tables/{date}/report?revision={at + 1}").body
           == marked_sheet(all_rows(plain))
+        expect admin.get("/tables/{date}/report?revision={at + 1}&format=plain").body
+          == sheet_of(all_rows(plain))
         position += 1
       }
     }

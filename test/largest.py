@@ -91,6 +91,7 @@ def main():
             server = start()
             marked = [[f"'{code}" for code in row[:3]] + row[3:] for row in expected]
             assert fetch(f"/tables/{date}/report", admin) == marked
+            assert fetch(f"/tables/{date}/report?format=plain", admin) == expected
             assert fetch(f"/reports/{date}", key) == [row for row in expected if row[0] == "F0"]
 
         history = json.loads(call("/tables", key))["tables"]
