@@ -35,7 +35,7 @@ None.
 - Firms aren't registered. A firm with no affected orders gets a sheet with just its header, and a date with no upload gets 404. An upload's receipt lists the affected firms that have no key, which is how a misspelled code shows.
 - A report can still be fetched after its effective date. Its file name has the date and the revision.
 - An upload can't be withdrawn. For one with the wrong date, upload the table that should apply then, with no orders and an `order_count` of 0.
-- The staff's sheet has a byte-order mark, and a ' before any cell that a spreadsheet would run or alter. So a code with a digit gets one, unless it's a short whole number, and if any price is over 11 characters, the sheet's prices are marked in the same way. A firm's sheet has no marks of either kind.
+- The staff's sheet has a byte-order mark, and a ' before any cell that a spreadsheet would run or alter. So a code with a digit gets one, unless it's a short whole number, and if any price is over 11 characters, the sheet's prices are marked in the same way. A firm's sheet has no marks of either kind, nor has the staff's with `format=plain`. Any other `format`, even a blank one, gets 400.
 - An upload that repeats an `idempotency-key` isn't saved, and gets 409 `already_done`, even if its date or its files differ.
 - A key is shown once, and works until it's revoked, even if whoever issued it is removed. Ten minutes after logging in, issuing one needs the `password` too.
 - Firm codes are ordered by their bytes, so `B` comes before `a`.

@@ -52,7 +52,7 @@ Staff send their session's token as a bearer token, and firms send a key.
 |-|-|-|
 | `POST /tables` | staff | Uploads a table and a snapshot |
 | `GET /tables` | staff, firms | The history, latest date first. Takes `limit`, and `from` set to the last page's `next` |
-| `GET /tables/:date/report` | staff | Every firm's affected orders, for a spreadsheet. Takes `revision` |
+| `GET /tables/:date/report` | staff | Every firm's affected orders, for a spreadsheet. Takes `revision`, and `format=plain` for a program, which writes them as a firm's sheet is, with no marks |
 | `GET /reports/:date` | firms | The firm's own affected orders, from the latest revision |
 | `POST`, `GET /firms/:firm/keys`, `DELETE /firms/:firm/keys/:id` | staff | Issues (`label`), lists and revokes a firm's keys |
 | `GET /keys` | staff | Every firm's working keys, by firm code and then oldest first. Each has its `firm`, its `creator`'s id and `creator_removed`, but never its secret |

@@ -8,7 +8,7 @@ import server/verbs { Verbs }
 import ./access { FirmViewer, Report }
 import ./grid { price_text }
 import ./report { Line }
-import ./state { database, ReportPart, State }
+import ./state { database, ReportPart, State, UploadKey }
 
 pub fn add_routes(edit router: http.Router<Text>) {
   router.with(http.Options { memory: 1 << 30, cpu: 10s, slow: :finish }, large => {
@@ -19,20 +19,22 @@ pub fn add_routes(edit router: http.Router<Text>) {
   })
 }
 
-data Wanted is http.Query { revision: Int? }
+type Format = | plain
+
+// `format` is `some(none)` if it's sent blank, which is refused like any other that's unknown.
+data Wanted is http.Query { revision: Int?, format: Format?? }
 
 fn whole_report(caller: Staff<Text>, request: Request, date: Date, wanted: Wanted) -> Response {
+  format = wanted.format.map(sent => error.check_field("format", sent, "can't be blank"))
   database.read(request, state => {
     revision = wanted.revision else error.found(state.latest_revision(date))
     if not state.uploads.has((date, revision)) { fail error.not_found() }
 
-    var has_long_price = false
-    for row in state.reports.all().under((date, revision)) {
-      has_long_price = access.read_as_staff(caller, row.value()).lines.any(line => is_long(line))
-      if has_long_price { break }
+    var sheet = match format {
+      some(:plain) => plain_sheet()
+      none => spreadsheet(has_long_price(caller, state, (date, revision)))
     }
 
-    var sheet = spreadsheet(has_long_price)
     sheet.write_row(columns)
     for row in state.reports.all().under((date, revision)) {
       stored = row.value()
@@ -41,6 +43,14 @@ fn whole_report(caller: Staff<Text>, request: Request, date: Date, wanted: Wante
 
     sheets.download(file_name(date, revision), sheet)
   })
+}
+
+fn has_long_price(caller: Staff<Text>, state: State, upload: UploadKey) -> Bool {
+  for row in state.reports.all().under(upload) {
+    if access.read_as_staff(caller, row.value()).lines.any(line => is_long(line)) { return true }
+  }
+
+  false
 }
 
 // A spreadsheet shows and saves only this many characters of a number.
@@ -53,10 +63,12 @@ fn is_long(line: Line) -> Bool {
 
 // A spreadsheet mustn't take a code for a formula or a date, or round a price off the grid. Prices
 // are otherwise left as numbers, so that staff can sort and add them.
-fn spreadsheet(has_long_price: Bool) -> csv.Writer {
-  price: csv.ColumnFormat = if has_long_price { :codes } else { :general }
+fn spreadsheet(marks_prices: Bool) -> csv.Writer {
+  price: csv.ColumnFormat = if marks_prices { :codes } else { :general }
   csv.Writer.for_people(',', [:codes, :codes, :codes, :general, price, :general, price])
 }
+
+fn plain_sheet() -> csv.Writer { csv.Writer.for_programs(',') }
 
 fn own_report(caller: SignedIn<Text>, request: Request, date: Date) -> Response {
   viewer = access.firm_viewer(database.members(), caller)
@@ -68,7 +80,7 @@ pub fn firm_reply(state: State, viewer: FirmViewer, date: Date) -> Response {
 }
 
 fn firm_sheet(firm: Str, date: Date, report: Report) -> Response {
-  var sheet = csv.Writer.for_programs(',')
+  var sheet = plain_sheet()
   sheet.write_row(columns)
   for part in report.parts { write_part(edit sheet, firm, part) }
   sheets.download(file_name(date, report.revision), sheet)
