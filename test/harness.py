@@ -48,9 +48,12 @@ def post(path, token, **fields):
     return json.loads(call(path, token, json.dumps(fields).encode()))
 
 
-def form(date, **files):
+def form(date, order_count=None, **files):
     """An upload's body. Each file is a list of its rows."""
-    body = f'--cut\r\nContent-Disposition: form-data; name="effective_date"\r\n\r\n{date}\r\n'
+    body = ""
+    for name, value in [("effective_date", date), ("order_count", order_count)]:
+        if value is not None:
+            body += f'--cut\r\nContent-Disposition: form-data; name="{name}"\r\n\r\n{value}\r\n'
     for name, rows in files.items():
         body += f'--cut\r\nContent-Disposition: form-data; name="{name}"; filename="f.csv"\r\n\r\n'
         body += "\n".join(rows) + "\r\n"

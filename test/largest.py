@@ -15,7 +15,7 @@ COLUMNS = ["firm", "order_id", "instrument", "side", "price", "action", "new_pri
 
 
 def upload(token, date, **files):
-    body = form(date, **files)
+    body = form(date, ORDERS, **files)
     assert 0.9 * BODY_BYTES < len(body) <= BODY_BYTES, len(body)
     return json.loads(call("/tables", token, body, FORM_TYPE))
 
