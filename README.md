@@ -69,7 +69,7 @@ If it isn't an admin's, start at step 2, as any admin.
 1. Restart with a new `ADMIN_NAME` and `ADMIN_PASSWORD`. The name has to be one that no admin has ever had, and that none of the staff has now. Otherwise nobody is added, and you won't be able to log in with it. The restart removes nobody, so go straight on.
 2. Log in, find the stolen account's id in `GET /staff`, and remove it by `DELETE /staff/:id`. Its password and sessions stop working at once.
 3. List the staff again, and remove any account that the thief may have added.
-4. Find the keys that those accounts issued in `GET /keys`, where they have `creator_removed`. They still work, so give each firm a new key, and revoke the old by `DELETE /firms/:firm/keys/:id`.
+4. Find the keys that those accounts issued in `GET /keys`, where they have `creator_removed`. For the older keys that it leaves out, look in each firm's own list. They still work, so give each firm a new key, and revoke the old by `DELETE /firms/:firm/keys/:id`.
 5. Look in `GET /tables` for uploads by those accounts, and upload again for any date that's wrong.
 
 ## How it's checked
