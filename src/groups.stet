@@ -1,6 +1,9 @@
 // An upload's tick tables, and which of them applies to each instrument.
 import ./grid { Band, TickTable }
 
+// One table for every instrument, or a table for each group, in order of first appearance.
+pub type Tables = single(TickTable) | grouped(Map<Text, TickTable>)
+
 // A row of a table that has groups, and the line of the file that it's on.
 pub data ListedBand { group: Text, band: Band, line: Int }
 

@@ -4,7 +4,7 @@ import json { Json }
 import time { Date }
 import server/http { MaybeStaff, Request }
 import server/verbs { Verbs }
-import ./grid { price_text, Band }
+import ./grid { price_text, TickTable }
 import ./state { database, Uploads }
 
 pub fn add_routes(edit router: http.Router<Text>) {
@@ -18,13 +18,15 @@ pub fn add_routes(edit router: http.Router<Text>) {
 pub data BandView { from: Text, to: Text?, tick: Text }
 BandView is Json { writes_null = true }
 
-fn band_view(band: Band) -> BandView {
-  BandView {
+pub fn band_views(table: TickTable) -> List<BandView> {
+  table.bands.map(band => BandView {
     from: price_text(band.from),
     to: band.to.map(to => price_text(to)),
     tick: price_text(band.tick),
-  }
+  })
 }
+
+pub data GroupView is Json { group: Text, bands: List<BandView> }
 
 pub data TableView is Json {
   effective_date: Date,
@@ -32,7 +34,10 @@ pub data TableView is Json {
   is_superseded: Bool,
   uploaded_at: Moment,
   uploaded_by: Text?,  // for staff only
-  bands: List<BandView>,
+
+  // An upload has just one of these.
+  bands: List<BandView>?,
+  groups: List<GroupView>?,
 }
 
 pub data History { tables: List<TableView>, next: Text? }
@@ -56,7 +61,12 @@ pub fn reply(uploads: Uploads, is_staff: Bool, wanted: Wanted) -> History {
       is_superseded: uploads.has((effective_date, revision + 1)),
       uploaded_at: upload.uploaded_at,
       uploaded_by: if is_staff { upload.uploaded_by } else { none },
-      bands: upload.table.bands.map(band => band_view(band)),
+      bands: if upload.tables is :single(table) { band_views(table) } else { none },
+      groups: if upload.tables is :grouped(tables) {
+        tables.map((group, table) => GroupView { group, bands: band_views(table) })
+      } else {
+        none
+      },
     })
   })
 

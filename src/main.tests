@@ -11,6 +11,7 @@ import server/scenarios {
 }
 import server/two_worlds
 import ./grid
+import ./old_build
 import ./plain_model { Member, PlainUpload }
 
 fn with_server(scene: fn()) {
@@ -1345,3 +1346,27 @@ test "the history and every sheet agree with a plain model" (steps: PlainSteps) 
 fn all_rows(plain: PlainUpload) -> List<Text> { Member.all.flat_map(firm => plain.rows_for(firm)) }
 
 fn sheet_of(rows: [Text]) -> Text { sheet(rows.map(row => row[..])) }
+
+fn either_build() -> u8 {
+  if Env.get("BUILD") == "old" { old_build.save_an_upload() } else { main() }
+}
+
+// The scene starts on data that was saved before there were groups.
+fn with_old_data(scene: fn()) {
+  scenarios.run(either_build, settings: ["BUILD=old"], () => {
+    start(["BUILD=new", "ADMIN_NAME=admin", "ADMIN_PASSWORD=admin long password"])
+    scene()
+  })
+}
+
+test "an upload from before there were groups has the same history and sheets" with scenarios {
+  with_old_data(() => {
+    admin = log_in("admin")
+    expect admin.get("/tables").body
+      == `{"tables":[{"effective_date":"2035-04-02","revision":1,"is_superseded":false,`
+        + `"uploaded_at":"1970-01-01T00:00:00.000Z","uploaded_by":"olga",`
+        + `"bands":[{"from":"0","to":null,"tick":"0.05"}]}],"next":null}`
+    expect firm_system(admin, "ACME").get("/reports/2035-04-02").body == sheet(acme_rows[..1])
+    expect admin.get("/tables/2035-04-02/report").body == marked_sheet(["{acme_rows[0]}"])
+  })
+}

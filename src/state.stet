@@ -6,6 +6,7 @@ import server/saved_state { Tx }
 import server/store
 import ./accounts { staff_role }
 import ./grid { TickTable }
+import ./groups { Tables }
 import ./report { Assessment, Line }
 
 // An upload's effective date and revision. A date's uploads are numbered from 1, and the last one
@@ -13,7 +14,22 @@ import ./report { Assessment, Line }
 pub type UploadKey = (Date, Int)
 
 // `uploaded_by` is a name and not an id, since the history outlasts the account.
-pub data Upload { table: TickTable, uploaded_at: Moment, uploaded_by: Text }
+pub data Upload { tables: Tables, uploaded_at: Moment, uploaded_by: Text }
+
+pub Upload is store.Row {
+  version = 2
+  fn upgrade(take old: UploadV1) -> Upload {
+    Upload {
+      tables: :single(old.table),
+      uploaded_at: old.uploaded_at,
+      uploaded_by: old.uploaded_by,
+    }
+  }
+}
+
+// An upload as it was saved before there were groups.
+pub data UploadV1 { table: TickTable, uploaded_at: Moment, uploaded_by: Text }
+pub UploadV1 is store.Row
 
 pub type Uploads = store.Table<UploadKey, Upload>
 
@@ -70,7 +86,7 @@ pub fn State.add_upload(
   claim @is_latest(date, result)
   claim @uploads.differs_only_at(old @uploads, (date, result))
   claim @uploads.row((date, result)) is some(saved)
-    and saved.table == assessment.table
+    and saved.tables == :single(assessment.table)
     and saved.uploaded_at == uploaded_at
     and saved.uploaded_by == uploaded_by
 
@@ -83,7 +99,12 @@ pub fn State.add_upload(
   claim if (old self).is_valid() { @is_valid() }
 
   revision = (@latest_revision(date) else 0) + 1
-  @uploads.insert((date, revision), Upload { table: assessment.table, uploaded_at, uploaded_by })
+  @uploads.insert((date, revision), Upload {
+    tables: :single(assessment.table),
+    uploaded_at,
+    uploaded_by,
+  })
+
   for firm, lines in assessment.reports {
     invariant every key: PartKey {
       is_done = upload_of(key) == (date, revision) and not _rest.has(key.2)
@@ -142,7 +163,8 @@ pub spec fn State.is_valid(self) -> Bool {
     if @reports.row(key) is some(stored) {
       stored.owner == key.2
         and @uploads.row(upload_of(key)) is some(upload)
-        and every line in lines_inside(stored) { line.follows_from(upload.table) }
+        and upload.tables is :single(table)
+        and every line in lines_inside(stored) { line.follows_from(table) }
     }
   }
 }

@@ -7,7 +7,7 @@ const date = Date { year: 2027, month: 4, day: 1 }
 fn add_upload(edit state: State, revision: Int, tick: grid.Price = 1) {
   table = TickTable([Band { from: 0, to: none, tick }]) catch _ { panic("that's a valid table") }
   state.uploads.put((date, revision), Upload {
-    table,
+    tables: :single(table),
     uploaded_at: Moment.epoch(),
     uploaded_by: "op",
   })
