@@ -4,6 +4,59 @@ import ./grid { Band, TickTable }
 // One table for every instrument, or a table for each group, in order of first appearance.
 pub type Tables = single(TickTable) | grouped(Map<Text, TickTable>)
 
+// The table for an instrument that's listed in `group`, or isn't listed if that's none.
+pub fn Tables.table_for(self, group: Text?) -> read TickTable? {
+  from self
+
+  match self {
+    :single(table) => table
+    :grouped(tables) => tables.get(try group)
+  }
+}
+
+// An upload's tables, and the group of each instrument that it lists.
+pub type Schedule { pub readonly tables: Tables, pub readonly group_of: Map<Text, Text> = Map() }
+  // An instrument is only listed in a group that has a table.
+  claim every _, group in @group_of { @tables is :grouped(by_name) and by_name.has(group) }
+
+pub fn Schedule.new(take tables: Tables) -> Schedule {
+  claim identical(result.tables, old tables) and result.group_of.is_empty()
+
+  Schedule { tables }
+}
+
+pub type AssignError = repeated | no_table
+
+pub fn Schedule.assign(edit self, instrument: Text, group: Text) fails AssignError {
+  claim succeeds
+    == (not (old @group_of).has(instrument) and @tables is :grouped(by_name) and by_name.has(group))
+  claim every name: Text {
+    @group_of.get(name)
+      == if succeeds and name == instrument { some(group) } else { (old @group_of).get(name) }
+  }
+
+  claim identical(@tables, old @tables)
+
+  if @group_of.has(instrument) { fail AssignError.repeated }
+  if @tables is not :grouped(by_name) or not by_name.has(group) { fail AssignError.no_table }
+  @group_of[instrument] = group
+}
+
+// Returns none if there are groups, and the instrument isn't listed. There's no default group.
+pub fn Schedule.table_of(self, instrument: Text) -> read TickTable? {
+  from self
+  claim if @tables is :single(table) { result == some(table) }
+  claim if @tables is :grouped(by_name) {
+    if @group_of.get(instrument) is some(group) {
+      result is some(table) and by_name.get(group) == some(table)
+    } else {
+      result is none
+    }
+  }
+
+  @tables.table_for(@group_of.get(instrument))
+}
+
 // A row of a table that has groups, and the line of the file that it's on.
 pub data ListedBand { group: Text, band: Band, line: Int }
 

@@ -6,7 +6,7 @@ import ./report { lines_due, Assessment, Line }
 import ./state { lines_per_part, ReportPart, State }
 
 // After an upload, a firm's report for that date is the new revision, and has just the lines that
-// follow from the new table and the firm's own orders.
+// follow from the new tables and the firm's own orders.
 pub fn firm_gets_its_due(
   edit state: State,
   viewer: FirmViewer,
@@ -20,7 +20,7 @@ pub fn firm_gets_its_due(
 
   revision = state.add_upload(date, assessment, uploaded_at, uploaded_by)
   fetched = access.own_report(state, viewer, date) else return proof_only(false)
-  spec due = lines_due(assessment.table, assessment.snapshot.orders, viewer.firm())
+  spec due = lines_due(assessment.schedule, assessment.snapshot.orders, viewer.firm())
 
   // A valid state has no stray parts under a new revision, so these are just the ones it saved.
   prove are_shares_of(fetched.parts, due)

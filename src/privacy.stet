@@ -38,7 +38,7 @@ pub fn upload_leaves_them_alike(
   uploaded_by: Str,
 ) fails nothing {
   proved require look_alike(one, other, firm)
-  proved require sent_to_one.table == sent_to_other.table
+  proved require identical(sent_to_one.schedule, sent_to_other.schedule)
   proved require own_orders(sent_to_one, firm) == own_orders(sent_to_other, firm)
   claim look_alike(one, other, firm)
 

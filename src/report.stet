@@ -1,5 +1,6 @@
 // Turns a snapshot of resting orders into a report for each firm.
 import ./grid { Price, TickTable }
+import ./groups { Schedule }
 import ./impact { Action, BestPrices, Side }
 
 const code_letters = ascii_set_where(c => c is 'A'..='Z' | 'a'..='z' | '0'..='9' | '-' | '_')
@@ -75,32 +76,38 @@ pub spec fn Line.stays_clear_in(self, books: Map<Text, BestPrices>) -> Bool {
     and (@action is not :move(proposed) or not impact.crosses(@order.side, proposed, best))
 }
 
-// A table, with the reports that follow from it and a snapshot. Keeping them in one value means
-// that a report can't be saved beside another table.
+spec fn Line.is_right_for(self, schedule: Schedule, books: Map<Text, BestPrices>) -> Bool {
+  schedule.table_of(@order.instrument) is some(table)
+    and @follows_from(table)
+    and @stays_clear_in(books)
+}
+
+// An upload's tables, with the reports that follow from them and a snapshot. Keeping them in one
+// value means that a report can't be saved beside other tables or instruments.
 pub type Assessment {
-  pub readonly table: TickTable,
+  pub readonly schedule: Schedule,
   pub readonly reports: Map<Text, List<Line>>,
   pub readonly order_count: Int,
   pub readonly snapshot: ProofOnly<Snapshot>,
 }
   claim @order_count == @snapshot.orders.size
+  claim covers(@schedule, @snapshot.orders)
   claim every firm: Text {
-    lines_in(@reports, firm) == lines_due(@table, @snapshot.orders, firm)
+    lines_in(@reports, firm) == lines_due(@schedule, @snapshot.orders, firm)
   }
 
-  // The harm: no line is wrong for this table, or for its own instrument's best prices.
+  // The harm: no line is wrong for its own instrument's table or best prices.
   claim every firm: Text {
-    every line in lines_in(@reports, firm) {
-      line.follows_from(@table) and line.stays_clear_in(@snapshot.books)
-    }
+    every line in lines_in(@reports, firm) { line.is_right_for(@schedule, @snapshot.books) }
   }
 
-pub fn Assessment.new(table: TickTable, snapshot: Snapshot) -> Assessment {
-  claim result.table == table and identical(result.snapshot, snapshot)
+// Panics if an order's instrument has no table.
+pub fn Assessment.new(schedule: Schedule, snapshot: Snapshot) -> Assessment {
+  claim identical(result.schedule, schedule) and identical(result.snapshot, snapshot)
 
   Assessment {
-    table,
-    reports: by_firm(table, snapshot),
+    schedule,
+    reports: by_firm(schedule, snapshot),
     order_count: snapshot.orders.size,
     snapshot: proof_only(snapshot),
   }
@@ -109,30 +116,28 @@ pub fn Assessment.new(table: TickTable, snapshot: Snapshot) -> Assessment {
 pub spec fn Assessment.lines_of(self, firm: Text) -> [Line] { lines_in(@reports, firm) }
 
 // Returns each firm's affected orders, in the snapshot's order. A firm with none is left out.
-fn by_firm(table: TickTable, snapshot: Snapshot) -> Map<Text, List<Line>> {
+fn by_firm(schedule: Schedule, snapshot: Snapshot) -> Map<Text, List<Line>> {
+  claim covers(schedule, snapshot.orders)
   claim every firm: Text {
-    lines_in(result, firm) == lines_due(table, snapshot.orders, firm)
+    lines_in(result, firm) == lines_due(schedule, snapshot.orders, firm)
   }
 
   claim every firm: Text {
-    every line in lines_in(result, firm) {
-      line.follows_from(table) and line.stays_clear_in(snapshot.books)
-    }
+    every line in lines_in(result, firm) { line.is_right_for(schedule, snapshot.books) }
   }
 
   var reports = Map<Text, List<Line>>()
   for done, resting in snapshot.orders {
     invariant every firm: Text {
-      lines_in(reports, firm) == lines_due(table, snapshot.orders[..done], firm)
+      lines_in(reports, firm) == lines_due(schedule, snapshot.orders[..done], firm)
     }
 
     invariant every firm: Text {
-      every line in lines_in(reports, firm) {
-        line.follows_from(table) and line.stays_clear_in(snapshot.books)
-      }
+      every line in lines_in(reports, firm) { line.is_right_for(schedule, snapshot.books) }
     }
 
     Resting { firm, order, best } = resting
+    table = schedule.table_of(order.instrument) else panic("an unlisted instrument is refused")
     action = impact.action_for(table, order.side, order.price, best) else continue
     reports.get_or_insert(firm, []).push(Line { order, action })
   }
@@ -142,9 +147,14 @@ fn by_firm(table: TickTable, snapshot: Snapshot) -> Map<Text, List<Line>> {
 
 spec fn lines_in(reports: Map<Text, List<Line>>, firm: Text) -> [Line] { reports.get(firm) else [] }
 
-pub spec fn lines_due(table: TickTable, snapshot: [Resting], firm: Text) -> [Line] {
+spec fn covers(schedule: Schedule, snapshot: [Resting]) -> Bool {
+  every resting in snapshot { schedule.table_of(resting.order.instrument) is not none }
+}
+
+pub spec fn lines_due(schedule: Schedule, snapshot: [Resting], firm: Text) -> [Line] {
   snapshot.filter(resting => resting.firm == firm).filter_map(resting => {
     order = resting.order
+    table = try schedule.table_of(order.instrument)
     impact.action_for(table, order.side, order.price, resting.best)
       .map(action => Line { order, action })
   })

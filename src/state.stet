@@ -1,5 +1,6 @@
 // The stored data, and the rules that it follows. Each change is synced to disk before its response
 // is sent.
+import crc
 import time { Date }
 import server/private_rows { Private }
 import server/saved_state { Tx }
@@ -42,12 +43,27 @@ pub type PartKey = (Date, Int, Text, Int)
 
 pub const lines_per_part = 1_000
 
-// Other modules can only change its uploads and reports by `add_upload`.
+// The groups of some of one upload's instruments. They're saved in parts, as a report is, and by a
+// checksum of the instrument, so that finding one only reads one part.
+pub data InstrumentPart { group_of: Map<Text, Text> }
+
+// A part's effective date, revision and number. A part with no instruments isn't saved.
+pub type InstrumentKey = (Date, Int, Int)
+
+pub type Instruments = store.Table<InstrumentKey, InstrumentPart, store.OnDisk>
+
+// Saved instruments are found by this, so it can never change.
+fn part_number(instrument: Text) -> Int { crc.crc32(0, instrument) % 256 }
+
+// Other modules can only change its uploads, instruments and reports by `add_upload`.
 pub type State {
   pub readonly uploads: store.Table<UploadKey, Upload> = store.Table(),
 
   // These are large and kept for good, so they're on disk.
   pub readonly reports: store.Table<(Date, Int, Text, Int), Private<ReportPart>, store.OnDisk> =
+    store.Table(),
+
+  pub readonly instruments: store.Table<(Date, Int, Int), InstrumentPart, store.OnDisk> =
     store.Table(),
 
   // The ids of the admins whom the settings have added, in order, including any since removed. The
@@ -74,7 +90,20 @@ pub spec fn State.is_latest(self, date: Date, revision: Int?) -> Bool {
   }
 }
 
-// Saves a table and its reports as the date's next revision, which it returns.
+// Returns none if the upload doesn't list the instrument.
+pub fn listed_group(instruments: Instruments, upload: UploadKey, instrument: Text) -> Text? {
+  claim result == group_in(instruments, upload, instrument)
+
+  part = try instruments.get((upload.0, upload.1, part_number(instrument)))
+  part.group_of.get(instrument)
+}
+
+pub spec fn group_in(instruments: Instruments, upload: UploadKey, instrument: Text) -> Text? {
+  part = try instruments.row((upload.0, upload.1, part_number(instrument)))
+  part.group_of.get(instrument)
+}
+
+// Saves an upload's tables, instruments and reports as the date's next revision, which it returns.
 pub fn State.add_upload(
   edit self,
   date: Date,
@@ -86,7 +115,7 @@ pub fn State.add_upload(
   claim @is_latest(date, result)
   claim @uploads.differs_only_at(old @uploads, (date, result))
   claim @uploads.row((date, result)) is some(saved)
-    and saved.tables == :single(assessment.table)
+    and identical(saved.tables, assessment.schedule.tables)
     and saved.uploaded_at == uploaded_at
     and saved.uploaded_by == uploaded_by
 
@@ -100,11 +129,12 @@ pub fn State.add_upload(
 
   revision = (@latest_revision(date) else 0) + 1
   @uploads.insert((date, revision), Upload {
-    tables: :single(assessment.table),
+    tables: assessment.schedule.tables,
     uploaded_at,
     uploaded_by,
   })
 
+  add_instruments(edit @instruments, (date, revision), assessment.schedule.group_of)
   for firm, lines in assessment.reports {
     invariant every key: PartKey {
       is_done = upload_of(key) == (date, revision) and not _rest.has(key.2)
@@ -115,6 +145,17 @@ pub fn State.add_upload(
   }
 
   revision
+}
+
+fn add_instruments(edit instruments: Instruments, upload: UploadKey, group_of: Map<Text, Text>) {
+  var parts = Map<Int, Map<Text, Text>>()
+  for instrument, group in group_of {
+    parts.get_or_insert(part_number(instrument), Map()).put(instrument, group)
+  }
+
+  for number, part in parts {
+    instruments.insert((upload.0, upload.1, number), InstrumentPart { group_of: part })
+  }
 }
 
 type Reports = store.Table<PartKey, Private<ReportPart>, store.OnDisk>
@@ -157,14 +198,17 @@ pub spec fn lines_inside(stored: Private<ReportPart>) -> [Line] {
   stored.read(private_rows.read_as(stored.owner))?.lines else []
 }
 
-// Each stored line is under its own firm, and follows from the table that's stored beside it.
+// Each stored line is under its own firm, and follows from the table that's stored beside it
+// for its instrument.
 pub spec fn State.is_valid(self) -> Bool {
   every key: PartKey {
     if @reports.row(key) is some(stored) {
       stored.owner == key.2
         and @uploads.row(upload_of(key)) is some(upload)
-        and upload.tables is :single(table)
-        and every line in lines_inside(stored) { line.follows_from(table) }
+        and every line in lines_inside(stored) {
+          group = group_in(@instruments, upload_of(key), line.order.instrument)
+          upload.tables.table_for(group) is some(table) and line.follows_from(table)
+        }
     }
   }
 }
@@ -178,7 +222,7 @@ pub State is saved_state.Stored {
 
   // This runs after every change. If a rule is broken, nothing is saved.
   fn rules(before: State, after: State, edit tx: Tx) {
-    State { uploads, reports, added_admins, keyed_firms } = after
+    State { uploads, reports, instruments, added_admins, keyed_firms } = after
 
     uploads_fixed = uploads.all_old_rows(before.uploads, _ => false)
     kept_uploads_fixed = tx.keeps_rule("an upload is never changed or removed", uploads_fixed)
@@ -198,6 +242,13 @@ pub State is saved_state.Stored {
 
     kept_with_upload = tx.keeps_rule("a report is only written along with its upload", with_upload)
     proved require kept_with_upload
+
+    listed_once = instruments.all_changes(before.instruments, ((date, revision, _), _, _) => {
+      uploads.has((date, revision)) and not before.uploads.has((date, revision))
+    })
+
+    kept_listed_once = tx.keeps_rule("instruments are only written with their upload", listed_once)
+    proved require kept_listed_once
 
     true_owner = reports.all_changes(before.reports, ((_, _, firm, _), _, saved) => {
       saved is not some(row) or row.owner == firm

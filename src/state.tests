@@ -17,8 +17,14 @@ fn add_report(edit state: State, revision: Int, firm: Str, owner: Str) {
   state.reports.put((date, revision, firm, 0), Private(owner, ReportPart { lines: [] }))
 }
 
-// Whether the rules allow this edit to a State that has an admin, and revision 1 with a report for
-// Ann, who has a key.
+fn list_abc(edit state: State, revision: Int, group: Text) {
+  state.instruments.put((date, revision, 0), InstrumentPart {
+    group_of: Map.of_pairs([("ABC", group)]),
+  })
+}
+
+// Whether the rules allow this edit to a State that has an admin, and revision 1 with an instrument
+// and a report for Ann, who has a key.
 fn is_allowed(
   make_edit: fn(edit State),
   role: Int = staff_role,
@@ -28,6 +34,7 @@ fn is_allowed(
   before.keyed_firms.put("ann", ())
   add_upload(edit before, 1)
   add_report(edit before, 1, "ann", "ann")
+  list_abc(edit before, 1, "LIQ")
   var after = copy before, tx = saved_state.fake_tx("op", now, role)
   make_edit(edit after)
   saved_state.run_rules(before, after, edit tx)
@@ -54,6 +61,20 @@ test "a date that's over gets no upload" {
 test "a report is only written along with its upload" {
   expect not is_allowed(state => add_report(edit state, each(1, 2), "bo", "bo"))
   expect not is_allowed(state => state.reports.remove((date, 1, "ann", 0)))
+}
+
+test "instruments are only written with their upload" {
+  expect is_allowed(state => {
+    add_upload(edit state, 2)
+    list_abc(edit state, 2, "ILL")
+  })
+
+  expect not is_allowed(state => list_abc(edit state, each(1, 2), "ILL"))
+  expect not is_allowed(state => state.instruments.remove((date, 1, 0)))
+}
+
+test "an instrument is looked for in the part where earlier builds saved it" {
+  expect ["ABC", "EUR/USD", "é"].map(instrument => part_number(instrument)) == [72, 98, 62]
 }
 
 test "a report belongs to the firm in its key" {

@@ -6,6 +6,7 @@ import time { Date }
 import server/http { Created, Reply, Request, Response, Staff }
 import server/verbs { Verbs }
 import ./firm_keys
+import ./groups { Schedule }
 import ./report { Assessment }
 import ./state { database }
 import ./upload_form
@@ -16,7 +17,7 @@ pub fn add_routes(edit router: http.Router<Text>) {
 }
 
 fn assess(form: multipart.Form) -> Assessment {
-  Assessment(upload_form.tick_table(form), upload_form.snapshot(form))
+  Assessment(Schedule(:single(upload_form.tick_table(form))), upload_form.snapshot(form))
 }
 
 data Receipt is Json {
