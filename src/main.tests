@@ -40,6 +40,7 @@ data Sent {
   best_prices: Text =
     "instrument,best_bid,best_ask\nABC,10.12,10.17\nXYZ,200.7,200.5\nNEW,0.004,\n",
   order_count: Text? = none,
+  instruments: Text? = none,
 }
 
 fn parts_of(sent: Sent) -> List<multipart.Part> {
@@ -51,6 +52,10 @@ fn parts_of(sent: Sent) -> List<multipart.Part> {
   ]
 
   if sent.order_count is some(count) { parts.push(:field("order_count", count)) }
+  if sent.instruments is some(file) {
+    parts.push(:file("instruments", "instruments.csv", "text/csv", file))
+  }
+
   parts
 }
 
@@ -380,9 +385,12 @@ test "orders that are sent both as a file and as text are refused" with scenario
 test "every part of the form is refused if it's repeated, in either way and at either end"
     with scenarios {
   with_server(() => {
-    (admin, sent) = (log_in("admin"), Sent { order_count: "6" })
+    (admin, sent) =
+      (log_in("admin"), each(Sent { order_count: "6" }, Sent { ..grouped, order_count: "5" }))
     parts = parts_of(sent)
-    for name in ["effective_date", "table", "orders", "best_prices", "order_count"] {
+    var names: List<Str> = ["effective_date", "table", "orders", "best_prices", "order_count"]
+    if sent.instruments is not none { names.push("instruments") }
+    for name in names {
       repeats: List<multipart.Part> = [:field(name, "more"), :file(name, "more.csv", "", "more")]
       for repeat in repeats {
         expect refusal(post_form(admin, [repeat] + parts)) == "{name}: it was sent more than once"
@@ -1346,6 +1354,152 @@ test "the history and every sheet agree with a plain model" (steps: PlainSteps) 
 fn all_rows(plain: PlainUpload) -> List<Text> { Member.all.flat_map(firm => plain.rows_for(firm)) }
 
 fn sheet_of(rows: [Text]) -> Text { sheet(rows.map(row => row[..])) }
+
+// ## Groups of instruments
+
+const grouped_table =
+  "group,from,to,tick\nLIQ,0,10,0.01\nILL,0,10,0.05\nLIQ,10,,0.02\nILL,10,,0.25\nSPARE,0,,1"
+
+const listing = "XYZ,ILL\nABC,LIQ\nEUR/USD,LIQ"
+
+fn instruments_file(rows: Str) -> Text { "instrument,group\n{rows}" }
+
+const grouped = Sent {
+  effective_date: "2035-04-02",
+  table: grouped_table,
+  instruments: instruments_file(listing),
+  best_prices: "instrument,best_bid,best_ask\nABC,10.06,10.31\nXYZ,10.10,10.20",
+  orders: """
+    order_id,firm,instrument,side,price
+    A1,ACME,ABC,buy,10.06
+    A2,ACME,XYZ,buy,10.06
+    A3,ACME,ABC,sell,10.31
+    B1,BOLT,XYZ,sell,10.31
+    B2,BOLT,XYZ,buy,10.40
+    """,
+}
+
+fn listing_only(rows: Str) -> Sent { Sent { ..grouped, instruments: instruments_file(rows) } }
+
+// Bands, as the history writes them.
+const liq_bands = `[{"from":"0","to":"10","tick":"0.01"},{"from":"10","to":null,"tick":"0.02"}]`
+const ill_bands = `[{"from":"0","to":"10","tick":"0.05"},{"from":"10","to":null,"tick":"0.25"}]`
+
+test "each order is judged by its group's table, and the history keeps every group" with scenarios {
+  with_server(() => {
+    admin = log_in("admin")
+    receipt = upload(admin, grouped)
+    expect receipt.status() == 201
+    expect ["orders", "moved", "cancelled"].map(name => receipt.int_at(name)) == [5, 3, 1]
+    start([])
+
+    expect firm_system(admin, "ACME").get("/reports/2035-04-02").body
+      == sheet(["ACME,A2,XYZ,buy,10.06,move,10,", "ACME,A3,ABC,sell,10.31,move,10.32,"])
+    expect firm_system(admin, "BOLT").get("/reports/2035-04-02").body
+      == sheet(["BOLT,B1,XYZ,sell,10.31,move,10.5,", "BOLT,B2,XYZ,buy,10.4,cancel,,crosses_spread"])
+
+    history = admin.get("/tables")
+    expect history.json_at("tables.0.groups")
+      == `[{"group":"LIQ","bands":`
+        + liq_bands
+        + `},{"group":"ILL","bands":`
+        + ill_bands
+        + `},{"group":"SPARE","bands":[{"from":"0","to":null,"tick":"1"}]}]`
+    expect json.parse(history.body).at("tables").item(0).tree().get("bands") is none
+  })
+}
+
+test "a group's band that's out of place is refused, on the earliest line" with scenarios {
+  with_server(() => {
+    admin = log_in("admin")
+    upper = "LIQ,10,,0.02\nILL,10,,0.25"
+    for (was, now, code, message) in [
+      (
+        upper,
+        "LIQ,11,,0.02\nILL,9,,0.25",
+        "gap",
+        "gap from 10.00000000 to 11.00000000, between lines 2 and 4, in group LIQ",
+      ),
+      (
+        upper,
+        "ILL,9,,0.25\nLIQ,11,,0.02",
+        "overlap",
+        "overlap from 9.00000000 to 10.00000000, between lines 3 and 4, in group ILL",
+      ),
+      (
+        "SPARE,0,,1",
+        "SPARE,5,5,1",
+        "not_ascending",
+        "the band on line 6 must end above its start, in group SPARE",
+      ),
+      (
+        "SPARE,0,,1",
+        "0-_,5,6,1\n\nSPARE,0,,1\n0-_,1,2,1",
+        "not_ascending",
+        "the band on line 9 is below the one on line 6, in group 0-_",
+      ),
+    ] {
+      reply = upload(admin, Sent { ..grouped, table: grouped_table.replace(was, now) })
+      expect refusal(reply) == "table: {message}"
+      expect reply.text_at("error") == code and reply.text_at("field") == "table"
+    }
+
+    expect admin.get("/tables").int_at("tables.size") == 0
+  })
+}
+
+test "groups, instruments and orders that don't fit together are refused" with scenarios {
+  with_server(() => {
+    admin = log_in("admin")
+    no_groups = Sent { ..grouped, table: "from,to,tick\n0,,0.05" }
+    bad_name = "group: must be 1 to 64 letters, digits, hyphens or underscores"
+    for (sent, message) in [
+      (Sent { ..grouped, instruments: none }, "instruments: is required, as a file"),
+      (no_groups, "instruments: needs a table with a group column"),
+      (Sent { ..grouped, table: "group,from,to,tick" }, "table: has no bands"),
+      (
+        Sent { ..grouped, table: grouped_table.replace("SPARE", "") },
+        "table.group: can't be blank, on line 6",
+      ),
+      (
+        Sent { ..grouped, table: grouped_table.replace("SPARE", "S".repeat(65)) },
+        "table.{bad_name}, on line 6",
+      ),
+      (listing_only(""), "instruments: has no rows"),
+      (Sent { ..grouped, instruments: "instrument" }, "instruments.group: is a required column"),
+      (listing_only("{listing}\nABC,LIQ"), "instruments.instrument: is repeated, on line 5"),
+      (listing_only("XYZ,ill\nABC,LIQ"), "instruments.group: has no bands in table, on line 2"),
+      (listing_only("XYZ,\nABC,LIQ"), "instruments.{bad_name}, on line 2"),
+      (listing_only(",ILL"), "instruments.instrument: must have 1 to 200 bytes, on line 2"),
+      (
+        Sent { ..listing_only("ABC,LIQ\nEUR/USD,LIQ"), order_count: "9" },
+        "orders.instrument: has no row in instruments, on line 3",
+      ),
+
+      // Instruments are checked right after the table.
+      (Sent { ..listing_only(""), best_prices: "", orders: "" }, "instruments: has no rows"),
+      (Sent { ..listing_only(""), table: "group" }, "table.from: is a required column"),
+    ] {
+      expect refusal(upload(admin, sent)) == message
+    }
+
+    as_text = parts_of(Sent { ..no_groups, instruments: none }) + [:field("instruments", "")]
+    expect refusal(post_form(admin, as_text)) == "instruments: needs a table with a group column"
+    expect admin.get("/tables").int_at("tables.size") == 0
+  })
+}
+
+test "groups and instruments are read as a spreadsheet saves them" with scenarios {
+  with_server(() => {
+    sent = Sent {
+      ..grouped,
+      table: "\u{feff}From,To,Tick, GROUP \r\n0,,0.01, a\r\n,,,\r\n0,,0.05,A \r\n",
+      instruments: "\u{feff}Group,Note, Instrument\r\n\r\n a ,, \"ABC\"\r\nA,thin,XYZ\r\n",
+    }
+
+    expect upload(log_in("admin"), sent).int_at("moved") == 2
+  })
+}
 
 fn either_build() -> u8 {
   if Env.get("BUILD") == "old" { old_build.save_an_upload() } else { main() }

@@ -6,7 +6,6 @@ import time { Date }
 import server/http { Created, Reply, Request, Response, Staff }
 import server/verbs { Verbs }
 import ./firm_keys
-import ./groups { Schedule }
 import ./report { Assessment }
 import ./state { database }
 import ./upload_form
@@ -17,7 +16,8 @@ pub fn add_routes(edit router: http.Router<Text>) {
 }
 
 fn assess(form: multipart.Form) -> Assessment {
-  Assessment(Schedule(:single(upload_form.tick_table(form))), upload_form.snapshot(form))
+  schedule = upload_form.schedule(form)
+  Assessment(schedule, upload_form.snapshot(form, schedule))
 }
 
 data Receipt is Json {

@@ -4,6 +4,7 @@ import error
 import multipart
 import time { Date }
 import ./grid { Band, Bound, Price, TickTable }
+import ./groups { ListedBand, Schedule, Tables }
 import ./impact { BestPrices, Side }
 import ./report { Firm, Label, Order, Snapshot }
 
@@ -13,7 +14,9 @@ const max_instruments = 100_000
 const max_firms = 5_000  // Each has a row to save, and other writers wait for that.
 const max_columns = 100
 
-const part_names: [Str] = ["effective_date", "order_count", "table", "orders", "best_prices"]
+const part_names: [Str] = [
+  "effective_date", "order_count", "table", "instruments", "orders", "best_prices",
+]
 
 // Otherwise a misspelled `order_count` would turn its check off.
 pub fn refuse_unknown_parts(form: multipart.Form) {
@@ -59,20 +62,35 @@ pub fn check_count(stated: Int?, found: Size) {
   }
 }
 
-data BandRow is csv.Csv { from: Bound, to: Bound?, tick: Price }
+type GroupName = Firm
 
-pub fn tick_table(form: multipart.Form) -> TickTable {
-  var bands = List<Band>(), lines = List<Int>()
-  read_rows<BandRow>(form, "table", max_bands, (row, line) => {
-    bands.push(Band { from: row.from, to: row.to, tick: row.tick })
-    lines.push(line)
+// `group` is none in every row or in no row, since only its whole column can be left out.
+data BandRow is csv.Csv { group: GroupName?, from: Bound, to: Bound?, tick: Price }
+
+fn tick_tables(form: multipart.Form) -> Tables {
+  var bands = List<Band>(), lines = List<Int>(), grouped = List<ListedBand>()
+  read_rows<BandRow>(form, "table", max_bands, optional: ["group"], (row, line) => {
+    band = Band { from: row.from, to: row.to, tick: row.tick }
+    if row.group is some(group) {
+      grouped.push(ListedBand { group, band, line })
+    } else {
+      bands.push(band)
+      lines.push(line)
+    }
   })
 
-  TickTable(bands) catch fault { fail table_refusal(fault, lines) }
+  if grouped.is_empty() {
+    :single(TickTable(bands) catch fault { fail table_refusal(fault, lines) })
+  } else {
+    :grouped(groups.tables_by_group(grouped) catch found {
+      // A group's name has been checked, and has nothing that could harm a log or a reply.
+      fail table_refusal(found.fault, found.lines, error.any_text(", in group {found.group}"))
+    })
+  }
 }
 
 // `lines` has the line number of each band.
-fn table_refusal(fault: grid.Fault, lines: [Int]) -> error.Error {
+fn table_refusal(fault: grid.Fault, lines: [Int], ending: error.Sentence = "") -> error.Error {
   (code, reason): (error.Sentence, error.Sentence) = match fault {
     :no_bands => ("no_bands", "has no bands")
     :empty_band(at) => ("not_ascending", "the band on line {lines[at]} must end above its start")
@@ -86,7 +104,33 @@ fn table_refusal(fault: grid.Fault, lines: [Int]) -> error.Error {
       ("overlap", "overlap from {from} up, between lines {lines[earlier]} and {lines[at]}")
   }
 
-  error.with_field(error.bad_request(reason, code), "table")
+  error.with_field(error.bad_request("{reason}{ending}", code), "table")
+}
+
+data InstrumentRow is csv.Csv { instrument: Label, group: GroupName }
+
+fn read_instruments(form: multipart.Form, edit into: Schedule) {
+  read_rows<InstrumentRow>(form, "instruments", max_instruments, (row, line) => {
+    into.assign(row.instrument, row.group) catch e {
+      fail match e {
+        :repeated => refusal("instruments.instrument", "is repeated, on line {line}")
+        :no_table => refusal("instruments.group", "has no bands in table, on line {line}")
+      }
+    }
+  })
+
+  if into.group_of.is_empty() { fail refusal("instruments", "has no rows") }
+}
+
+pub fn schedule(form: multipart.Form) -> Schedule {
+  var listed = Schedule(tick_tables(form))
+  if listed.tables is :grouped(_) {
+    read_instruments(form, edit listed)
+  } else if form.file("instruments") is not none or form.fields.get("instruments") is not none {
+    fail refusal("instruments", "needs a table with a group column")
+  }
+
+  listed
 }
 
 data BestPricesRow is csv.Csv { instrument: Label, best_bid: Price?, best_ask: Price? }
@@ -107,10 +151,14 @@ data OrderRow is csv.Csv {
   price: Price,
 }
 
-fn read_orders(form: multipart.Form, edit into: Snapshot) {
+fn read_orders(form: multipart.Form, tables: Schedule, edit into: Snapshot) {
   var firms = Set<Text>(), seen = Set<(Text, Text, Text)>()
   read_rows<OrderRow>(form, "orders", max_orders, (row, line) => {
     OrderRow { order_id, firm, instrument, side, price } = row
+    if tables.table_of(instrument) is none {
+      fail refusal("orders.instrument", "has no row in instruments, on line {line}")
+    }
+
     if not into.add_order(firm, Order { id: order_id, instrument, side, price }) {
       fail refusal("orders.instrument", "has no row in best_prices, on line {line}")
     }
@@ -124,18 +172,20 @@ fn read_orders(form: multipart.Form, edit into: Snapshot) {
   })
 }
 
-pub fn snapshot(form: multipart.Form) -> Snapshot {
+pub fn snapshot(form: multipart.Form, tables: Schedule) -> Snapshot {
   var listed = Snapshot()
   read_best_prices(form, edit listed)
-  read_orders(form, edit listed)
+  read_orders(form, tables, edit listed)
   listed
 }
 
-// Passes each row of the CSV file in `field` to `visit`, with its line number.
+// Passes each row of the CSV file in `field` to `visit`, with its line number. The file has to
+// have each of Row's columns, unless it's `optional`. Such a column can't have a blank cell.
 fn read_rows<Row: csv.Csv + Owned>(
   form: multipart.Form,
   field: Str,
   max_rows: Int,
+  optional: [Str] = [],
   visit: fn(Row, Int) fails error.Error,
 ) {
   refuse_repeat(form, field)
@@ -148,13 +198,22 @@ fn read_rows<Row: csv.Csv + Owned>(
 
     // Without this, a file with the wrong columns and no rows would pass for an empty one.
     for column in csv.column_names<Row>() {
-      if not reader.names.has(column) { fail refusal("{field}.{column}", "is a required column") }
+      if not reader.names.has(column) and not optional.has(column) {
+        fail refusal("{field}.{column}", "is a required column")
+      }
     }
 
+    options = csv.RecordOptions { allow_missing: optional, trim_cells: true }
     while reader.next() {
       row_count += 1
       if row_count > max_rows { fail refusal(field, "has over {max_rows} rows") }
-      visit(reader.decode<Row>(csv.RecordOptions { trim_cells: true }), reader.line)
+      for column in optional {
+        if reader.get(column) is some(cell) and cell.is_blank() {
+          fail refusal("{field}.{column}", "can't be blank, on line {reader.line}")
+        }
+      }
+
+      visit(reader.decode<Row>(options), reader.line)
     }
   } catch e {
     match e {
