@@ -1409,6 +1409,17 @@ test "each order is judged by its group's table, and the history keeps every gro
   })
 }
 
+test "the receipt has each group's totals, in the table's order" with scenarios {
+  with_server(() => {
+    expect upload(log_in("admin"), grouped).body
+      == `{"effective_date":"2035-04-02","revision":1,"orders":5,"moved":3,"cancelled":1,`
+        + `"firms_without_keys":["ACME","BOLT"],"groups":[`
+        + `{"group":"LIQ","instruments":2,"orders":2,"moved":1,"cancelled":0},`
+        + `{"group":"ILL","instruments":1,"orders":3,"moved":2,"cancelled":1},`
+        + `{"group":"SPARE","instruments":0,"orders":0,"moved":0,"cancelled":0}]}`
+  })
+}
+
 test "a group's band that's out of place is refused, on the earliest line" with scenarios {
   with_server(() => {
     admin = log_in("admin")

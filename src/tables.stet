@@ -6,7 +6,7 @@ import time { Date }
 import server/http { Created, Reply, Request, Response, Staff }
 import server/verbs { Verbs }
 import ./firm_keys
-import ./report { Assessment }
+import ./report { Assessment, Snapshot }
 import ./state { database }
 import ./upload_form
 
@@ -15,9 +15,40 @@ pub fn add_routes(edit router: http.Router<Text>) {
   router.with(large, group => group.write("POST /tables", upload))
 }
 
-fn assess(form: multipart.Form) -> Assessment {
+fn assess(form: multipart.Form) -> (Frozen<Assessment>, List<GroupTotals>?) {
   schedule = upload_form.schedule(form)
-  Assessment(schedule, upload_form.snapshot(form, schedule))
+  snapshot = upload_form.snapshot(form, schedule)
+  assessment = Frozen.of(Assessment(schedule, snapshot))
+  totals = group_totals(assessment, snapshot)
+  (assessment, totals)
+}
+
+data GroupTotals is Json {
+  group: Text,
+  instruments: Int = 0,
+  orders: Int = 0,
+  moved: Int = 0,
+  cancelled: Int = 0,
+}
+
+// Returns none if the upload has no groups.
+fn group_totals(assessment: Assessment, snapshot: Snapshot) -> List<GroupTotals>? {
+  :grouped(tables) = assessment.schedule.tables else return none
+  group_of = assessment.schedule.group_of
+  var totals = Map.of(tables.keys(), group => (group, GroupTotals { group }))
+  for _, group in group_of { totals[group].instruments += 1 }
+  for resting in snapshot.orders { totals[group_of[resting.order.instrument]].orders += 1 }
+  for _, lines in assessment.reports {
+    for line in lines {
+      edit own = totals[group_of[line.order.instrument]]
+      match line.action {
+        :move(_) => own.moved += 1
+        :cancel(_) => own.cancelled += 1
+      }
+    }
+  }
+
+  totals.values()
 }
 
 data Receipt is Json {
@@ -30,12 +61,15 @@ data Receipt is Json {
   // Affected firms that can't fetch their report. A misspelled code shows up here, where otherwise
   // the firm would just get an empty sheet.
   firms_without_keys: List<Text> = [],
+
+  // These show an instrument that was put in the wrong group.
+  groups: List<GroupTotals>?,
 }
 
 fn upload(caller: Staff<Text>, request: Request, form: multipart.Form) -> Response {
   upload_form.refuse_unknown_parts(form)
   effective_date = upload_form.effective_date(form)
-  assessment = request.compute(() => Frozen.of(assess(form)))
+  (assessment, groups) = request.compute(() => assess(form))
   stated_count = upload_form.order_count(form)
 
   database.write(request, caller, (state, tx) => {
@@ -53,6 +87,7 @@ fn upload(caller: Staff<Text>, request: Request, form: multipart.Form) -> Respon
       orders: assessment.order_count,
       moved: 0,
       cancelled: 0,
+      groups,
     }
 
     for firm, lines in assessment.reports {
