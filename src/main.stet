@@ -19,6 +19,7 @@ import ./downloads
 import ./firm_keys
 import ./guarantees
 import ./history
+import ./instruments
 import ./privacy
 import ./state { database, State }
 import ./tables
@@ -42,12 +43,11 @@ claim never uses api_keys.add except [firm_keys.create]
 claim never uses members.allowed_by_app except [accounts.remove_staff]
 
 fn add_routes(edit router: http.Router<Text>) {
-  // A route is for staff alone unless it's listed here. privacy.stet covers the two that firms
-  // call.
+  // A route is for staff alone unless it's listed here. privacy.stet covers those that firms call.
   claim before http.Router.adds(_, route, _) {
     match route.text {
       "POST /login" | "GET /healthz" => true
-      "GET /tables" => route.entry is :maybe_staff
+      "GET /tables" | "GET /tables/:date/instruments" => route.entry is :maybe_staff
       "GET /reports/:date" | "POST /logout" | "PUT /password" => route.entry is :credential
       // Its `HasRole` asks for staff, which `entry` doesn't show.
       "POST /firms/:firm/keys" => route.entry is :credential
@@ -58,6 +58,7 @@ fn add_routes(edit router: http.Router<Text>) {
   accounts.add_routes(edit router)
   tables.add_routes(edit router)
   history.add_routes(edit router)
+  instruments.add_routes(edit router)
   downloads.add_routes(edit router)
   firm_keys.add_routes(edit router)
   router.health("/healthz", () => true)

@@ -1218,8 +1218,11 @@ fn set_up_firm(name: Str) -> Customer {
   spare = issue_key(admin, name)
   rows = access_test.names.map(firm => "{firm}-order,{firm},ABC,buy,10.12").join("\n")
   _ = upload(admin, Sent { orders: orders_file(rows) })
+  _ = upload(admin, Sent { ..grouped, orders: orders_file(rows) })
   firm = firm_system(admin, name)
-  _ = firm.get("/reports/2027-04-01")
+  for path in ["/reports/2027-04-01", "/reports/2035-04-02", "/tables/2035-04-02/instruments"] {
+    _ = firm.get(path)
+  }
 
   // The tests can't make up a change of password, so they're shown one.
   _ = add_staff(admin, "{name}_contact")
@@ -1238,7 +1241,11 @@ fn set_up_firm(name: Str) -> Customer {
 
 test "each route keeps firms apart" with scenarios {
   set_time_limit(5m)
-  access_test.run(with_server, set_up_firm, [:shared_reply("GET /tables")])
+  access_test.run(with_server, set_up_firm, [
+    :shared_reply("GET /tables"),
+    :shared_reply("GET /tables/:date/instruments"),
+    :shared_input("GET /tables/:date/instruments", "revision"),
+  ])
 }
 
 test "no sequence of requests breaks a rule" (seed: request_search.Seed) with scenarios {
@@ -1509,6 +1516,49 @@ test "groups and instruments are read as a spreadsheet saves them" with scenario
     }
 
     expect upload(log_in("admin"), sent).int_at("moved") == 2
+  })
+}
+
+fn instrument_sheet(rows: [Text]) -> Text {
+  "instrument,group\r\n" + rows.map(row => "{row}\r\n").join("")
+}
+
+test "a new revision replaces the instruments, and each revision's list is kept" with scenarios {
+  with_server(() => {
+    admin = log_in("admin")
+    (bolt, path) = (firm_system(admin, "BOLT"), "/tables/2035-04-02/instruments")
+    expect bolt.get(path).status() == 404
+    expect upload(admin, grouped).status() == 201
+    first = instrument_sheet(["ABC,LIQ", "EUR/USD,LIQ", "XYZ,ILL"])
+    expect bolt.get(path).body == first and admin.get(path).body == first
+
+    expect upload(admin, listing_only(listing.replace("ABC,LIQ", "ABC,ILL"))).status() == 201
+    expect firm_system(admin, "ACME").get("/reports/2035-04-02").body == sheet([
+      "ACME,A1,ABC,buy,10.06,move,10,",
+      "ACME,A2,XYZ,buy,10.06,move,10,",
+      "ACME,A3,ABC,sell,10.31,move,10.5,",
+    ])
+    latest = bolt.get(path)
+    expect latest.body == instrument_sheet(["ABC,ILL", "EUR/USD,LIQ", "XYZ,ILL"])
+    expect latest.header("content-disposition").contains("tick-instruments-2035-04-02-r2.csv")
+    expect bolt.get("{path}?revision=1").body == first
+    expect bolt.get("{path}?revision=3").status() == 404
+    expect bolt.get("{path}?revision=x").status() == 400
+    expect anonymous().get(path).status() == 401
+
+    expect upload(admin, Sent { effective_date: "2035-04-02" }).int_at("revision") == 3
+    expect bolt.get(path).status() == 404 and bolt.get("{path}?revision=1").body == first
+  })
+}
+
+test "a list is in the order of the instruments' bytes, and has no marks" with scenarios {
+  with_server(() => {
+    admin = log_in("admin")
+    many = List.filled_by(600, i => "N{i.zero_pad(3)}")
+    names: List<Text> = ["007", "=1+1", "ABC", `"ABC,""D"""`, "ABC1"] + many + ["XYZ", "abc", "é"]
+    rows = names.map(name => "{name},LIQ")
+    expect upload(admin, listing_only(rows.reversed().join("\n"))).status() == 201
+    expect admin.get("/tables/2035-04-02/instruments").body == instrument_sheet(rows)
   })
 }
 

@@ -7,17 +7,21 @@ import server/http { Response }
 import ./access { FirmViewer }
 import ./downloads
 import ./history { History }
+import ./instruments
 import ./report { Assessment, Resting }
 import ./state { lines_inside, PartKey, State }
 
-// They have the same uploads, and the same reports for this firm. The others' may be anything.
+// They have the same uploads and instruments, and the same reports for this firm. The others' may
+// be anything.
 spec fn look_alike(one: State, other: State, firm: Text) -> Bool {
-  identical(one.uploads, other.uploads) and every key: PartKey {
-    if key.2 == firm {
-      one.reports.row(key).map(stored => lines_inside(stored))
-        == other.reports.row(key).map(stored => lines_inside(stored))
+  identical(one.uploads, other.uploads)
+    and identical(one.instruments, other.instruments)
+    and every key: PartKey {
+      if key.2 == firm {
+        one.reports.row(key).map(stored => lines_inside(stored))
+          == other.reports.row(key).map(stored => lines_inside(stored))
+      }
     }
-  }
 }
 
 pub proof fn they_start_alike(start: State, firm: Text) { claim look_alike(start, start, firm) }
@@ -47,7 +51,7 @@ pub fn upload_leaves_them_alike(
 }
 
 // Each route that takes a firm's key. Add a case for a new one.
-pub type Get = report(Date) | tables(history.Wanted)
+pub type Get = report(Date) | tables(history.Wanted) | listing(Date, Int?)
 
 // A Response has its status and headers.
 type Outcome = sheet(Response) | listed(History) | refused(error.Error)
@@ -57,6 +61,8 @@ fn outcome_of(state: State, viewer: FirmViewer, get: Get) -> Outcome {
     :report(date) =>
       :sheet(downloads.firm_reply(state, viewer, date) catch e { return :refused(e) })
     :tables(wanted) => :listed(history.reply(state.uploads, false, wanted))
+    :listing(date, revision) =>
+      :sheet(instruments.list_reply(state, date, revision) catch e { return :refused(e) })
   }
 }
 

@@ -1,0 +1,36 @@
+// The routes that say which table applies to an instrument. Staff and firms may both read them, so
+// they say nothing about anyone's orders.
+import csv
+import error
+import time { Date }
+import server/http { MaybeStaff, Request, Response }
+import server/sheets
+import server/verbs { Verbs }
+import ./state { database, State }
+
+pub fn add_routes(edit router: http.Router<Text>) {
+  router.with(http.Options { caller_kinds: ["_", "team_key"], cpu: 10s }, group => {
+    group.read("GET /tables/:date/instruments", list)
+  })
+}
+
+data WantedList is http.Query { revision: Int? }
+
+fn list(_: MaybeStaff<Text>, request: Request, date: Date, wanted: WantedList) -> Response {
+  database.read(request, state => list_reply(state, date, wanted.revision))
+}
+
+pub fn list_reply(state: State, date: Date, wanted: Int?) -> Response {
+  revision = wanted else error.found(state.latest_revision(date))
+  upload = error.found(state.uploads.get((date, revision)))
+  if upload.tables is :single(_) { fail error.not_found() }
+
+  parts = state.instruments.all().under((date, revision)).values()
+  var rows = parts.flat_map(part => part.group_of.entry_list())
+  rows.sort_by(row => row.key[..])
+
+  var sheet = csv.Writer.for_programs(',')
+  sheet.write_row(["instrument", "group"])
+  for row in rows { sheet.write_row([row.key, row.value]) }
+  sheets.download("tick-instruments-{date}-r{revision}.csv", sheet)
+}
