@@ -2,15 +2,19 @@
 // they say nothing about anyone's orders.
 import csv
 import error
+import json { Json }
 import time { Date }
 import server/http { MaybeStaff, Request, Response }
 import server/sheets
 import server/verbs { Verbs }
+import ./history { BandView }
+import ./report { Label }
 import ./state { database, State }
 
 pub fn add_routes(edit router: http.Router<Text>) {
   router.with(http.Options { caller_kinds: ["_", "team_key"], cpu: 10s }, group => {
     group.read("GET /tables/:date/instruments", list)
+    group.read("GET /in-force", in_force)
   })
 }
 
@@ -33,4 +37,37 @@ pub fn list_reply(state: State, date: Date, wanted: Int?) -> Response {
   sheet.write_row(["instrument", "group"])
   for row in rows { sheet.write_row([row.key, row.value]) }
   sheets.download("tick-instruments-{date}-r{revision}.csv", sheet)
+}
+
+// `on` is `some(none)` if it's sent blank, which is refused so that it can't pass for today.
+data WantedTable is http.Query { instrument: Label, on: Date?? }
+
+pub data InForceView {
+  instrument: Text,
+  effective_date: Date,
+  revision: Int,
+  group: Text?,
+  bands: List<BandView>,
+}
+
+InForceView is Json { writes_null = true }
+
+fn in_force(_: MaybeStaff<Text>, request: Request, wanted: WantedTable) -> InForceView {
+  on = match wanted.on {
+    some(sent) => error.check_field("on", sent, "can't be blank")
+    none => time.date(Clock.now())
+  }
+
+  database.read(request, state => in_force_reply(state, wanted.instrument, on))
+}
+
+pub fn in_force_reply(state: State, instrument: Text, on: Date) -> InForceView {
+  found = error.found(state.in_force(instrument, on))
+  InForceView {
+    instrument,
+    effective_date: found.date,
+    revision: found.revision,
+    group: found.group,
+    bands: history.band_views(found.table),
+  }
 }

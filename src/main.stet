@@ -47,7 +47,8 @@ fn add_routes(edit router: http.Router<Text>) {
   claim before http.Router.adds(_, route, _) {
     match route.text {
       "POST /login" | "GET /healthz" => true
-      "GET /tables" | "GET /tables/:date/instruments" => route.entry is :maybe_staff
+      "GET /tables" | "GET /tables/:date/instruments" | "GET /in-force" =>
+        route.entry is :maybe_staff
       "GET /reports/:date" | "POST /logout" | "PUT /password" => route.entry is :credential
       // Its `HasRole` asks for staff, which `entry` doesn't show.
       "POST /firms/:firm/keys" => route.entry is :credential

@@ -763,9 +763,15 @@ test "a firm's key opens no staff route, and nothing once it's revoked" with sce
     expect issue_key(ann, "bo").status() == 401
     expect admin.get("/reports/2027-04-01").status() == 401
 
-    expect ann.get("/reports/2027-04-01").status() == 200
+    expect upload(admin, grouped).status() == 201
+    paths = [
+      "/reports/2027-04-01", "/tables/2035-04-02/instruments",
+      "/in-force?instrument=A&on=2035-04-02",
+    ]
+
+    for path in paths { expect ann.get(path).status() == 200 }
     expect admin.delete("/firms/ann/keys/{issued.text_at("id")}").status() == 204
-    expect ann.get("/reports/2027-04-01").status() == 401
+    for path in paths { expect ann.get(path).status() == 401 }
   })
 }
 
@@ -1224,6 +1230,8 @@ fn set_up_firm(name: Str) -> Customer {
     _ = firm.get(path)
   }
 
+  _ = firm.get("/in-force?instrument=ABC&on=2035-04-02")
+
   // The tests can't make up a change of password, so they're shown one.
   _ = add_staff(admin, "{name}_contact")
   passwords = "password={name}_contact+long+password&new_password=another+phrase"
@@ -1245,6 +1253,7 @@ test "each route keeps firms apart" with scenarios {
     :shared_reply("GET /tables"),
     :shared_reply("GET /tables/:date/instruments"),
     :shared_input("GET /tables/:date/instruments", "revision"),
+    :shared_reply("GET /in-force"),
   ])
 }
 
@@ -1562,6 +1571,118 @@ test "a list is in the order of the instruments' bytes, and has no marks" with s
   })
 }
 
+fn ask_in_force(client: TestClient, instrument: Str, on: Str) -> Reply {
+  client.get("/in-force?instrument={instrument.percent_encode()}&on={on}")
+}
+
+// The whole reply that says which table is in force.
+fn in_force_json(instrument: Str, date: Str, revision: Int, group: Str?, bands: Str) -> Text {
+  name = group.map(text => json.quote(text)) else "null"
+  "\{\"instrument\":\"{instrument}\",\"effective_date\":\"{date}\",\"revision\":{revision},"
+    + "\"group\":{name},\"bands\":{bands}}"
+}
+
+fn without_orders(effective_date: Str, sent: Sent) -> Sent {
+  Sent { ..sent, effective_date, orders: orders_file(""), order_count: "0" }
+}
+
+const one_table = Sent { ..grouped, table: "from,to,tick\n0,,0.05", instruments: none }
+const one_band = `[{"from":"0","to":null,"tick":"0.05"}]`
+
+fn upload_three_dates(staff: TestClient) {
+  for sent in [
+    without_orders("2035-05-01", listing_only("XYZ,LIQ")),
+    grouped,
+    Sent { ..one_table, effective_date: "2035-03-01" },
+  ] {
+    expect upload(staff, sent).status() == 201
+  }
+}
+
+test "the table in force is from the latest date that covers the instrument" with scenarios {
+  with_server(() => {
+    admin = log_in("admin")
+    bolt = firm_system(admin, "BOLT")
+    upload_three_dates(admin)
+    expect ask_in_force(bolt, "ABC", "2035-02-28").status() == 404
+    cases: List<(Str, Str, Str, Str?, Str)> = [
+      ("ABC", "2035-04-01", "2035-03-01", none, one_band),
+      ("XYZ", "2035-04-02", "2035-04-02", "ILL", ill_bands),
+      ("XYZ", "2035-05-01", "2035-05-01", "LIQ", liq_bands),
+      ("ABC", "2035-05-01", "2035-04-02", "LIQ", liq_bands),
+      ("EUR/USD", "2035-05-01", "2035-04-02", "LIQ", liq_bands),
+      ("NEW", "2035-05-01", "2035-03-01", none, one_band),
+      ("abc", "2035-05-01", "2035-03-01", none, one_band),
+      (" ABC", "9999-12-31", "2035-03-01", none, one_band),
+    ]
+
+    for (instrument, on, date, group, bands) in cases {
+      for client in [admin, bolt] {
+        expect ask_in_force(client, instrument, on).body
+          == in_force_json(instrument, date, 1, group, bands)
+      }
+    }
+
+    expect ask_in_force(anonymous(), "ABC", "2035-05-01").status() == 401
+  })
+}
+
+test "a superseded revision is never in force, and a table without groups covers everything"
+    with scenarios {
+  with_server(() => {
+    admin = log_in("admin")
+    upload_three_dates(admin)
+    expect upload(admin, without_orders("2035-05-01", listing_only("ABC,ILL"))).status() == 201
+    names = ["ABC", "XYZ", "NEW"]
+    in_may = [
+      in_force_json("ABC", "2035-05-01", 2, "ILL", ill_bands),
+      in_force_json("XYZ", "2035-04-02", 1, "ILL", ill_bands),
+      in_force_json("NEW", "2035-03-01", 1, none, one_band),
+    ]
+
+    expect names.map(name => ask_in_force(admin, name, "2035-05-01").body) == in_may
+    expect upload(admin, Sent { ..one_table, effective_date: "2035-06-01" }).status() == 201
+    expect names.map(name => ask_in_force(admin, name, "2035-05-31").body) == in_may
+    for name in names {
+      expect ask_in_force(admin, name, "2035-06-01").body
+        == in_force_json(name, "2035-06-01", 1, none, one_band)
+    }
+  })
+}
+
+test "the day is today in UTC unless it's given, and may be in the past" with scenarios {
+  with_server(() => {
+    admin = log_in("admin")
+    expect upload(admin, Sent { ..grouped, effective_date: "2027-03-01" }).status() == 201
+    expect upload(admin, Sent { ..one_table, effective_date: "2027-03-02" }).status() == 201
+    wait_until("2027-03-01T23:59:59Z")
+    expect admin.get("/in-force?instrument=ABC").text_at("effective_date") == "2027-03-01"
+
+    wait_until("2027-03-02T00:00:00Z")
+    expect admin.get("/in-force?instrument=ABC").text_at("effective_date") == "2027-03-02"
+    expect ask_in_force(admin, "ABC", "2027-03-01").text_at("group") == "LIQ"
+    expect ask_in_force(admin, "ABC", "0001-01-01").status() == 404
+  })
+}
+
+test "a missing or malformed instrument, or a malformed day, is refused" with scenarios {
+  with_server(() => {
+    admin = log_in("admin")
+    expect upload(admin, Sent { ..one_table, effective_date: "2027-03-01" }).status() == 201
+    longest = "instrument={"%C3%A9".repeat(100)}"
+    expect admin.get("/in-force?{longest}").status() == 200
+    for query in ["", "on=2035-04-02", "instrument=", "{longest}x", "instrument=%FF"] {
+      expect admin.get("/in-force?{query}").status() == 400
+    }
+
+    for on in ["2035-02-30", "", "2035-4-2", "today", "2035-04-02T00:00:00Z"] {
+      expect ask_in_force(admin, "ABC", on).status() == 400
+    }
+
+    expect admin.get("/in-force?instrument=ABC&instrument=XYZ").status() == 400
+  })
+}
+
 fn either_build() -> u8 {
   if Env.get("BUILD") == "old" { old_build.save_an_upload() } else { main() }
 }
@@ -1583,5 +1704,23 @@ test "an upload from before there were groups has the same history and sheets" w
         + `"bands":[{"from":"0","to":null,"tick":"0.05"}]}],"next":null}`
     expect firm_system(admin, "ACME").get("/reports/2035-04-02").body == sheet(acme_rows[..1])
     expect admin.get("/tables/2035-04-02/report").body == marked_sheet(["{acme_rows[0]}"])
+  })
+}
+
+test "an upload from before there were groups covers every instrument, until it's superseded"
+    with scenarios {
+  with_old_data(() => {
+    admin = log_in("admin")
+    for name in ["ABC", "NEW"] {
+      expect ask_in_force(admin, name, "2035-04-02").body
+        == in_force_json(name, "2035-04-02", 1, none, one_band)
+    }
+
+    expect admin.get("/tables/2035-04-02/instruments").status() == 404
+    expect upload(admin, grouped).int_at("revision") == 2
+    start([])
+    expect admin.get("/tables/2035-04-02/report?revision=1").body
+      == marked_sheet(["{acme_rows[0]}"])
+    expect ask_in_force(admin, "NEW", "2035-04-02").status() == 404
   })
 }

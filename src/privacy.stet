@@ -7,7 +7,7 @@ import server/http { Response }
 import ./access { FirmViewer }
 import ./downloads
 import ./history { History }
-import ./instruments
+import ./instruments { InForceView }
 import ./report { Assessment, Resting }
 import ./state { lines_inside, PartKey, State }
 
@@ -51,10 +51,10 @@ pub fn upload_leaves_them_alike(
 }
 
 // Each route that takes a firm's key. Add a case for a new one.
-pub type Get = report(Date) | tables(history.Wanted) | listing(Date, Int?)
+pub type Get = report(Date) | tables(history.Wanted) | listing(Date, Int?) | in_force(Text, Date)
 
 // A Response has its status and headers.
-type Outcome = sheet(Response) | listed(History) | refused(error.Error)
+type Outcome = sheet(Response) | listed(History) | found(InForceView) | refused(error.Error)
 
 fn outcome_of(state: State, viewer: FirmViewer, get: Get) -> Outcome {
   match get {
@@ -63,6 +63,8 @@ fn outcome_of(state: State, viewer: FirmViewer, get: Get) -> Outcome {
     :tables(wanted) => :listed(history.reply(state.uploads, false, wanted))
     :listing(date, revision) =>
       :sheet(instruments.list_reply(state, date, revision) catch e { return :refused(e) })
+    :in_force(instrument, on) =>
+      :found(instruments.in_force_reply(state, instrument, on) catch e { return :refused(e) })
   }
 }
 

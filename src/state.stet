@@ -91,7 +91,7 @@ pub spec fn State.is_latest(self, date: Date, revision: Int?) -> Bool {
 }
 
 // Returns none if the upload doesn't list the instrument.
-pub fn listed_group(instruments: Instruments, upload: UploadKey, instrument: Text) -> Text? {
+fn listed_group(instruments: Instruments, upload: UploadKey, instrument: Text) -> Text? {
   claim result == group_in(instruments, upload, instrument)
 
   part = try instruments.get((upload.0, upload.1, part_number(instrument)))
@@ -101,6 +101,41 @@ pub fn listed_group(instruments: Instruments, upload: UploadKey, instrument: Tex
 pub spec fn group_in(instruments: Instruments, upload: UploadKey, instrument: Text) -> Text? {
   part = try instruments.row((upload.0, upload.1, part_number(instrument)))
   part.group_of.get(instrument)
+}
+
+// The table that this upload has for the instrument, or none if it doesn't cover it.
+pub spec fn State.table_in(self, upload: UploadKey, instrument: Text) -> read TickTable? {
+  (try @uploads.row(upload)).tables.table_for(group_in(@instruments, upload, instrument))
+}
+
+pub data InForce { date: Date, revision: Int, group: Text?, table: TickTable }
+
+// The instrument's table from the latest date, up to `on`, whose latest revision covers it.
+pub fn State.in_force(self, instrument: Text, on: Date) -> InForce? {
+  claim if result is some(InForce { date, revision, group, table }) {
+    date <= on
+      and @is_latest(date, revision)
+      and group == group_in(@instruments, (date, revision), instrument)
+      and @table_in((date, revision), instrument) == some(table)
+  }
+
+  claim every key: UploadKey {
+    if key.0 <= on and @is_latest(key.0, key.1) and @table_in(key, instrument) is not none {
+      result is some(found) and key.0 <= found.date
+    }
+  }
+
+  for row in @uploads.all().through(on).reversed() {
+    (date, revision) = row.key()
+    if @latest_revision(date) != revision { continue }
+
+    group = listed_group(@instruments, (date, revision), instrument)
+    if row.value().tables.table_for(group) is some(table) {
+      return InForce { date, revision, group, table }
+    }
+  }
+
+  none
 }
 
 // Saves an upload's tables, instruments and reports as the date's next revision, which it returns.
@@ -204,10 +239,10 @@ pub spec fn State.is_valid(self) -> Bool {
   every key: PartKey {
     if @reports.row(key) is some(stored) {
       stored.owner == key.2
-        and @uploads.row(upload_of(key)) is some(upload)
+        and @uploads.row(upload_of(key)) is not none
         and every line in lines_inside(stored) {
-          group = group_in(@instruments, upload_of(key), line.order.instrument)
-          upload.tables.table_for(group) is some(table) and line.follows_from(table)
+          @table_in(upload_of(key), line.order.instrument) is some(table)
+            and line.follows_from(table)
         }
     }
   }
