@@ -12,7 +12,7 @@ import server/scenarios {
 import server/two_worlds
 import ./grid
 import ./old_build
-import ./plain_model { Member, PlainUpload }
+import ./plain_model { Group, Member, PlainUpload, Stock }
 
 fn with_server(scene: fn()) {
   scenarios.run(main, settings: ["ADMIN_NAME=admin", "ADMIN_PASSWORD=admin long password"], scene)
@@ -1153,12 +1153,24 @@ test "an upload isn't saved if its session ends while it's arriving" with scenar
   })
 }
 
-// An upload whose one order says which upload it is.
-fn numbered(number: Int) -> Sent { Sent { orders: orders_file("n{number},ann,ABC,buy,10.12") } }
+// An upload whose one order says which upload it is. An even one has a group, which says so too.
+fn numbered(number: Int) -> Sent {
+  sent = Sent { orders: orders_file("n{number},ann,ABC,buy,10.12") }
+  if number % 2 == 1 { return sent }
+  Sent {
+    ..sent,
+    table: "group,from,to,tick\ng{number},0,,0.05",
+    instruments: instruments_file("ABC,g{number}"),
+  }
+}
 
+// It also expects an even upload's instruments to be wherever its report is, and nowhere else.
 fn has_report(staff: TestClient, revision: Int, number: Int) -> Bool {
   report = staff.get("/tables/2027-04-01/report?revision={revision}")
-  report.body == marked_sheet(["ann,n{number},ABC,buy,10.12,move,10.1,"])
+  is_there = report.body == marked_sheet(["ann,n{number},ABC,buy,10.12,move,10.1,"])
+  listed = staff.get("/tables/2027-04-01/instruments?revision={revision}")
+  expect (listed.body == instrument_sheet(["ABC,g{number}"])) == (is_there and number % 2 == 0)
+  is_there
 }
 
 test "uploads at the same time each get their own revision and report" with scenarios {
@@ -1185,6 +1197,29 @@ test "a firm that fetches during an upload gets the old sheet or the new one, wh
       expect fetched.body
         == if is_new { sheet(ann_rows) } else { sheet(["ann,n1,ABC,buy,10.12,move,10.1,"]) }
     }
+  })
+}
+
+test "a firm that asks during an upload gets the old group and its table, or the new, whole"
+    with scenarios {
+  with_server(() => {
+    admin = log_in("admin")
+    bolt = firm_system(admin, "BOLT")
+    expect upload(admin, grouped).status() == 201
+    replies = simulate(only: [], () => tasks.map_index(3, i => match i {
+      0 => upload(admin, listing_only("ABC,ILL\nXYZ,LIQ"))
+      1 => ask_in_force(bolt, "ABC", "2035-04-02")
+      else => bolt.get("/tables/2035-04-02/instruments")
+    }))
+
+    expect [
+      in_force_json("ABC", "2035-04-02", 1, "LIQ", liq_bands),
+      in_force_json("ABC", "2035-04-02", 2, "ILL", ill_bands),
+    ].has(replies[1].body)
+    is_new = replies[2].header("content-disposition").contains("-r2.csv")
+    expect replies[2].body == instrument_sheet(
+      if is_new { ["ABC,ILL", "XYZ,LIQ"] } else { ["ABC,LIQ", "EUR/USD,LIQ", "XYZ,ILL"] }
+    )
   })
 }
 
@@ -1286,6 +1321,14 @@ test "a firm's replies are the same, whatever other firms' orders are" with scen
     List.filled_by(1_001, i => "{i},anna,NEW,buy,0.004").join("\n") + "\n1,cy,ABC,sell,10.17",
   )
 
+  sent = each(
+    Sent {},
+    Sent {
+      table: "group,from,to,tick\nlow,0,,0.05\nhigh,0,,0.5",
+      instruments: instruments_file("ABC,low\nXYZ,high\nNEW,low"),
+    },
+  )
+
   two_worlds.run(with_server, worlds => {
     admin = log_in("admin")
     (ann, anna, bo) =
@@ -1294,8 +1337,8 @@ test "a firm's replies are the same, whatever other firms' orders are" with scen
     _ = worlds.secretly_either(
       owner: anna,
       outsiders: [ann, bo, anonymous()],
-      () => upload(admin, Sent { orders: orders_file("{others}\n{ann_orders}") }),
-      () => upload(admin, Sent { orders: orders_file(ann_orders) }),
+      () => upload(admin, Sent { ..sent, orders: orders_file("{others}\n{ann_orders}") }),
+      () => upload(admin, Sent { ..sent, orders: orders_file(ann_orders) }),
     )
 
     expect ann.get("/reports/2027-04-01").body
@@ -1305,6 +1348,8 @@ test "a firm's replies are the same, whatever other firms' orders are" with scen
       "/reports/2027-04-01?revision=1&firm=anna",
       "/reports/2027-04-02",
       "/tables?limit=1",
+      "/tables/2027-04-01/instruments",
+      "/in-force?instrument=NEW&on=2027-04-01",
       "/tables/2027-04-01/report?revision=2",
     ])
   })
@@ -1313,8 +1358,8 @@ test "a firm's replies are the same, whatever other firms' orders are" with scen
 data PlainStep { is_for_may: Bool, upload: PlainUpload, sends_count: Bool, then_loses_power: Bool }
 type PlainSteps = List<PlainStep> where it.size <= 5
 
-// Each sheet has to follow from the table that the history shows beside it, and from the best
-// prices of each order's own instrument, however many uploads come after it.
+// Each sheet has to follow from the tables that the history shows beside it, and from the group and
+// best prices of each order's own instrument, however many uploads come after it.
 test "the history and every sheet agree with a plain model" (steps: PlainSteps) with scenarios {
   set_time_limit(5m)
   with_server(() => {
@@ -1329,6 +1374,7 @@ test "the history and every sheet agree with a plain model" (steps: PlainSteps) 
       receipt = upload(admin, Sent {
         effective_date: dates[day],
         table: plain.table_file(),
+        instruments: plain.instrument_rows().map(rows => instruments_file(rows.join("\n"))),
         orders: plain.orders_file(),
         best_prices: plain.best_prices_file(),
         order_count: if step.sends_count or count == 0 { "{count}" } else { none },
@@ -1339,6 +1385,15 @@ test "the history and every sheet agree with a plain model" (steps: PlainSteps) 
       expect receipt.int_at("orders") == count
       expect receipt.int_at("moved") == rows.count(row => row.contains(",move,"))
       expect receipt.int_at("cancelled") == rows.count(row => row.contains(",cancel,"))
+      if plain.tables is :by_group(_) {
+        for at, group in Group.all {
+          expect receipt.text_at("groups.{at}.group") == group.name
+          for column, name in ["instruments", "orders", "moved", "cancelled"] {
+            expect receipt.int_at("groups.{at}.{name}") == plain.totals_for(group)[column]
+          }
+        }
+      }
+
       if step.then_loses_power {
         power_loss()
         start([])
@@ -1347,6 +1402,8 @@ test "the history and every sheet agree with a plain model" (steps: PlainSteps) 
       for firm in Member.all {
         expect firms[Int(firm)].get("/reports/{dates[day]}").body == sheet_of(plain.rows_for(firm))
       }
+
+      expect_in_force(firms[0], dates, saved)
     }
 
     history = firms[0].get("/tables")
@@ -1356,7 +1413,21 @@ test "the history and every sheet agree with a plain model" (steps: PlainSteps) 
       for at, plain in reverse saved[day] {
         expect history.text_at("tables.{position}.effective_date") == date
         expect history.int_at("tables.{position}.revision") == at + 1
-        expect history.json_at("tables.{position}.bands") == plain.bands_json()
+        match plain.tables {
+          :one(table) => expect history.json_at("tables.{position}.bands") == table.bands_json()
+          :by_group(groups) => for index, group in Group.all {
+            shown = "tables.{position}.groups.{index}"
+            expect history.text_at("{shown}.group") == group.name
+            expect history.json_at("{shown}.bands") == groups.tables[index].bands_json()
+          }
+        }
+
+        listed = firms[0].get("/tables/{date}/instruments?revision={at + 1}")
+        expect match plain.instrument_rows() {
+          some(rows) => listed.body == instrument_sheet(rows.sorted())
+          none => listed.status() == 404
+        }
+
         expect admin.get("/tables/{date}/report?revision={at + 1}").body
           == marked_sheet(all_rows(plain))
         expect admin.get("/tables/{date}/report?revision={at + 1}&format=plain").body
@@ -1365,6 +1436,22 @@ test "the history and every sheet agree with a plain model" (steps: PlainSteps) 
       }
     }
   })
+}
+
+// `dates` is in order, and `saved` has each one's revisions.
+fn expect_in_force(client: TestClient, dates: [Str], saved: [List<PlainUpload>]) {
+  for stock in Stock.all {
+    var expected: Text? = none
+    for day, date in dates {
+      if saved[day].last() is some(plain) and plain.table_for(stock) is some(table) {
+        group = plain.group_for(stock)?.name
+        expected = in_force_json(stock.name, date, saved[day].size, group, table.bands_json())
+      }
+
+      reply = ask_in_force(client, stock.name, date)
+      expect if expected is some(body) { reply.body == body } else { reply.status() == 404 }
+    }
+  }
 }
 
 fn all_rows(plain: PlainUpload) -> List<Text> { Member.all.flat_map(firm => plain.rows_for(firm)) }

@@ -15,19 +15,50 @@ pub data PlainOrder { firm: Member, stock: Stock, is_buy: Bool, price: Tenths }
 
 pub type LaterBands = List<PlainBand> where it.size <= 3
 
-pub data PlainUpload {
+pub data PlainTable {
   start: Start,
   first_band: PlainBand,
   later_bands: LaterBands,
   has_upper_end: Bool,
+}
+
+pub type Group = mid | thin | busy
+
+pub data PlainGroups {
+  tables: [PlainTable; 3],  // by Group
+  group_of: [Group?; 3],    // by Stock, and none if it isn't listed
+  is_interleaved: Bool,
+}
+
+pub type PlainTables = one(PlainTable) | by_group(PlainGroups)
+
+pub data PlainUpload {
+  tables: PlainTables,
   books: [PlainBook; 3],  // by Stock
   drawn_orders: List<PlainOrder>,
   is_quiet: Bool,
 }
 
+pub fn PlainUpload.group_for(self, stock: Stock) -> Group? {
+  if @tables is :by_group(groups) { groups.group_of[Int(stock)] } else { none }
+}
+
+// Returns none if the upload doesn't cover the stock.
+pub fn PlainUpload.table_for(self, stock: Stock) -> PlainTable? {
+  match @tables {
+    :one(table) => table
+    :by_group(groups) => groups.tables[Int(try @group_for(stock))]
+  }
+}
+
+// The orders in the stocks that the upload covers.
+pub fn PlainUpload.orders(self) -> List<PlainOrder> {
+  @possible_orders().filter(order => @table_for(order.stock) is not none)
+}
+
 // Drawn orders seldom land near a best price, so an upload that isn't quiet also has one on each
 // side of each book at every price.
-pub fn PlainUpload.orders(self) -> List<PlainOrder> {
+fn PlainUpload.possible_orders(self) -> List<PlainOrder> {
   var orders = copy @drawn_orders
   if @is_quiet { return orders }
   for price in 1..=24 {
@@ -48,7 +79,7 @@ pub fn PlainUpload.orders(self) -> List<PlainOrder> {
 
 data Span { from: Int, to: Int?, tick: Int }
 
-fn PlainUpload.spans(self) -> List<Span> {
+fn PlainTable.spans(self) -> List<Span> {
   var spans = List<Span>(), from: Int = @start
   for band in [@first_band] + @later_bands {
     spans.push(Span { from, to: from + band.width, tick: band.tick })
@@ -68,9 +99,29 @@ fn PlainOrder.cells(self, id: Int) -> Text {
   "{@firm.name},n{id},{@stock.name},{if @is_buy { "buy" } else { "sell" }},{text(@price)}"
 }
 
+fn PlainTable.rows(self) -> List<Text> {
+  @spans().map(span => "{text(span.from)},{text(span.to)},{text(span.tick)}")
+}
+
 pub fn PlainUpload.table_file(self) -> Text {
-  rows = @spans().map(span => "{text(span.from)},{text(span.to)},{text(span.tick)}")
-  "from,to,tick\n" + rows.join("\n")
+  groups = match @tables {
+    :one(table) => return "from,to,tick\n" + table.rows().join("\n")
+    :by_group(drawn) => drawn
+  }
+
+  var rows = List<(Int, Text)>()
+  for group in Group.all {
+    for at, row in groups.tables[Int(group)].rows() { rows.push((at, "{group.name},{row}")) }
+  }
+
+  if groups.is_interleaved { rows.sort_by(row => row.0) }
+  "group,from,to,tick\n" + rows.map(row => row.1).join("\n")
+}
+
+// An upload with groups also lists `idle`, which has no orders and no best prices.
+pub fn PlainUpload.instrument_rows(self) -> List<Text>? {
+  if @tables is :one(_) { return none }
+  Stock.all.filter_map(stock => "{stock.name},{(try @group_for(stock)).name}") + ["idle,thin"]
 }
 
 pub fn PlainUpload.orders_file(self) -> Text {
@@ -89,7 +140,7 @@ pub fn PlainUpload.best_prices_file(self) -> Text {
 }
 
 // The table, as the history shows it.
-pub fn PlainUpload.bands_json(self) -> Text {
+pub fn PlainTable.bands_json(self) -> Text {
   objects = @spans().map(span => {
     to = if span.to is none { "null" } else { "\"{text(span.to)}\"" }
     "\{\"from\":\"{text(span.from)}\",\"to\":{to},\"tick\":\"{text(span.tick)}\"}"
@@ -99,7 +150,7 @@ pub fn PlainUpload.bands_json(self) -> Text {
 }
 
 // Every price on the grid, up to well past the highest order.
-fn PlainUpload.grid(self) -> List<Int> {
+fn PlainTable.grid(self) -> List<Int> {
   var prices = List<Int>()
   for span in @spans() {
     var price = span.from
@@ -114,7 +165,8 @@ fn PlainUpload.grid(self) -> List<Int> {
 
 // The last three cells of an order's row, or none if it has no row.
 fn PlainUpload.outcome(self, order: PlainOrder) -> Text? {
-  (grid, spans, book) = (@grid(), @spans(), @books[Int(order.stock)])
+  table = @table_for(order.stock) else panic("an order's stock is covered")
+  (grid, spans, book) = (table.grid(), table.spans(), @books[Int(order.stock)])
   if grid.has(order.price) { return none }
 
   tick = (spans.last_where(span => span.from <= order.price) else spans[0]).tick
@@ -144,4 +196,16 @@ pub fn PlainUpload.rows_for(self, firm: Member) -> List<Text> {
   }
 
   rows
+}
+
+// The receipt's numbers of instruments, orders, moves and cancellations for a group.
+pub fn PlainUpload.totals_for(self, group: Group) -> [Int; 4] {
+  own = @orders().filter(order => @group_for(order.stock) == group)
+  outcomes = own.filter_map(order => @outcome(order))
+  [
+    (@instrument_rows() else []).count(row => row.ends_with(",{group.name}")),
+    own.size,
+    outcomes.count(cells => cells.starts_with("move")),
+    outcomes.count(cells => cells.starts_with("cancel")),
+  ]
 }
