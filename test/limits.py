@@ -19,6 +19,17 @@ def sized(bands=1, orders=1, firms=1, instruments=1, padding=0):
     )
 
 
+def grouped(groups=1, instruments=1):
+    """An upload with one band in each group, and one order, which is off the grid."""
+    return form(
+        "2999-01-01",
+        table=["group,from,to,tick", ",,,"] + [f"G{n},0,,0.5" for n in range(groups)],
+        instruments=["instrument,group", ","] + [f"S{n},G{n % groups}" for n in range(instruments)],
+        orders=["order_id,firm,instrument,side,price", "1,F,S0,buy,0.7"],
+        best_prices=["instrument,best_bid,best_ask", "S0,,"],
+    )
+
+
 def of_bytes(size):
     body = sized(padding=size - len(sized()))
     assert len(body) == size
@@ -36,6 +47,8 @@ CASES = [
     (ORDERS, lambda n: sized(orders=n), 400, "orders: has over 500000 rows"),
     (FIRMS, lambda n: sized(orders=2 * n, firms=n), 400, "orders: has over 5000 firms"),
     (INSTRUMENTS, lambda n: sized(instruments=n), 400, "best_prices: has over 100000 rows"),
+    (BANDS, lambda n: grouped(groups=n), 400, "table: has over 1000 rows"),
+    (INSTRUMENTS, lambda n: grouped(instruments=n), 400, "instruments: has over 100000 rows"),
     (BODY_BYTES, of_bytes, 413, "the request is too large"),
     (BODY_BYTES, in_chunks, 413, "the request is too large"),
 ]
