@@ -1343,6 +1343,15 @@ test "a firm's replies are the same, whatever other firms' orders are" with scen
 
     expect ann.get("/reports/2027-04-01").body
       == sheet(["ann,1,ABC,buy,10.12,move,10.1,", "ann,2,XYZ,buy,200.7,cancel,,crosses_spread"])
+
+    // The test can't find arguments for these by itself.
+    staff_id = admin.get("/staff").text_at("staff.0.id")
+    key_id = admin.get("/firms/anna/keys").text_at("keys.0.id")
+    for outsider in [ann, bo, anonymous()] {
+      expect outsider.delete("/staff/{staff_id}").status() == 401
+      expect outsider.delete("/firms/anna/keys/{key_id}").status() == 401
+    }
+
     worlds.also_get([
       "/reports/2027-04-01",
       "/reports/2027-04-01?revision=1&firm=anna",
