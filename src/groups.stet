@@ -74,8 +74,20 @@ fn GroupFault.line(self) -> Int {
 // Returns each group's table, in order of first appearance. If several groups have a band out of
 // place, it fails with the one on the earliest line.
 pub fn tables_by_group(rows: [ListedBand]) -> Map<Text, TickTable> fails GroupFault {
+  // A group's table has that group's rows, in order, and no others.
+  claim if succeeds {
+    every group: Text { (result.get(group)?.bands else []) == bands_of(rows, group) }
+  }
+
   var tables = Map<Text, TickTable>(), faults = List<GroupFault>()
-  for group, own in rows.group_by(row => row.group) {
+  by_group = rows.group_by(row => row.group)
+  for group, own in by_group {
+    invariant if faults.is_empty() {
+      every name: Text {
+        (tables.get(name)?.bands else []) == if _rest.has(name) { [] } else { bands_of(rows, name) }
+      }
+    }
+
     tables[group] = TickTable(own.map(row => row.band)) catch fault {
       faults.push(GroupFault { group, fault, lines: own.map(row => row.line) })
       continue
@@ -84,4 +96,8 @@ pub fn tables_by_group(rows: [ListedBand]) -> Map<Text, TickTable> fails GroupFa
 
   if faults.min_by(fault => fault.line()) is some(earliest) { fail earliest }
   tables
+}
+
+spec fn bands_of(rows: [ListedBand], group: Text) -> [Band] {
+  rows.filter(row => row.group == group).map(row => row.band)
 }

@@ -2,7 +2,7 @@
 // only here to be proved.
 import time { Date }
 import ./access { FirmViewer }
-import ./report { lines_due, Assessment, Line }
+import ./report { lines_due, Assessment, Line, Resting }
 import ./state { lines_per_part, ReportPart, State }
 
 // After an upload, a firm's report for that date is the new revision, and has just the lines that
@@ -26,6 +26,48 @@ pub fn firm_gets_its_due(
   prove are_shares_of(fetched.parts, due)
   proof shares_join_up(fetched.parts, due)
   proof_only(fetched.revision == revision and fetched.parts.flat_map(part => part.lines) == due)
+}
+
+// After an upload, the table that's in force on its date for any order's instrument is the one that
+// judged that order, and is the table of the group that's named.
+pub fn judging_table_is_in_force(
+  edit state: State,
+  date: Date,
+  assessment: Assessment,
+  uploaded_at: Moment,
+  uploaded_by: Str,
+  resting: Resting,
+) -> ProofOnly<Bool> fails nothing {
+  proved require state.is_valid() and assessment.snapshot.orders.has(resting)
+  claim result
+
+  (schedule, instrument) = (assessment.schedule, resting.order.instrument)
+  revision = state.add_upload(date, assessment, uploaded_at, uploaded_by)
+  found = state.in_force(instrument, date) else return proof_only(false)
+  proof_only(
+    (found.date, found.revision) == (date, revision)
+      and found.group == schedule.group_of.get(instrument)
+      and schedule.table_of(instrument) == some(found.table)
+  )
+}
+
+// It stays in force on that date, whatever is then uploaded for any other.
+pub fn other_dates_leave_it_in_force(
+  edit state: State,
+  date: Date,
+  instrument: Text,
+  other_date: Date,
+  assessment: Assessment,
+  uploaded_at: Moment,
+  uploaded_by: Str,
+) -> ProofOnly<Bool> fails nothing {
+  proved require other_date != date
+  claim result
+
+  before = state.in_force(instrument, date)
+  _ = state.add_upload(other_date, assessment, uploaded_at, uploaded_by)
+  after = state.in_force(instrument, date)
+  proof_only(before?.date != date or after == before)
 }
 
 spec fn are_shares_of(parts: [ReportPart], lines: [Line]) -> Bool {

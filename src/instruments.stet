@@ -9,7 +9,7 @@ import server/sheets
 import server/verbs { Verbs }
 import ./history { BandView }
 import ./report { Label }
-import ./state { database, State }
+import ./state { database, InstrumentPart, State }
 
 pub fn add_routes(edit router: http.Router<Text>) {
   router.with(http.Options { caller_kinds: ["_", "team_key"], cpu: 10s }, group => {
@@ -29,7 +29,10 @@ pub fn list_reply(state: State, date: Date, wanted: Int?) -> Response {
   upload = error.found(state.uploads.get((date, revision)))
   if upload.tables is :single(_) { fail error.not_found() }
 
-  parts = state.instruments.all().under((date, revision)).values()
+  list_sheet(date, revision, state.instrument_parts((date, revision)))
+}
+
+fn list_sheet(date: Date, revision: Int, parts: [InstrumentPart]) -> Response {
   var rows = parts.flat_map(part => part.group_of.entry_list())
   rows.sort_by(row => row.key[..])
 

@@ -9,13 +9,15 @@ import ./downloads
 import ./history { History }
 import ./instruments { InForceView }
 import ./report { Assessment, Resting }
-import ./state { lines_inside, PartKey, State }
+import ./state { group_in, lines_inside, parts_in, InstrumentKey, PartKey, State, UploadKey }
 
 // They have the same uploads and instruments, and the same reports for this firm. The others' may
 // be anything.
 spec fn look_alike(one: State, other: State, firm: Text) -> Bool {
   identical(one.uploads, other.uploads)
-    and identical(one.instruments, other.instruments)
+    and every key: InstrumentKey {
+      identical(one.instruments.row(key), other.instruments.row(key))
+    }
     and every key: PartKey {
       if key.2 == firm {
         one.reports.row(key).map(stored => lines_inside(stored))
@@ -46,8 +48,14 @@ pub fn upload_leaves_them_alike(
   proved require own_orders(sent_to_one, firm) == own_orders(sent_to_other, firm)
   claim look_alike(one, other, firm)
 
-  _ = one.add_upload(date, sent_to_one, uploaded_at, uploaded_by)
-  _ = other.add_upload(date, sent_to_other, uploaded_at, uploaded_by)
+  first = one.add_upload(date, sent_to_one, uploaded_at, uploaded_by)
+  second = other.add_upload(date, sent_to_other, uploaded_at, uploaded_by)
+  prove first == second
+  prove identical(one.uploads.row((date, first)), other.uploads.row((date, first)))
+  prove identical(one.uploads, other.uploads)
+  prove every key: InstrumentKey {
+    identical(one.instruments.row(key), other.instruments.row(key))
+  }
 }
 
 // Each route that takes a firm's key. Add a case for a new one.
@@ -78,5 +86,19 @@ pub fn alike_states_reply_alike(
   claim result
 
   (first, second) = (outcome_of(one, viewer, get), outcome_of(other, viewer, get))
+  prove if get is :in_force(instrument, _) {
+    every upload: UploadKey {
+      group_in(one.instruments, upload, instrument)
+          == group_in(other.instruments, upload, instrument)
+        and one.table_in(upload, instrument) == other.table_in(upload, instrument)
+    }
+  }
+
+  prove if get is :in_force(_, _) { identical(first, second) }
+  prove every upload: UploadKey {
+    identical(parts_in(one.instruments, upload), parts_in(other.instruments, upload))
+  }
+
+  prove if get is :listing(_, _) { identical(first, second) }
   proof_only(identical(first, second))
 }

@@ -45,15 +45,16 @@ pub const lines_per_part = 1_000
 
 // The groups of some of one upload's instruments. They're saved in parts, as a report is, and by a
 // checksum of the instrument, so that finding one only reads one part.
-pub data InstrumentPart { group_of: Map<Text, Text> }
+pub data InstrumentPart { group_of: Map<Text, Text> = Map() }
 
 // A part's effective date, revision and number. A part with no instruments isn't saved.
 pub type InstrumentKey = (Date, Int, Int)
 
 pub type Instruments = store.Table<InstrumentKey, InstrumentPart, store.OnDisk>
 
-// Saved instruments are found by this, so it can never change.
-fn part_number(instrument: Text) -> Int { crc.crc32(0, instrument) % 256 }
+// Saved instruments are found by these two, so they can never change.
+const part_count = 256
+fn part_number(instrument: Text) -> Int { crc.crc32(0, instrument) % part_count }
 
 // Other modules can only change its uploads, instruments and reports by `add_upload`.
 pub type State {
@@ -103,6 +104,23 @@ pub spec fn group_in(instruments: Instruments, upload: UploadKey, instrument: Te
   part.group_of.get(instrument)
 }
 
+// Every part of the upload's instruments, including the empty ones.
+pub fn State.instrument_parts(self, upload: UploadKey) -> List<InstrumentPart> {
+  claim identical(result, parts_in(@instruments, upload))
+
+  (date, revision) = upload
+  List.filled_by(
+    part_count,
+    number => @instruments.get((date, revision, number)) else InstrumentPart {},
+  )
+}
+
+pub spec fn parts_in(instruments: Instruments, upload: UploadKey) -> [InstrumentPart] {
+  (date, revision) = upload
+  range_list(0, part_count)
+    .map(number => instruments.row((date, revision, number)) else InstrumentPart {})
+}
+
 // The table that this upload has for the instrument, or none if it doesn't cover it.
 pub spec fn State.table_in(self, upload: UploadKey, instrument: Text) -> read TickTable? {
   (try @uploads.row(upload)).tables.table_for(group_in(@instruments, upload, instrument))
@@ -125,9 +143,16 @@ pub fn State.in_force(self, instrument: Text, on: Date) -> InForce? {
     }
   }
 
-  for row in @uploads.all().through(on).reversed() {
+  // Later dates are skipped in the loop, since the prover can't follow `through` on a date.
+  for row in @uploads.all().reversed() {
+    invariant every key: UploadKey {
+      if key.0 <= on and @is_latest(key.0, key.1) and @table_in(key, instrument) is not none {
+        _rest.rows_left().get(key) is not none
+      }
+    }
+
     (date, revision) = row.key()
-    if @latest_revision(date) != revision { continue }
+    if date > on or @latest_revision(date) != revision { continue }
 
     group = listed_group(@instruments, (date, revision), instrument)
     if row.value().tables.table_for(group) is some(table) {
@@ -160,6 +185,20 @@ pub fn State.add_upload(
     adds_share(@reports, old @reports, key, lines)
   }
 
+  // It lists just the schedule's instruments, each in its own group, and no other list changes.
+  claim if (old self).is_valid() {
+    every instrument: Text {
+      group_in(@instruments, (date, result), instrument)
+        == assessment.schedule.group_of.get(instrument)
+    }
+  }
+
+  claim every key: InstrumentKey {
+    parts = in_parts(assessment.schedule.group_of)
+    part = if (key.0, key.1) == (date, result) { parts.get(key.2) } else { none }
+    adds_part(@instruments, old @instruments, key, part)
+  }
+
   claim if (old self).is_valid() { @is_valid() }
 
   revision = (@latest_revision(date) else 0) + 1
@@ -169,7 +208,7 @@ pub fn State.add_upload(
     uploaded_by,
   })
 
-  add_instruments(edit @instruments, (date, revision), assessment.schedule.group_of)
+  add_instruments(edit @instruments, (date, revision), in_parts(assessment.schedule.group_of))
   for firm, lines in assessment.reports {
     invariant every key: PartKey {
       is_done = upload_of(key) == (date, revision) and not _rest.has(key.2)
@@ -182,15 +221,56 @@ pub fn State.add_upload(
   revision
 }
 
-fn add_instruments(edit instruments: Instruments, upload: UploadKey, group_of: Map<Text, Text>) {
-  var parts = Map<Int, Map<Text, Text>>()
-  for instrument, group in group_of {
-    parts.get_or_insert(part_number(instrument), Map()).put(instrument, group)
+fn add_instruments(
+  edit instruments: Instruments,
+  upload: UploadKey,
+  parts: Map<Int, InstrumentPart>,
+) {
+  claim every key: InstrumentKey {
+    adds_part(
+      instruments,
+      old instruments,
+      key,
+      if (key.0, key.1) == upload { parts.get(key.2) } else { none },
+    )
   }
 
   for number, part in parts {
-    instruments.insert((upload.0, upload.1, number), InstrumentPart { group_of: part })
+    invariant every key: InstrumentKey {
+      is_done = (key.0, key.1) == upload and not _rest.has(key.2)
+      adds_part(instruments, old instruments, key, if is_done { parts.get(key.2) } else { none })
+    }
+
+    instruments.insert((upload.0, upload.1, number), part)
   }
+}
+
+// The row at `key` is now `part`, or is as it was if that's none.
+spec fn adds_part(
+  instruments: Instruments,
+  was: Instruments,
+  key: InstrumentKey,
+  part: InstrumentPart?,
+) -> Bool {
+  identical(instruments.row(key), part else was.row(key))
+}
+
+fn in_parts(group_of: Map<Text, Text>) -> Map<Int, InstrumentPart> {
+  claim every instrument: Text {
+    result.get(part_number(instrument))?.group_of.get(instrument) == group_of.get(instrument)
+  }
+
+  var parts = Map<Int, InstrumentPart>()
+  for instrument, group in group_of {
+    invariant every name: Text {
+      parts.get(part_number(name))?.group_of.get(name)
+        == if _rest.has(name) { none } else { group_of.get(name) }
+    }
+
+    parts.get_or_insert(part_number(instrument), InstrumentPart {}).group_of.put(instrument, group)
+  }
+
+  parts
 }
 
 type Reports = store.Table<PartKey, Private<ReportPart>, store.OnDisk>
@@ -236,7 +316,7 @@ pub spec fn lines_inside(stored: Private<ReportPart>) -> [Line] {
 // Each stored line is under its own firm, and follows from the table that's stored beside it
 // for its instrument.
 pub spec fn State.is_valid(self) -> Bool {
-  every key: PartKey {
+  @has_no_stray_instruments() and every key: PartKey {
     if @reports.row(key) is some(stored) {
       stored.owner == key.2
         and @uploads.row(upload_of(key)) is not none
@@ -245,6 +325,12 @@ pub spec fn State.is_valid(self) -> Bool {
             and line.follows_from(table)
         }
     }
+  }
+}
+
+spec fn State.has_no_stray_instruments(self) -> Bool {
+  every key: InstrumentKey {
+    if @instruments.row(key) is not none { @uploads.row((key.0, key.1)) is not none }
   }
 }
 
