@@ -1,6 +1,6 @@
 # Tick Table Change Impact
 
-An HTTP service that stores a venue's effective-dated tick tables. Operations staff upload a new table with a snapshot of the resting orders and best prices. Each order that falls off the new grid is given a new price, down for a buy and up for a sell, or is marked for cancellation. Each member firm fetches its own orders as a CSV sheet. NOTES.md has the open questions and the finer rules.
+An HTTP service that stores a venue's effective-dated tick tables. Operations staff upload a new table, or one for each group of instruments, with a snapshot of the resting orders and best prices. Each order that falls off the new grid is given a new price, down for a buy and up for a sell, or is marked for cancellation. Each member firm fetches its own orders as a CSV sheet. NOTES.md has the open questions and the finer rules.
 
 ## Running it
 
@@ -29,11 +29,12 @@ The last two print:
 A cancellation's reason is `crosses_spread` or `no_price_within_tick`.
 
 ## An upload
-It's a multipart form of up to 32 MiB, with an `effective_date`, an optional `order_count` and three UTF-8 CSV files of up to 100 columns. A part with any other name gets 400, and a larger form gets 413. Prices have up to 8 decimal places, and go up to 10,000,000,000.
+It's a multipart form of up to 32 MiB, with an `effective_date`, an optional `order_count` and three UTF-8 CSV files of up to 100 columns, or four with groups. A part with any other name gets 400, and a larger form gets 413. Prices have up to 8 decimal places, and go up to 10,000,000,000.
 
 | File | Columns | Most rows |
 |-|-|-|
-| `table` | `from`, `to`, `tick`. A band includes `from` and not `to`, which is the next band's `from`. The last `to` may be blank | 1,000 |
+| `table` | `from`, `to`, `tick`. A band includes `from` and not `to`, which is the next band's `from`. The last `to` may be blank. It may also have a `group` | 1,000, of all groups together |
+| `instruments` | `instrument`, `group`. It's sent exactly when `table` has a `group` column, and needs at least one row | 100,000 |
 | `orders` | `order_id`, `firm`, `instrument`, `side` (`buy` or `sell`), `price` | 500,000, of 5,000 firms |
 | `best_prices` | `instrument`, `best_bid`, `best_ask`. An empty side of the book is blank | 100,000 |
 
@@ -41,9 +42,40 @@ Ticks are counted from a band's `from`, and not from zero. So a band from 0.015 
 
 Send `order_count`, so that a snapshot that was cut short can't replace a good one. It's the number of orders as the exporting system gave it, in digits alone, and leaves out the header and blank rows. If `orders` has any other number, the upload gets 400 `wrong_count`. A snapshot with no orders gets 400 `no_orders`, unless a count of 0 says that it's meant.
 
-**A cut isn't seen without a count, or when it falls inside the last row's last cell,** where it can turn a price of 10.27 into 10.2. The count says nothing about the other two files.
+**A cut isn't seen without a count, or when it falls inside the last row's last cell,** where it can turn a price of 10.27 into 10.2. The count says nothing about the other files.
 
 A refusal is a 400 that says where and why, as in `table: gap from 1.00000000 to 1.50000000, between lines 2 and 3`. To correct a table or refresh its snapshot, upload again for the same date. That makes a new revision, and the old ones stay in the history.
+
+## Groups of instruments
+A group's rows in `table`, in the order listed, are its own table, and may be mixed with other groups' rows. `instruments` puts each instrument in one group, and each order is judged by its own instrument's table. There's no default group, so an order in an instrument that isn't listed refuses the upload. Going on from the example above:
+
+    curl -s $url/tables --oauth2-bearer $token -F effective_date=2035-05-01 -F order_count=5 \
+      -F table=@sample/groups/table.csv -F instruments=@sample/groups/instruments.csv \
+      -F orders=@sample/groups/orders.csv -F best_prices=@sample/groups/best_prices.csv | jq -c '.groups[]'
+    curl -s $url/reports/2035-05-01 --oauth2-bearer $key
+    curl -s $url/tables/2035-05-01/instruments --oauth2-bearer $key
+    curl -s "$url/in-force?instrument=XYZ&on=2035-05-01" --oauth2-bearer $key
+
+These print:
+
+    {"group":"LIQ","instruments":2,"orders":2,"moved":1,"cancelled":0}
+    {"group":"ILL","instruments":1,"orders":3,"moved":2,"cancelled":1}
+    {"group":"SPARE","instruments":0,"orders":0,"moved":0,"cancelled":0}
+
+    firm,order_id,instrument,side,price,action,new_price,reason
+    ACME,A2,XYZ,buy,10.06,move,10,
+    ACME,A3,ABC,sell,10.31,move,10.32,
+
+    instrument,group
+    ABC,LIQ
+    EUR/USD,LIQ
+    XYZ,ILL
+
+    {"instrument":"XYZ","effective_date":"2035-05-01","revision":1,"group":"ILL","bands":[{"from":"0","to":"10","tick":"0.05"},{"from":"10","to":null,"tick":"0.25"}]}
+
+The table in force comes from the latest effective date, on or before that day, whose latest revision covers the instrument. An upload with groups covers those that it lists, so a date may change just a few. One without groups covers every instrument. A new revision replaces all of its date's groups and instruments.
+
+**Back up data from before there were groups, before running this build on it.** It opens as it is, and its uploads have no groups, but the earlier build then refuses it.
 
 ## Routes
 Staff send their session's token as a bearer token, and firms send a key.
@@ -51,7 +83,9 @@ Staff send their session's token as a bearer token, and firms send a key.
 | Route | Who | What |
 |-|-|-|
 | `POST /tables` | staff | Uploads a table and a snapshot |
-| `GET /tables` | staff, firms | The history, latest date first. Takes `limit`, and `from` set to the last page's `next` |
+| `GET /tables` | staff, firms | The history, latest date first. Each upload has `bands`, or else `groups`, each with its `group` and `bands`. Takes `limit`, and `from` set to the last page's `next` |
+| `GET /tables/:date/instruments` | staff, firms | The upload's instruments and their groups, as a sheet with no marks, or 404 if it has no groups. Takes `revision`, and otherwise uses the latest |
+| `GET /in-force` | staff, firms | The table that applies to `instrument` (percent-encoded) on the day `on`, which defaults to today in UTC, or 404 if nothing covers it |
 | `GET /tables/:date/report` | staff | Every firm's affected orders, for a spreadsheet. Takes `revision`, and `format=plain` for a program, which writes them as a firm's sheet is, with no marks |
 | `GET /reports/:date` | firms | The firm's own affected orders, from the latest revision |
 | `POST`, `GET /firms/:firm/keys`, `DELETE /firms/:firm/keys/:id` | staff | Issues (`label`), lists and revokes a firm's keys |
@@ -76,23 +110,27 @@ If it isn't an admin's, start at step 2, as any admin.
 The proofs begin once an upload's cells have been read as prices, names and sides. They're about the calls that finish, and take the store and the sign-in library on trust.
 
 **Proved of every table and snapshot:**
+- A group's table has just that group's rows, in order. An instrument is only listed once, in a group that has a table.
+- Each order is judged by the table of its own instrument's group, or by the one table if there are no groups. That's the grid that's meant below. That no order is left without a table is checked on every upload.
 - A firm's report has exactly its orders that are off the new grid, in the snapshot's order.
 - A proposed price is the next one on the grid, down for a buy and up for a sell, and is within one tick of the original. A proposed buy is below the best ask that was uploaded for its own instrument, and a proposed sell is above the best bid.
 - An order is only cancelled if that next price is missing, is over a tick away or would cross, and the reason given is true.
-- A table is accepted exactly when it has bands and they're contiguous and ascending. Otherwise the fault that's found is at the first band that's out of place. A gap has its exact prices, and so does an overlap, which is with the first band that shares a price with that one.
+- A table is accepted exactly when it has bands and they're contiguous and ascending. Otherwise the fault that's found is at the first band that's out of place. A gap has its exact prices, and so does an overlap, which is with the first band that shares a price with that one. That's proved of one table's bands. Choosing among several groups' faults is only tested.
 
 **Proved of saving and fetching:**
-- An upload saves its table as the date's next revision, with those reports beside it, and changes no other upload or report.
+- An upload saves its tables as the date's next revision, with its instruments and those reports beside it, and changes no other upload, list or report.
+- The table that's found to be in force is from the latest date, on or before the day, whose latest revision covers the instrument, and one is found whenever there's such a date.
+- After an upload, the table that's in force on its date for each order's instrument is the one that judged the order, and an upload for another date doesn't change that (src/guarantees.stet). This stops before the answer is written as JSON.
 - The report that a firm then gets for that date is the new revision, with just those lines, in order (src/guarantees.stet). This stops before the lines are written as CSV, and doesn't cover the staff's sheet.
-- A firm's sheet, with its status and headers, its 404 and the history that it's shown are the same whatever other firms' orders are (src/privacy.stet). That compares uploads that were accepted at the same moment, so a firm can still see that there's no new revision when another's bad row got one refused. It says nothing of how long a reply takes, and stops at the two functions that the routes call.
+- A firm's sheet, with its status and headers, its 404, and the history, lists of instruments and tables in force that it's shown are the same whatever other firms' orders are (src/privacy.stet). That compares uploads with the same tables and instruments that were accepted at the same moment. So a firm can still see that there's no new revision when another's bad row got one refused, and if staff list only the instruments that have orders, it can see which those are. It says nothing of how long a reply takes, and stops at the four functions that the routes call.
 
 **Proved of every route,** including any that's added later:
-- An upload is never changed or removed, or saved for a date that's over in UTC. Its reports are only written along with it, each under its own firm. These are also checked on every change.
-- Each stored line is off the grid of the table that's stored beside it, and its new price or its reason for cancelling is right for that table. Best prices aren't stored, so the spread is only covered by the proofs above. Rows that were saved before this was proved aren't checked again.
+- An upload is never changed or removed, or saved for a date that's over in UTC. Its instruments and reports are only written along with it, each report under its own firm. These are also checked on every change.
+- Each stored line is off the grid of the table that's stored beside it for its instrument, and its new price or its reason for cancelling is right for that table. Best prices aren't stored, so the spread is only covered by the proofs above. Rows that were saved before this was proved aren't checked again.
 - A stored report can only be opened for staff, or for a key of the firm that owns it.
 - An upload is only saved if the number of orders that were read equals the count that was read, or is above 0 if there's no count. That check refuses no other number. Reading the count and the rows is only tested.
 - The recorded order of admins is only ever added to, at its end, and a firm is never dropped from those whose keys `GET /keys` looks up. These are also checked on every change.
-- A route asks for staff, unless it's one of the seven that src/main.stet lists. Who may call those is only tested, as is what takes an admin.
+- A route asks for staff, unless it's one of the nine that src/main.stet lists. Who may call those is only tested, as is what takes an admin.
 
 **Proved of removing an admin:** the rule that allows it never lets an admin remove themselves, or two remove each other. That the route follows that rule, with the right order, is only tested.
 
@@ -100,10 +138,11 @@ The proofs begin once an upload's cells have been read as prices, names and side
 
 **Only tested:**
 - Reading the form and its files, including each limit, one over it, files that aren't UTF-8, and snapshots that are cut at each byte.
-- Wording a refusal, the receipt, the history's contents, and writing the sheets, including the marks that keep a spreadsheet from altering a cell. Generated uploads go through the whole server and are compared with a plain model (src/plain_model.tests).
-- That the routes pass the right date and caller to the proved functions. A test plays the same scene with and without other firms' orders, and compares every reply that a firm gets.
+- Wording a refusal, the receipt, the history's contents, the lists of instruments, and writing the sheets, including the marks that keep a spreadsheet from altering a cell. Generated uploads go through the whole server and are compared with a plain model (src/plain_model.tests).
+- That the routes pass the right date, instrument and caller to the proved functions. A test plays the same scene with and without other firms' orders, and compares every reply that a firm gets.
 - Who can remove whom, that it ends their password and sessions, and that an admin is always left. Generated histories of restarts and removals are compared with a plain model.
 - That issuing a key records its firm, and that `GET /keys` has just the keys that work, through generated histories and crashes. The compiler checks that no other route issues a key.
+- Opening data from before there were groups.
 - Logging in and out, keys, and uploads that race, arrive across midnight or are cut off by a crash.
 
-Two scripts, which need Python 3, run the built server. test/limits.py tries the limits on rows, firms and bytes. test/largest.py compares the largest upload's sheets with a plain model. That upload takes under two seconds, and runs within 1 GB of memory. A sheet is built whole in memory, so in 1 GB about eight of the largest can be fetched at once, and more may get 503 or 507.
+Three scripts, which need Python 3, run the built server. test/limits.py tries the limits on rows, firms and bytes. test/largest.py compares the largest upload's sheets with a plain model, and test/largest_groups.py reads back the largest uploads with groups. Each of those uploads takes under three seconds, and runs within 1 GB of memory. A sheet is built whole in memory, so in 1 GB about eight of the largest can be fetched at once, and more may get 503 or 507.

@@ -1,0 +1,4 @@
+instrument,group
+XYZ,ILL
+ABC,LIQ
+EUR/USD,LIQ
