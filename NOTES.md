@@ -1,7 +1,7 @@
 # Notes
 
 ## Open questions for the owner
-None.
+- **Should firms see the history's `orders`, `moved` and `cancelled`?** The ticket that added them doesn't say who sees them, and firms read the history too. A firm could subtract its own orders to learn how many the others have, and how many of those are moved or cancelled, even in one instrument if a group has just that. Rule 6 forbids it, so only staff get those three. If firms should have them, rule 6 has to change first.
 
 ## Rules that must always hold
 1. My order is reported exactly when its price is off the new grid.
@@ -10,12 +10,14 @@ None.
 4. My order is only cancelled if the next grid price on its side breaks rule 2 or 3, or there is none.
 5. A table whose bands aren't contiguous and ascending is never stored, and the refusal names its first gap or overlap.
 6. No other firm sees my orders, or can tell from its sheet, the history, a list of instruments or the table in force what they are, and only operations staff upload a table.
-7. An upload's tables, instruments and reports are saved together or not at all, and are never changed or lost afterward.
+7. An upload's tables, instruments, reports and totals are saved together or not at all, and are never changed or lost afterward.
 8. Once someone is removed, neither their password nor any of their sessions works, and no removal leaves us without an admin.
 9. An upload that gives a count is only saved if it has exactly that many orders.
 10. Every key that's been issued since `GET /keys` was added is in that list for as long as it works.
 11. My order is judged by the table of its own instrument's group, and by no other.
 12. For each of my orders in a date's latest revision, the table that's in force for its instrument on that date is the one that judged it.
+13. The numbers that the history gives for an upload are the ones in its receipt, whatever is uploaded afterward, and across restarts.
+14. An upload's groups add up to its own `orders`, `moved` and `cancelled`.
 
 ## Other rules
 - An order goes to the next grid price on its side, or is cancelled. It never skips one to stay clear of the spread, even where a finer band next door has another price within one of its own ticks.
@@ -49,4 +51,4 @@ None.
 - Logging out ends only that session.
 - Admins come from the settings `ADMIN_NAME` and `ADMIN_PASSWORD`, which are only used the first time that the name is seen, whatever its case. So a restart doesn't change an admin's password or bring back one who was removed, and it removes nobody.
 - An admin can remove any admin who was added before them. Removing themselves or a later one gets 403. Admins from before that order was recorded come first, in the order of the clock when each was added.
-- Only staff see who uploaded a table.
+- Only staff see who uploaded a table, and its or its groups' `orders`, `moved` and `cancelled`. Firms do see each group's `instruments`, which they could count from the list.
