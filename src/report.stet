@@ -2,6 +2,7 @@
 import ./grid { Price, TickTable }
 import ./groups { Schedule }
 import ./impact { Action, BestPrices, Side }
+import ./totals { Totals }
 
 const code_letters = ascii_set_where(c => c is 'A'..='Z' | 'a'..='z' | '0'..='9' | '-' | '_')
 
@@ -82,12 +83,13 @@ spec fn Line.is_right_for(self, schedule: Schedule, books: Map<Text, BestPrices>
     and @stays_clear_in(books)
 }
 
-// An upload's tables, with the reports that follow from them and a snapshot. Keeping them in one
-// value means that a report can't be saved beside other tables or instruments.
+// An upload's tables, with the reports and totals that follow from them and a snapshot. Keeping
+// them in one value means that a report can't be saved beside other tables or instruments.
 pub type Assessment {
   pub readonly schedule: Schedule,
   pub readonly reports: Map<Text, List<Line>>,
   pub readonly order_count: Int,
+  pub readonly totals: Totals,
   pub readonly snapshot: ProofOnly<Snapshot>,
 }
   claim @order_count == @snapshot.orders.size
@@ -105,10 +107,13 @@ pub type Assessment {
 pub fn Assessment.new(schedule: Schedule, snapshot: Snapshot) -> Assessment {
   claim identical(result.schedule, schedule) and identical(result.snapshot, snapshot)
 
+  reports = by_firm(schedule, snapshot)
+  totals = Totals(schedule, snapshot.orders, reports)
   Assessment {
     schedule,
-    reports: by_firm(schedule, snapshot),
+    reports,
     order_count: snapshot.orders.size,
+    totals,
     snapshot: proof_only(snapshot),
   }
 }
