@@ -9,6 +9,7 @@ import ./accounts { staff_role }
 import ./grid { TickTable }
 import ./groups { Tables }
 import ./report { Assessment, Line }
+import ./totals { Totals }
 
 // An upload's effective date and revision. A date's uploads are numbered from 1, and the last one
 // supersedes the others.
@@ -56,9 +57,13 @@ pub type Instruments = store.Table<InstrumentKey, InstrumentPart, store.OnDisk>
 const part_count = 256
 fn part_number(instrument: Text) -> Int { crc.crc32(0, instrument) % part_count }
 
-// Other modules can only change its uploads, instruments and reports by `add_upload`.
+// Other modules can only change its uploads, instruments, reports and totals by `add_upload`.
 pub type State {
   pub readonly uploads: store.Table<UploadKey, Upload> = store.Table(),
+
+  // These tell of firms' orders, so they aren't part of an upload, whose tables any firm may see.
+  // An upload from before they were kept has none.
+  pub readonly totals: store.Table<UploadKey, Totals> = store.Table(),
 
   // These are large and kept for good, so they're on disk.
   pub readonly reports: store.Table<(Date, Int, Text, Int), Private<ReportPart>, store.OnDisk> =
@@ -163,7 +168,8 @@ pub fn State.in_force(self, instrument: Text, on: Date) -> InForce? {
   none
 }
 
-// Saves an upload's tables, instruments and reports as the date's next revision, which it returns.
+// Saves an upload's tables, instruments, reports and totals as the date's next revision, which it
+// returns.
 pub fn State.add_upload(
   edit self,
   date: Date,
@@ -178,6 +184,9 @@ pub fn State.add_upload(
     and identical(saved.tables, assessment.schedule.tables)
     and saved.uploaded_at == uploaded_at
     and saved.uploaded_by == uploaded_by
+
+  claim @totals.differs_only_at(old @totals, (date, result))
+  claim @totals.row((date, result)) is some(saved) and identical(saved, assessment.totals)
 
   // Each firm's lines are saved under that revision and that firm, and no other report changes.
   claim every key: PartKey {
@@ -208,6 +217,7 @@ pub fn State.add_upload(
     uploaded_by,
   })
 
+  @totals.insert((date, revision), assessment.totals)
   add_instruments(edit @instruments, (date, revision), in_parts(assessment.schedule.group_of))
   for firm, lines in assessment.reports {
     invariant every key: PartKey {
@@ -343,7 +353,7 @@ pub State is saved_state.Stored {
 
   // This runs after every change. If a rule is broken, nothing is saved.
   fn rules(before: State, after: State, edit tx: Tx) {
-    State { uploads, reports, instruments, added_admins, keyed_firms } = after
+    State { uploads, totals, reports, instruments, added_admins, keyed_firms } = after
 
     uploads_fixed = uploads.all_old_rows(before.uploads, _ => false)
     kept_uploads_fixed = tx.keeps_rule("an upload is never changed or removed", uploads_fixed)
@@ -370,6 +380,13 @@ pub State is saved_state.Stored {
 
     kept_listed_once = tx.keeps_rule("instruments are only written with their upload", listed_once)
     proved require kept_listed_once
+
+    counted_once = totals.all_changes(before.totals, (key, _, _) => {
+      uploads.has(key) and not before.uploads.has(key)
+    })
+
+    kept_counted_once = tx.keeps_rule("totals are only written with their upload", counted_once)
+    proved require kept_counted_once
 
     true_owner = reports.all_changes(before.reports, ((_, _, firm, _), _, saved) => {
       saved is not some(row) or row.owner == firm

@@ -1,6 +1,7 @@
 // These tests break each rule in `State.rules` on purpose. The routes never do, so nothing else
 // would notice if a rule were weakened or removed.
 import ./grid { Band }
+import ./totals { Counts }
 
 const date = Date { year: 2027, month: 4, day: 1 }
 
@@ -23,8 +24,13 @@ fn list_abc(edit state: State, revision: Int, group: Text) {
   })
 }
 
-// Whether the rules allow this edit to a State that has an admin, and revision 1 with an instrument
-// and a report for Ann, who has a key.
+fn count_orders(edit state: State, revision: Int, orders: Int) {
+  totals = Totals { whole: Counts { orders }, by_group: Map(), instruments: Map() }
+  state.totals.put((date, revision), totals)
+}
+
+// Whether the rules allow this edit to a State that has an admin, and revision 1 with its totals,
+// an instrument and a report for Ann, who has a key.
 fn is_allowed(
   make_edit: fn(edit State),
   role: Int = staff_role,
@@ -35,6 +41,7 @@ fn is_allowed(
   add_upload(edit before, 1)
   add_report(edit before, 1, "ann", "ann")
   list_abc(edit before, 1, "LIQ")
+  count_orders(edit before, 1, 5)
   var after = copy before, tx = saved_state.fake_tx("op", now, role)
   make_edit(edit after)
   saved_state.run_rules(before, after, edit tx)
@@ -71,6 +78,16 @@ test "instruments are only written with their upload" {
 
   expect not is_allowed(state => list_abc(edit state, each(1, 2), "ILL"))
   expect not is_allowed(state => state.instruments.remove((date, 1, 0)))
+}
+
+test "totals are only written with their upload" {
+  expect is_allowed(state => {
+    add_upload(edit state, 2)
+    count_orders(edit state, 2, 6)
+  })
+
+  expect not is_allowed(state => count_orders(edit state, each(1, 2), 6))
+  expect not is_allowed(state => state.totals.remove((date, 1)))
 }
 
 test "an instrument is looked for in the part where earlier builds saved it" {
