@@ -1,11 +1,14 @@
-// The route that lists the stored tables. Staff and firms may both read it, so it says nothing
-// about anyone's orders.
+// The route that lists the stored tables. Staff and firms may both read it, but only staff are told
+// anything about orders.
+import format { Flat }
 import json { Json }
 import time { Date }
 import server/http { MaybeStaff, Request }
+import server/store
 import server/verbs { Verbs }
 import ./grid { price_text, TickTable }
-import ./state { database, Uploads }
+import ./state { database, State, Uploads }
+import ./totals { Counts, Totals }
 
 pub fn add_routes(edit router: http.Router<Text>) {
   router.with(
@@ -26,14 +29,34 @@ pub fn band_views(table: TickTable) -> List<BandView> {
   })
 }
 
-pub data GroupView is Json { group: Text, bands: List<BandView> }
-
-pub data TableView is Json {
+pub data Heading is Json {
   effective_date: Date,
   revision: Int,
   is_superseded: Bool,
   uploaded_at: Moment,
   uploaded_by: Text?,  // for staff only
+}
+
+// The numbers here and in a TableView are left out if the upload has no totals.
+pub data GroupView is Json {
+  group: Text,
+  instruments: Int?,
+
+  // For staff only.
+  orders: Int?,
+  moved: Int?,
+  cancelled: Int?,
+
+  bands: List<BandView>,
+}
+
+pub data TableView is Json {
+  heading: Flat<Heading>,
+
+  // For staff only.
+  orders: Int?,
+  moved: Int?,
+  cancelled: Int?,
 
   // An upload has just one of these.
   bands: List<BandView>?,
@@ -48,27 +71,64 @@ pub data Wanted is http.Query { from: Text = "", limit: PageSize = 20 }
 
 fn list(viewer: MaybeStaff<Text>, request: Request, wanted: Wanted) -> History {
   is_staff = viewer.staff is not none
-  database.read(request, state => reply(state.uploads, is_staff, wanted))
+  database.read(request, state => reply(state, is_staff, wanted))
 }
 
-// This is only given the uploads, so that it can't depend on a report.
-pub fn reply(uploads: Uploads, is_staff: Bool, wanted: Wanted) -> History {
+pub fn reply(state: State, is_staff: Bool, wanted: Wanted) -> History {
+  page = page_of(state.uploads, is_staff, wanted)
+  tables = page.items.map(listed => {
+    totals = state.totals.get((listed.heading.effective_date, listed.heading.revision))
+
+    // A firm could take away its own orders from the counts, and learn about the others'.
+    table_view(listed, totals?.instruments, if is_staff { totals } else { none })
+  })
+
+  History { tables, next: page.next }
+}
+
+// An upload without its totals. A page ends early by the size of these, so totals don't shorten it.
+data Listed { heading: Heading, bands: List<BandView>?, groups: List<(Text, List<BandView>)>? }
+
+// This is only given the uploads, so that where a page ends can't depend on anyone's orders.
+fn page_of(uploads: Uploads, is_staff: Bool, wanted: Wanted) -> store.Page<Listed> {
   newest_first = uploads.all().reversed()
-  page = newest_first.page(wanted.from, wanted.limit, ((effective_date, revision), upload) => {
-    some(TableView {
-      effective_date,
-      revision,
-      is_superseded: uploads.has((effective_date, revision + 1)),
-      uploaded_at: upload.uploaded_at,
-      uploaded_by: if is_staff { upload.uploaded_by } else { none },
+  newest_first.page(wanted.from, wanted.limit, ((effective_date, revision), upload) => {
+    some(Listed {
+      heading: Heading {
+        effective_date,
+        revision,
+        is_superseded: uploads.has((effective_date, revision + 1)),
+        uploaded_at: upload.uploaded_at,
+        uploaded_by: if is_staff { upload.uploaded_by } else { none },
+      },
       bands: if upload.tables is :single(table) { band_views(table) } else { none },
       groups: if upload.tables is :grouped(tables) {
-        tables.map((group, table) => GroupView { group, bands: band_views(table) })
+        tables.map((group, table) => (group, band_views(table)))
       } else {
         none
       },
     })
   })
+}
 
-  History { tables: page.items, next: page.next }
+// `instruments` has the number in each group. The counts of orders come from `totals`.
+fn table_view(listed: Listed, instruments: Map<Text, Int>?, totals: Totals?) -> TableView {
+  TableView {
+    heading: Flat(listed.heading),
+    orders: totals?.whole.orders,
+    moved: totals?.whole.moved,
+    cancelled: totals?.whole.cancelled,
+    bands: listed.bands,
+    groups: listed.groups.map(groups => groups.map(((group, bands)) => {
+      counts = totals.map(all => all.by_group[group])
+      GroupView {
+        group,
+        instruments: instruments.map(sizes => sizes[group]),
+        orders: counts?.orders,
+        moved: counts?.moved,
+        cancelled: counts?.cancelled,
+        bands,
+      }
+    })),
+  }
 }

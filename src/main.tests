@@ -1512,11 +1512,12 @@ test "each order is judged by its group's table, and the history keeps every gro
 
     history = admin.get("/tables")
     expect history.json_at("tables.0.groups")
-      == `[{"group":"LIQ","bands":`
+      == `[{"group":"LIQ","instruments":2,"orders":2,"moved":1,"cancelled":0,"bands":`
         + liq_bands
-        + `},{"group":"ILL","bands":`
+        + `},{"group":"ILL","instruments":1,"orders":3,"moved":2,"cancelled":1,"bands":`
         + ill_bands
-        + `},{"group":"SPARE","bands":[{"from":"0","to":null,"tick":"1"}]}]`
+        + `},{"group":"SPARE","instruments":0,"orders":0,"moved":0,"cancelled":0,`
+        + `"bands":[{"from":"0","to":null,"tick":"1"}]}]`
     expect json.parse(history.body).at("tables").item(0).tree().get("bands") is none
   })
 }
@@ -1818,5 +1819,117 @@ test "an upload from before there were groups covers every instrument, until it'
     expect admin.get("/tables/2035-04-02/report?revision=1").body
       == marked_sheet(["{acme_rows[0]}"])
     expect ask_in_force(admin, "NEW", "2035-04-02").status() == 404
+  })
+}
+
+// ## Totals in the history
+
+// The numbers of the history's upload at this position, and then each group's, as in
+// "5 3 1, LIQ 2 2 1 0". One that's left out is a dash.
+fn totals_at(history: Reply, position: Int) -> Text {
+  totals_in(history.json_at("tables.{position}"))
+}
+
+// The same for one upload's JSON, which may be its receipt.
+fn totals_in(body: Str) -> Text {
+  {
+    shown = json.parse(body)
+    var parts: List<Text> = [numbers_in(shown.root(), ["orders", "moved", "cancelled"])]
+    if shown.root().tree().get("groups") is not none {
+      for group in shown.at("groups").items() {
+        numbers = numbers_in(group, ["instruments", "orders", "moved", "cancelled"])
+        parts.push("{group.at("group").text()} {numbers}")
+      }
+    }
+
+    parts.join(", ")
+  } catch _ {
+    panic("an upload's numbers are JSON numbers")
+  }
+}
+
+fn numbers_in(object: json.Node, names: [Str]) -> Text {
+  fields = object.tree()
+  names
+    .map(name => if fields.get(name) is none { "-" } else { "{object.at(name).int()}" })
+    .join(" ")
+}
+
+const usual_totals = "5 3 1, LIQ 2 2 1 0, ILL 1 3 2 1, SPARE 0 0 0 0"
+
+test "the history has an upload's totals, and they outlast a restart" with scenarios {
+  with_server(() => {
+    admin = log_in("admin")
+    expect upload(admin, grouped).status() == 201
+    history = admin.get("/tables")
+    expect totals_at(history, 0) == usual_totals and not history.contains("firms_without_keys")
+    start([])
+    expect admin.get("/tables").body == history.body
+  })
+}
+
+test "a superseded revision keeps its own totals, on whichever page it is" with scenarios {
+  with_server(() => {
+    admin = log_in("admin")
+    expect upload(admin, grouped).status() == 201
+    expect upload(admin, listing_only(listing.replace("ABC,LIQ", "ABC,ILL"))).status() == 201
+    revised = "5 4 1, LIQ 1 0 0 0, ILL 2 5 4 1, SPARE 0 0 0 0"
+    history = admin.get("/tables")
+    expect totals_at(history, 0) == revised and totals_at(history, 1) == usual_totals
+    expect history.json_at("tables.1.is_superseded") == "true"
+
+    first = admin.get("/tables?limit=1")
+    expect totals_at(first, 0) == revised
+    expect totals_at(admin.get("/tables?limit=1&from={first.text_at("next")}"), 0) == usual_totals
+  })
+}
+
+test "an upload without groups has just its own totals" with scenarios {
+  with_server(() => {
+    admin = log_in("admin")
+    expect upload(admin, one_table).status() == 201
+    history = admin.get("/tables")
+    expect totals_at(history, 0) == "5 4 0" and history.json_at("tables.0.bands") == one_band
+    expect not history.contains("groups") and not history.contains("instruments")
+  })
+}
+
+test "totals of 0 are written, and a refused upload changes none" with scenarios {
+  with_server(() => {
+    admin = log_in("admin")
+    expect upload(admin, without_orders("2035-04-02", grouped)).status() == 201
+    history = admin.get("/tables")
+    expect totals_at(history, 0) == "0 0 0, LIQ 2 0 0 0, ILL 1 0 0 0, SPARE 0 0 0 0"
+
+    refused = upload(admin, Sent { ..grouped, order_count: "4" })
+    expect refused.status() == 400 and refused.text_at("error") == "wrong_count"
+    expect admin.get("/tables").body == history.body
+  })
+}
+
+test "all staff see the counts of orders, and a firm sees only those of instruments"
+    with scenarios {
+  with_server(() => {
+    admin = log_in("admin")
+    expect add_staff(admin, "olga").status() == 201
+    expect upload(admin, grouped).status() == 201
+    expect upload(admin, one_table).status() == 201
+    expect totals_at(log_in("olga").get("/tables"), 1) == usual_totals
+
+    seen = firm_system(admin, "ACME").get("/tables")
+    expect totals_at(seen, 0) == "- - -"
+    expect totals_at(seen, 1) == "- - -, LIQ 2 - - -, ILL 1 - - -, SPARE 0 - - -"
+  })
+}
+
+test "totals don't shorten a page, which had six of the largest tables before them" with scenarios {
+  with_server(() => {
+    admin = log_in("admin")
+    rows = List.filled_by(1_000, group => "G{group},0,,1")
+    sent = Sent { ..listing_only("ABC,G0\nXYZ,G1"), table: "group,from,to,tick\n{rows.join("\n")}" }
+    for _ in 0..7 { expect upload(admin, sent).status() == 201 }
+    for client in [admin, firm_system(admin, "ACME")] {
+      expect client.get("/tables").int_at("tables.size") == 6
+    }
   })
 }

@@ -68,7 +68,7 @@ fn outcome_of(state: State, viewer: FirmViewer, get: Get) -> Outcome {
   match get {
     :report(date) =>
       :sheet(downloads.firm_reply(state, viewer, date) catch e { return :refused(e) })
-    :tables(wanted) => :listed(history.reply(state.uploads, false, wanted))
+    :tables(wanted) => :listed(history.reply(state, false, wanted))
     :listing(date, revision) =>
       :sheet(instruments.list_reply(state, date, revision) catch e { return :refused(e) })
     :in_force(instrument, on) =>
