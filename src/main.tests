@@ -10,6 +10,7 @@ import server/scenarios {
   Reply, TestClient, anonymous, as_user, checkpoint, kill, move_clock, power_loss, start, wait,
 }
 import server/two_worlds
+import ./build_before_totals
 import ./grid
 import ./old_build
 import ./plain_model { Group, Member, PlainUpload, Stock }
@@ -1780,20 +1781,24 @@ test "a missing or malformed instrument, or a malformed day, is refused" with sc
   })
 }
 
-fn either_build() -> u8 {
-  if Env.get("BUILD") == "old" { old_build.save_an_upload() } else { main() }
+fn any_build() -> u8 {
+  match Env.get("BUILD") else "" {
+    "before_groups" => old_build.save_an_upload()
+    "before_totals" => build_before_totals.save_two_uploads()
+    else => main()
+  }
 }
 
-// The scene starts on data that was saved before there were groups.
-fn with_old_data(scene: fn()) {
-  scenarios.run(either_build, settings: ["BUILD=old"], () => {
+// The scene starts on data that an earlier build saved.
+fn with_old_data(build: Str, scene: fn()) {
+  scenarios.run(any_build, settings: ["BUILD={build}"], () => {
     start(["BUILD=new", "ADMIN_NAME=admin", "ADMIN_PASSWORD=admin long password"])
     scene()
   })
 }
 
 test "an upload from before there were groups has the same history and sheets" with scenarios {
-  with_old_data(() => {
+  with_old_data("before_groups", () => {
     admin = log_in("admin")
     expect admin.get("/tables").body
       == `{"tables":[{"effective_date":"2035-04-02","revision":1,"is_superseded":false,`
@@ -1806,7 +1811,7 @@ test "an upload from before there were groups has the same history and sheets" w
 
 test "an upload from before there were groups covers every instrument, until it's superseded"
     with scenarios {
-  with_old_data(() => {
+  with_old_data("before_groups", () => {
     admin = log_in("admin")
     for name in ["ABC", "NEW"] {
       expect ask_in_force(admin, name, "2035-04-02").body
@@ -1931,5 +1936,31 @@ test "totals don't shorten a page, which had six of the largest tables before th
     for client in [admin, firm_system(admin, "ACME")] {
       expect client.get("/tables").int_at("tables.size") == 6
     }
+  })
+}
+
+test "uploads from before there were totals are shown as they were, even beside a new one"
+    with scenarios {
+  with_old_data("before_totals", () => {
+    admin = log_in("admin")
+    heading = `"revision":1,"is_superseded":false,`
+      + `"uploaded_at":"1970-01-01T00:00:00.000Z","uploaded_by":"olga",`
+    expect admin.get("/tables").body
+      == `{"tables":[{"effective_date":"2035-04-02",`
+        + heading
+        + `"groups":[{"group":"LIQ","bands":`
+        + liq_bands
+        + `},{"group":"ILL","bands":`
+        + ill_bands
+        + `},{"group":"SPARE","bands":[{"from":"0","to":null,"tick":"1"}]}]},`
+        + `{"effective_date":"2035-03-01",`
+        + heading
+        + `"bands":[{"from":"0","to":null,"tick":"0.05"}]}],"next":null}`
+
+    expect upload(admin, grouped).int_at("revision") == 2
+    if each(false, true) { start([]) }
+    history = admin.get("/tables")
+    expect List.filled_by(3, position => totals_at(history, position))
+      == [usual_totals, "- - -, LIQ - - - -, ILL - - - -, SPARE - - - -", "- - -"]
   })
 }
