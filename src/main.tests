@@ -1165,12 +1165,19 @@ fn numbered(number: Int) -> Sent {
   }
 }
 
-// It also expects an even upload's instruments to be wherever its report is, and nowhere else.
+// It also expects an even upload's instruments to be wherever its report is, and nowhere else, and
+// any upload's totals to be there too.
 fn has_report(staff: TestClient, revision: Int, number: Int) -> Bool {
   report = staff.get("/tables/2027-04-01/report?revision={revision}")
   is_there = report.body == marked_sheet(["ann,n{number},ABC,buy,10.12,move,10.1,"])
   listed = staff.get("/tables/2027-04-01/instruments?revision={revision}")
   expect (listed.body == instrument_sheet(["ABC,g{number}"])) == (is_there and number % 2 == 0)
+  if is_there {
+    history = staff.get("/tables")
+    expect totals_at(history, history.int_at("tables.size") - revision)
+      == if number % 2 == 0 { "1 1 0, g{number} 1 1 1 0" } else { "1 1 0" }
+  }
+
   is_there
 }
 
@@ -1404,6 +1411,7 @@ test "the history and every sheet agree with a plain model" (steps: PlainSteps) 
         }
       }
 
+      expect totals_in(receipt.body) == plain.totals_text(true)
       if step.then_loses_power {
         power_loss()
         start([])
@@ -1416,13 +1424,15 @@ test "the history and every sheet agree with a plain model" (steps: PlainSteps) 
       expect_in_force(firms[0], dates, saved)
     }
 
-    history = firms[0].get("/tables")
+    (history, staff_history) = (firms[0].get("/tables"), admin.get("/tables"))
     expect history.int_at("tables.size") == steps.size
     var position = 0
     for day, date in reverse dates {
       for at, plain in reverse saved[day] {
         expect history.text_at("tables.{position}.effective_date") == date
         expect history.int_at("tables.{position}.revision") == at + 1
+        expect totals_at(history, position) == plain.totals_text(false)
+        expect totals_at(staff_history, position) == plain.totals_text(true)
         match plain.tables {
           :one(table) => expect history.json_at("tables.{position}.bands") == table.bands_json()
           :by_group(groups) => for index, group in Group.all {

@@ -209,3 +209,19 @@ pub fn PlainUpload.totals_for(self, group: Group) -> [Int; 4] {
     outcomes.count(cells => cells.starts_with("cancel")),
   ]
 }
+
+// The upload's numbers in the history, and then each group's, with a dash for one that's left out.
+pub fn PlainUpload.totals_text(self, is_for_staff: Bool) -> Text {
+  outcomes = @orders().filter_map(order => @outcome(order))
+  moved = outcomes.count(cells => cells.starts_with("move"))
+  whole = if is_for_staff { "{@orders().size} {moved} {outcomes.size - moved}" } else { "- - -" }
+  if @tables is :one(_) { return whole }
+
+  groups = Group.all.map(group => {
+    own = @totals_for(group)
+    counts = if is_for_staff { "{own[1]} {own[2]} {own[3]}" } else { "- - -" }
+    "{group.name} {own[0]} {counts}"
+  })
+
+  "{whole}, {groups.join(", ")}"
+}

@@ -57,6 +57,13 @@ def main():
 
             latest = json.loads(call("/tables", key))["tables"][0]
             assert [shown["group"] for shown in latest["groups"]] == groups
+
+            latest = json.loads(call("/tables", admin))["tables"][0]
+            assert (latest["orders"], latest["moved"], latest["cancelled"]) == (orders, orders, 0)
+            for shown in latest["groups"]:
+                del shown["bands"]
+            assert latest["groups"] == receipt["groups"]
+
             for n in [0, 12_345, INSTRUMENTS - 1]:
                 found = json.loads(call(f"/in-force?instrument={names[n]}&on={date}", key))
                 assert found["group"] == groups[n % BANDS]
