@@ -7,7 +7,7 @@ import server/http { MaybeStaff, Request }
 import server/store
 import server/verbs { Verbs }
 import ./grid { price_text, TickTable }
-import ./state { database, State, Uploads }
+import ./state { database, State, UploadKey, Uploads }
 import ./totals { Counts, Totals }
 
 pub fn add_routes(edit router: http.Router<Text>) {
@@ -37,6 +37,8 @@ pub data Heading is Json {
   uploaded_by: Text?,  // for staff only
 }
 
+fn Heading.key(self) -> UploadKey { (@effective_date, @revision) }
+
 // The numbers here and in a TableView are left out if the upload has no totals.
 pub data GroupView is Json {
   group: Text,
@@ -63,6 +65,26 @@ pub data TableView is Json {
   groups: List<GroupView>?,
 }
 
+// It has just these totals, or no numbers at all if they're none.
+spec fn TableView.shows(self, totals: Totals?) -> Bool {
+  @orders == totals?.whole.orders
+    and @moved == totals?.whole.moved
+    and @cancelled == totals?.whole.cancelled
+    and every view in (@groups else []) {
+      counts = totals?.by_group.get(view.group)
+      view.instruments == totals?.instruments.get(view.group)
+        and view.orders == counts?.orders
+        and view.moved == counts?.moved
+        and view.cancelled == counts?.cancelled
+    }
+}
+
+spec fn TableView.has_no_counts(self) -> Bool {
+  @orders is none and @moved is none and @cancelled is none and every view in (@groups else []) {
+    view.orders is none and view.moved is none and view.cancelled is none
+  }
+}
+
 pub data History { tables: List<TableView>, next: Text? }
 History is Json { writes_null = true }
 
@@ -75,15 +97,30 @@ fn list(viewer: MaybeStaff<Text>, request: Request, wanted: Wanted) -> History {
 }
 
 pub fn reply(state: State, is_staff: Bool, wanted: Wanted) -> History {
+  claim if is_staff {
+    every view in result.tables { view.shows(state.totals.row(view.heading.value.key())) }
+  }
+
+  // The harm: a firm learns how many orders the others have.
+  claim if not is_staff {
+    every view in result.tables { view.has_no_counts() }
+  }
+
   page = page_of(state.uploads, is_staff, wanted)
-  tables = page.items.map(listed => {
-    totals = state.totals.get((listed.heading.effective_date, listed.heading.revision))
+  keys = page.items.map(listed => listed.heading.key())
+  instruments = keys.map(key => state.totals.get(key)?.instruments)
 
-    // A firm could take away its own orders from the counts, and learn about the others'.
-    table_view(listed, totals?.instruments, if is_staff { totals } else { none })
-  })
+  // A firm could take away its own orders from the counts, and learn about the others'.
+  totals = keys.map(key => if is_staff { state.totals.get(key) } else { none })
+  History { tables: table_views(page.items, instruments, totals), next: page.next }
+}
 
-  History { tables, next: page.next }
+fn table_views(
+  page: [Listed],
+  instruments: [Map<Text, Int>?],
+  totals: [Totals?],
+) -> List<TableView> {
+  List.filled_by(page.size, at => table_view(page[at], instruments[at], totals[at]))
 }
 
 // An upload without its totals. A page ends early by the size of these, so totals don't shorten it.

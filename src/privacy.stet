@@ -12,9 +12,12 @@ import ./report { Assessment, Resting }
 import ./state { group_in, lines_inside, parts_in, InstrumentKey, PartKey, State, UploadKey }
 
 // They have the same uploads and instruments, and the same reports for this firm. The others' may
-// be anything.
+// be anything, and so may the counts of orders.
 spec fn look_alike(one: State, other: State, firm: Text) -> Bool {
   identical(one.uploads, other.uploads)
+    and every key: UploadKey {
+      identical(one.totals.row(key)?.instruments, other.totals.row(key)?.instruments)
+    }
     and every key: InstrumentKey {
       identical(one.instruments.row(key), other.instruments.row(key))
     }
@@ -100,5 +103,6 @@ pub fn alike_states_reply_alike(
   }
 
   prove if get is :listing(_, _) { identical(first, second) }
+  prove if get is :tables(_) { identical(first, second) }
   proof_only(identical(first, second))
 }

@@ -2,7 +2,7 @@
 import ./grid { Price, TickTable }
 import ./groups { Schedule }
 import ./impact { Action, BestPrices, Side }
-import ./totals { Totals }
+import ./totals { add_up_to, group_sizes, Totals }
 
 const code_letters = ascii_set_where(c => c is 'A'..='Z' | 'a'..='z' | '0'..='9' | '-' | '_')
 
@@ -97,6 +97,10 @@ pub type Assessment {
   claim every firm: Text {
     lines_in(@reports, firm) == lines_due(@schedule, @snapshot.orders, firm)
   }
+
+  claim @totals.whole.orders == @order_count
+  claim if @schedule.tables is :grouped(_) { add_up_to(@totals.by_group, @totals.whole) }
+  claim identical(@totals.instruments, group_sizes(@schedule))
 
   // The harm: no line is wrong for its own instrument's table or best prices.
   claim every firm: Text {
