@@ -83,7 +83,7 @@ Staff send their session's token as a bearer token, and firms send a key.
 | Route | Who | What |
 |-|-|-|
 | `POST /tables` | staff | Uploads a table and a snapshot |
-| `GET /tables` | staff, firms | The history, latest date first. Each upload has `bands`, or else `groups`, each with its `group` and `bands`. Takes `limit`, and `from` set to the last page's `next` |
+| `GET /tables` | staff, firms | The history, latest date first. Each upload has `bands`, or else `groups`, each with its `group` and `bands`. It also has its receipt's numbers: each group's `instruments`, and for staff only, the upload's and each group's `orders`, `moved` and `cancelled`. Takes `limit`, and `from` set to the last page's `next` |
 | `GET /tables/:date/instruments` | staff, firms | The upload's instruments and their groups, as a sheet with no marks, or 404 if it has no groups. Takes `revision`, and otherwise uses the latest |
 | `GET /in-force` | staff, firms | The table that applies to `instrument` (percent-encoded) on the day `on`, which defaults to today in UTC, or 404 if nothing covers it |
 | `GET /tables/:date/report` | staff | Every firm's affected orders, for a spreadsheet. Takes `revision`, and `format=plain` for a program, which writes them as a firm's sheet is, with no marks |
@@ -94,6 +94,8 @@ Staff send their session's token as a bearer token, and firms send a key.
 | `GET /staff` | staff | Lists staff |
 | `POST /staff`, `DELETE /staff/:id` | admin | Adds staff (`name`, `password`), or removes staff or an earlier admin |
 | `GET /healthz` | anyone | Says whether it's up |
+
+**An upload that was saved before the history had totals has none of those numbers.** Such data opens as it is, but back it up first, since an earlier build refuses it after the next upload.
 
 **A key that was issued before `GET /keys` was added is left out of it,** until its firm is issued another. It still works, and is in `GET /firms/:firm/keys`.
 
@@ -115,17 +117,19 @@ The proofs begin once an upload's cells have been read as prices, names and side
 - A firm's report has exactly its orders that are off the new grid, in the snapshot's order.
 - A proposed price is the next one on the grid, down for a buy and up for a sell, and is within one tick of the original. A proposed buy is below the best ask that was uploaded for its own instrument, and a proposed sell is above the best bid.
 - An order is only cancelled if that next price is missing, is over a tick away or would cross, and the reason given is true.
+- An upload's `orders` is the number of orders in its snapshot, and its groups add up to its own `orders`, `moved` and `cancelled`. That the other counts are right, and that each order is counted in its own group, is only tested.
 - A table is accepted exactly when it has bands and they're contiguous and ascending. Otherwise the fault that's found is at the first band that's out of place. A gap has its exact prices, and so does an overlap, which is with the first band that shares a price with that one. That's proved of one table's bands. Choosing among several groups' faults is only tested.
 
 **Proved of saving and fetching:**
-- An upload saves its tables as the date's next revision, with its instruments and those reports beside it, and changes no other upload, list or report.
+- An upload saves its tables as the date's next revision, with its instruments, its totals and those reports beside it, and changes no other upload, list, totals or report.
+- Each upload that the history lists for staff has just the totals that were saved with it, or no numbers if none were. A firm's history has no count of orders, moves or cancellations. This stops before the history is written as JSON. That the receipt has those same totals is only tested.
 - The table that's found to be in force is from the latest date, on or before the day, whose latest revision covers the instrument, and one is found whenever there's such a date.
 - After an upload, the table that's in force on its date for each order's instrument is the one that judged the order, and an upload for another date doesn't change that (src/guarantees.stet). This stops before the answer is written as JSON.
 - The report that a firm then gets for that date is the new revision, with just those lines, in order (src/guarantees.stet). This stops before the lines are written as CSV, and doesn't cover the staff's sheet.
 - A firm's sheet, with its status and headers, its 404, and the history, lists of instruments and tables in force that it's shown are the same whatever other firms' orders are (src/privacy.stet). That compares uploads with the same tables and instruments that were accepted at the same moment. So a firm can still see that there's no new revision when another's bad row got one refused, and if staff list only the instruments that have orders, it can see which those are. It says nothing of how long a reply takes, and stops at the four functions that the routes call.
 
 **Proved of every route,** including any that's added later:
-- An upload is never changed or removed, or saved for a date that's over in UTC. Its instruments and reports are only written along with it, each report under its own firm. These are also checked on every change.
+- An upload is never changed or removed, or saved for a date that's over in UTC. Its instruments, totals and reports are only written along with it, each report under its own firm. These are also checked on every change.
 - Each stored line is off the grid of the table that's stored beside it for its instrument, and its new price or its reason for cancelling is right for that table. Best prices aren't stored, so the spread is only covered by the proofs above. Rows that were saved before this was proved aren't checked again.
 - A stored report can only be opened for staff, or for a key of the firm that owns it.
 - An upload is only saved if the number of orders that were read equals the count that was read, or is above 0 if there's no count. That check refuses no other number. Reading the count and the rows is only tested.
@@ -138,11 +142,11 @@ The proofs begin once an upload's cells have been read as prices, names and side
 
 **Only tested:**
 - Reading the form and its files, including each limit, one over it, files that aren't UTF-8, and snapshots that are cut at each byte.
-- Wording a refusal, the receipt, the history's contents, the lists of instruments, and writing the sheets, including the marks that keep a spreadsheet from altering a cell. Generated uploads go through the whole server and are compared with a plain model (src/plain_model.tests).
+- Wording a refusal, the receipt, the rest of the history and its paging, the lists of instruments, and writing the sheets, including the marks that keep a spreadsheet from altering a cell. Generated uploads go through the whole server and are compared with a plain model (src/plain_model.tests).
 - That the routes pass the right date, instrument and caller to the proved functions. A test plays the same scene with and without other firms' orders, and compares every reply that a firm gets.
 - Who can remove whom, that it ends their password and sessions, and that an admin is always left. Generated histories of restarts and removals are compared with a plain model.
 - That issuing a key records its firm, and that `GET /keys` has just the keys that work, through generated histories and crashes. The compiler checks that no other route issues a key.
-- Opening data from before there were groups.
+- Opening data from before there were groups, or totals.
 - Logging in and out, keys, and uploads that race, arrive across midnight or are cut off by a crash.
 
-Three scripts, which need Python 3, run the built server. test/limits.py tries the limits on rows, firms and bytes. test/largest.py compares the largest upload's sheets with a plain model, and test/largest_groups.py reads back the largest uploads with groups. Each of those uploads takes under three seconds, and runs within 1 GB of memory. A sheet is built whole in memory, so in 1 GB about eight of the largest can be fetched at once, and more may get 503 or 507.
+Four scripts, which need Python 3, run the built server. test/limits.py tries the limits on rows, firms and bytes. test/largest.py compares the largest upload's sheets with a plain model, and test/largest_groups.py reads back the largest uploads with groups. Each of those uploads takes under three seconds, and runs within 1 GB of memory. test/long_history.py times the history after five snapshots of 500,000 orders. A sheet is built whole in memory, so in 1 GB about eight of the largest can be fetched at once, and more may get 503 or 507.
