@@ -109,31 +109,38 @@ If it isn't an admin's, start at step 2, as any admin.
 5. Look in `GET /tables` for uploads by those accounts, and upload again for any date that's wrong.
 
 ## How it's checked
-The proofs begin once an upload's cells have been read as prices, names and sides. They're about the calls that finish, and take the store and the sign-in library on trust.
+The proofs begin once an upload's files have been read into bands, instruments, best prices and orders. Those about a reply stop before it's written as JSON or CSV, except that the proof of privacy covers a firm's sheets. They're about the calls that finish, and take the store and the sign-in library on trust.
 
 **Proved of every table and snapshot:**
 - A group's table has just that group's rows, in order. An instrument is only listed once, in a group that has a table.
-- Each order is judged by the table of its own instrument's group, or by the one table if there are no groups. That's the grid that's meant below. That no order is left without a table is checked on every upload.
+- Each order is judged by the table of its own instrument's group, or by the one table if there are no groups. "The grid" below is that table's. Every upload is checked for an order that has no table.
 - A firm's report has exactly its orders that are off the new grid, in the snapshot's order.
 - A proposed price is the next one on the grid, down for a buy and up for a sell, and is within one tick of the original. A proposed buy is below the best ask that was uploaded for its own instrument, and a proposed sell is above the best bid.
 - An order is only cancelled if that next price is missing, is over a tick away or would cross, and the reason given is true.
 - An upload's `orders` is the number of orders in its snapshot, and its groups add up to its own `orders`, `moved` and `cancelled`. That the other counts are right, and that each order is counted in its own group, is only tested.
-- A table is accepted exactly when it has bands and they're contiguous and ascending. Otherwise the fault that's found is at the first band that's out of place. A gap has its exact prices, and so does an overlap, which is with the first band that shares a price with that one. That's proved of one table's bands. Choosing among several groups' faults is only tested.
+- A table is only accepted if it has bands and they're contiguous and ascending. Without groups, every such table passes this check. With groups, that's only tested.
+- A refused table's fault is at its first band that's out of place. A gap or an overlap has its exact prices, and an overlap is with the earliest band that it overlaps. If a band has two faults, either may be named. With groups, which group's fault is named is only tested.
 
 **Proved of saving and fetching:**
-- An upload saves its tables as the date's next revision, with its instruments, its totals and those reports beside it, and changes no other upload, list, totals or report.
-- Each upload that the history lists for staff has just the totals that were saved with it, or no numbers if none were. A firm's history has no count of orders, moves or cancellations. This stops before the history is written as JSON. That the receipt has those same totals is only tested.
+- An upload is saved as its date's next revision, with its tables, instruments, totals and reports. It changes nothing that another upload saved.
+- After an upload, a firm's report for that date is the new revision's, with just that firm's affected orders, in order (src/guarantees.stet). The staff's sheet is only tested.
+- Each upload that the history lists for staff has just the totals that were saved with it, or no numbers if none were. That the receipt has the same totals is only tested.
+- A firm's history has no count of orders, moves or cancellations.
 - The table that's found to be in force is from the latest date, on or before the day, whose latest revision covers the instrument, and one is found whenever there's such a date.
-- After an upload, the table that's in force on its date for each order's instrument is the one that judged the order, and an upload for another date doesn't change that (src/guarantees.stet). This stops before the answer is written as JSON.
-- The report that a firm then gets for that date is the new revision, with just those lines, in order (src/guarantees.stet). This stops before the lines are written as CSV, and doesn't cover the staff's sheet.
-- A firm's sheet, with its status and headers, its 404, and the history, lists of instruments and tables in force that it's shown are the same whatever other firms' orders are (src/privacy.stet). That compares uploads with the same tables and instruments that were accepted at the same moment. So a firm can still see that there's no new revision when another's bad row got one refused, and if staff list only the instruments that have orders, it can see which those are. It says nothing of how long a reply takes, and stops at the four functions that the routes call.
+- After an upload, the table that's in force on its date for each order's instrument is the one that judged the order, and an upload for another date doesn't change that (src/guarantees.stet).
+
+**Proved of privacy** (src/privacy.stet): other firms' orders make no difference to a firm's sheet or its 404, the history, the lists of instruments or the tables in force. That's proved of the four functions that a firm's routes call, and compares accepted uploads with the same tables, instruments, best prices and time of upload. So a firm can still learn:
+- Something about the best prices, which other firms' orders may have set. They decide whether its own order is moved or cancelled.
+- That there's no new revision, when another firm's bad row got one refused.
+- Which instruments have orders, if staff list only those.
+- Whatever it can tell from how long a reply takes.
 
 **Proved of every route,** including any that's added later:
 - An upload is never changed or removed, or saved for a date that's over in UTC. Its instruments, totals and reports are only written along with it, each report under its own firm. These are also checked on every change.
-- Each stored line is off the grid of the table that's stored beside it for its instrument, and its new price or its reason for cancelling is right for that table. Best prices aren't stored, so the spread is only covered by the proofs above. Rows that were saved before this was proved aren't checked again.
+- Each order in a stored report is off the grid of its instrument's table in that upload, and its new price or its reason for cancelling is right for that table. Best prices aren't stored, so the spread is only covered by the proofs above. Reports that were saved before this was proved aren't checked again.
 - A stored report can only be opened for staff, or for a key of the firm that owns it.
-- An upload is only saved if the number of orders that were read equals the count that was read, or is above 0 if there's no count. That check refuses no other number. Reading the count and the rows is only tested.
-- The recorded order of admins is only ever added to, at its end, and a firm is never dropped from those whose keys `GET /keys` looks up. These are also checked on every change.
+- An upload is only saved if it has as many orders as its `order_count` says, or at least one if it has no count. This check never refuses the right number.
+- The recorded order of admins never changes, except to add one at the end. No firm is dropped from the list of firms that `GET /keys` uses. These are also checked on every change.
 - A route asks for staff, unless it's one of the nine that src/main.stet lists. Who may call those is only tested, as is what takes an admin.
 
 **Proved of removing an admin:** the rule that allows it never lets an admin remove themselves, or two remove each other. That the route follows that rule, with the right order, is only tested.
@@ -141,7 +148,7 @@ The proofs begin once an upload's cells have been read as prices, names and side
 **Checked on every change:** only staff upload a table.
 
 **Only tested:**
-- Reading the form and its files, including each limit, one over it, files that aren't UTF-8, and snapshots that are cut at each byte.
+- Reading the form, its count and its files, including each limit, one over it, files that aren't UTF-8, and snapshots that are cut at each byte.
 - Wording a refusal, the receipt, the rest of the history and its paging, the lists of instruments, and writing the sheets, including the marks that keep a spreadsheet from altering a cell. Generated uploads go through the whole server and are compared with a plain model (src/plain_model.tests).
 - That the routes pass the right date, instrument and caller to the proved functions. A test plays the same scene with and without other firms' orders, and compares every reply that a firm gets.
 - Who can remove whom, that it ends their password and sessions, and that an admin is always left. Generated histories of restarts and removals are compared with a plain model.
