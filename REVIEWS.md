@@ -40,3 +40,45 @@ Each of these was tried, and could hurt a user.
 - `GET /staff` calls a field `shut`, where `POST /staff` and `POST /login` call it `disabled`.
 - A sell at 10,000,000,000 with a tick of 3 is moved to 10,000,000,002, which is over the limit on an uploaded price.
 - In 1 GB, three of four largest uploads at once got 500 `unsure`. Two at once both worked. README.md only gives such a limit for sheets.
+
+## 2027-01-07, a second review, at 9614779
+One small bug, in a late retry. I found no wrong price, lost upload, panic or leak between firms. The code hasn't changed since the review above, so its bug and its questions still stand.
+
+### What I tried
+On the built server:
+- 6,000 `orders` files with random quoting, line endings, blank rows, unnamed columns and cells of several lines. Every order id came back whole, and every refusal named the right line.
+- Forms as other clients write them, prices with exponents, and instruments with control characters, through the sheets and `GET /in-force`.
+- Odd staff names, passwords and labels, firm codes that differ by case or length, and 15,000 keys. Sixty races of a login, a new password, a new key and an upload, half of them with a removal. No ended session still worked.
+- 5,000 firms fetching, 500 at a time, during uploads of 500,000 orders. A firm that stops reading its downloads, a client that hangs up, and an upload that takes 150 s to arrive.
+- A history of 1,843 uploads, until memory was full, and a restart on it.
+- A data folder that's linked, copied or removed while in use, and data from the real build before `GET /keys`.
+
+In scenario tests that I didn't commit: a full disk, a clock set back two days or on ten years, and retries a day later.
+
+### Bugs
+1. **An upload that's retried after a day is saved again, and replaces a correction.** As one person, with the default `Sent` of src/main.tests:
+   1. Upload with `idempotency-key: nightly-1`. That's revision 1.
+   2. Correct it, with no key and the one band `0,,1`. That's revision 2.
+   3. Send the first request again, 25 hours later (`wait(25h)` in a scene).
+
+   - **Right answer:** 409 `already_done`, as it is after 23 hours. NOTES.md says, with no time limit, "An upload that repeats an `idempotency-key` isn't saved". A job that lost its reply on Friday and retries on Monday would rely on that.
+   - **What it did:** 201, as revision 3. The firm's sheet went back to the old table, so its buy at 10.12 is moved to 10.1 and not 10. If a day is meant to be the limit, neither README.md nor NOTES.md says so.
+
+### For the owner to decide
+Each of these was tried, and could hurt a user.
+
+1. **Should an unknown name in a query be refused, as an unknown part of the form is?** Each of these succeeded, with no warning.
+   - `GET /in-force?instrument=ABC&date=2035-04-02`, with `date` for `on`, gave today's table.
+   - `POST /tables?order_count=7` saved a snapshot of two orders.
+   - `GET /tables/2035-04-02/report?rev=1` gave the latest revision. So did a blank `revision`, though a blank `format` or `on` gets 400.
+2. **Should an upload be able to say which revision it replaces?** Revisions are numbered as they're saved. I sent 500,000 orders, and 0.4 s later a small correction for the same date. The correction became revision 1, and the older snapshot superseded it. Both got 201. On a slow line, that window is as long as the upload takes.
+3. **Should the history identify an uploader by more than a name?** I removed `bob`, added another `bob` and uploaded as him. Both men's uploads have `"uploaded_by":"bob"`. A thief with an admin's password can do that, and step 5 of "If a password is stolen" then can't tell which uploads are the thief's.
+4. **Should staff be able to list every firm that has a key?** README.md names this gap. A key from the build before `GET /keys` still fetched its firm's sheet after its issuer was removed, while `GET /keys` was empty. It can only be found by knowing the firm's code.
+5. **Should a no-break space around a cell be dropped?** Text that's pasted from a web page can have one. With one after `XYZ` in `instruments`, and no orders in XYZ, the upload got 201. `GET /in-force` for `XYZ` then gave an earlier date's table.
+6. **Should README.md say that the history has to fit in memory?** In 1 GB, uploads of 1,000 groups with the longest names got 507 after 1,842 of them. So did a small upload and a new key, and no upload can be removed to make room. In a like test in 256 MB, sheets, logins and removals still worked, and a restart with more memory cured it.
+
+### Also noticed
+- Step 1 of "If a password is stolen" leaves out two ways to get no new admin. One is a short or common `ADMIN_PASSWORD`. The other is a name that an earlier restart tried while one of the staff had it, even if they've since been removed. The server starts anyway, and warns in its log.
+- `GET /healthz` says `ok` while uploads are refused for full memory, a full disk or a missing data folder.
+- A firm can have 100 keys, and a session lasts 30 days. Neither README.md nor NOTES.md gives those limits.
+- A price of `1027e-2` is read as 10.27, but `1.027E+01` is refused, with "must be a number with at most 8 decimal places".
