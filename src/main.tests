@@ -29,15 +29,14 @@ fn log_in(name: Str) -> TestClient { as_user(name).with_login(try_log_in(name)) 
 data Sent {
   effective_date: Text = "2027-04-01",
   table: Text = "from,to,tick\n0,10,0.01\n10,100,0.05\n100,,0.5\n",
-  orders: Text = """
-    order_id,firm,instrument,side,price
+  orders: Text = orders_file("""
     bo-1,bo,ABC,sell,10.17
     ann-1,ann,ABC,buy,10.12
     ann-2,ann,ABC,buy,10.10
     ann-3,ann,XYZ,buy,200.7
     cy-1,cy,ABC,sell,10.2
     bo-2,bo,NEW,buy,0.004
-    """,
+    """),
   best_prices: Text =
     "instrument,best_bid,best_ask\nABC,10.12,10.17\nXYZ,200.7,200.5\nNEW,0.004,\n",
   order_count: Text? = none,
@@ -247,7 +246,13 @@ test "an overlap is named even if the two bands aren't neighbors" with scenarios
   })
 }
 
-fn orders_file(rows: Str) -> Text { "order_id,firm,instrument,side,price\n{rows}" }
+// A whole file, whose last line has its line ending.
+fn csv_file(header: Str, rows: Str) -> Text {
+  text = "{header}\n{rows}"
+  if text.ends_with("\n") { text } else { text + "\n" }
+}
+
+fn orders_file(rows: Str) -> Text { csv_file("order_id,firm,instrument,side,price", rows) }
 
 test "a snapshot with a bad order is refused whole" with scenarios {
   with_server(() => {
@@ -307,16 +312,17 @@ test "a file that isn't UTF-8 is refused, even if the fault is in a column that'
         expect refusal(post_files(admin, files, damaged, ending)) == "{damaged}: must be UTF-8 text"
       }
 
-      expect post_files(admin, files, damaged, "é€").status() == 201
+      expect post_files(admin, files, damaged, "é€\n").status() == 201
     }
 
     expect admin.get("/tables").int_at("tables.size") == files.size
   })
 }
 
-// Uploads these files, with `ending` added to the one in the field `chosen`.
+// Uploads these files, with `ending` added to the one in the field `chosen`, and LF to the others.
 fn post_files(client: TestClient, files: [(Str, Str)], chosen: Str, ending: [u8]) -> Reply {
-  contents = files.map(((field, text)) => concat([text, if field == chosen { ending } else { "" }]))
+  contents =
+    files.map(((field, text)) => concat([text, if field == chosen { ending } else { "\n" }]))
   var parts: List<multipart.Part> = [:field("effective_date", "2027-04-01")]
   for at, (field, _) in files {
     parts.push(:file(field, "file.csv", "text/csv", contents[at]))
@@ -330,7 +336,7 @@ test "a name, a price or a header may be at its limit, but not one over" with sc
   with_server(() => {
     admin = log_in("admin")
     (firm, label) = ("f".repeat(64), "é".repeat(100))
-    best_prices = "instrument,best_bid,best_ask\n{label},,\nA,,"
+    best_prices = "instrument,best_bid,best_ask\n{label},,\nA,,\n"
     for (row, message) in [
       ("{label}x,ann,A,buy,1", "order_id: must have 1 to 200 bytes"),
       ("1,ann,{label}x,buy,1", "instrument: must have 1 to 200 bytes"),
@@ -342,7 +348,7 @@ test "a name, a price or a header may be at its limit, but not one over" with sc
         == "orders.{message}, on line 2"
     }
 
-    table = "from,to,tick{",".repeat(97)}\n0.00000001,,10000000000{",".repeat(97)}"
+    table = "from,to,tick{",".repeat(97)}\n0.00000001,,10000000000{",".repeat(97)}\n"
     expect refusal(upload(admin, Sent { table: table.replace("tick", "tick,") }))
       == "table: a row has too many cells, on line 1"
 
@@ -455,9 +461,9 @@ test "the staff's sheet marks a code that looks like a date, and a price too lon
   with_server(() => {
     admin = log_in("admin")
     sent = Sent {
-      table: "from,to,tick\n0,,0.00000005",
+      table: "from,to,tick\n0,,0.00000005\n",
       orders: orders_file("MAR12,OCT1,DEC27,buy,12345.12345678\n7,ann,ABC,sell,12.12345678"),
-      best_prices: "instrument,best_bid,best_ask\nDEC27,,\nABC,,",
+      best_prices: "instrument,best_bid,best_ask\nDEC27,,\nABC,,\n",
     }
 
     expect upload(admin, sent).status() == 201
@@ -521,9 +527,9 @@ test "a spreadsheet alters no cell of the staff's sheet, and their plain one is 
   with_server(() => {
     admin = log_in("admin")
     sent = Sent {
-      table: "from,to,tick\n0,,{tick}",
+      table: "from,to,tick\n0,,{tick}\n",
       orders: orders_file("{id},{firm},{instrument},sell,{price}"),
-      best_prices: "instrument,best_bid,best_ask\n{instrument},,",
+      best_prices: "instrument,best_bid,best_ask\n{instrument},,\n",
     }
 
     expect upload(admin, sent).status() == 201
@@ -542,7 +548,7 @@ test "the bid and the ask are each read from their own column" with scenarios {
       orders: orders_file(
         "1,ann,A,buy,10.12\n2,ann,A,sell,10.12\n3,ann,B,buy,10.12\n4,ann,B,sell,10.12"
       ),
-      best_prices: "instrument,best_bid,best_ask\nA,10.15,\nB,,10.1",
+      best_prices: "instrument,best_bid,best_ask\nA,10.15,\nB,,10.1\n",
     }
 
     expect upload(admin, sent).status() == 201
@@ -648,9 +654,9 @@ const acme_rows: [Str] = [
 // An upload of these orders in ABC, with one band.
 fn counted(rows: Str, take order_count: Text?) -> Sent {
   Sent {
-    table: "from,to,tick\n0,,0.05",
+    table: "from,to,tick\n0,,0.05\n",
     orders: orders_file(rows),
-    best_prices: "instrument,best_bid,best_ask\nABC,10.10,10.20",
+    best_prices: "instrument,best_bid,best_ask\nABC,10.10,10.20\n",
     order_count,
   }
 }
@@ -781,7 +787,8 @@ test "the history has every upload, latest date first, and marks the superseded"
     admin = log_in("admin")
     expect upload(admin, Sent { effective_date: "2027-05-01" }).status() == 201
     expect upload(admin).status() == 201
-    expect upload(admin, Sent { table: "from,to,tick\n0,100,0.00000001\n100,,10" }).status() == 201
+    expect upload(admin, Sent { table: "from,to,tick\n0,100,0.00000001\n100,,10\n" }).status()
+      == 201
     wait(24h * 400)
 
     first = log_in("admin").get("/tables?limit=2")
@@ -1160,7 +1167,7 @@ fn numbered(number: Int) -> Sent {
   if number % 2 == 1 { return sent }
   Sent {
     ..sent,
-    table: "group,from,to,tick\ng{number},0,,0.05",
+    table: "group,from,to,tick\ng{number},0,,0.05\n",
     instruments: instruments_file("ABC,g{number}"),
   }
 }
@@ -1332,7 +1339,7 @@ test "a firm's replies are the same, whatever other firms' orders are" with scen
   sent = each(
     Sent {},
     Sent {
-      table: "group,from,to,tick\nlow,0,,0.05\nhigh,0,,0.5",
+      table: "group,from,to,tick\nlow,0,,0.05\nhigh,0,,0.5\n",
       instruments: instruments_file("ABC,low\nXYZ,high\nNEW,low"),
     },
   )
@@ -1481,25 +1488,24 @@ fn sheet_of(rows: [Text]) -> Text { sheet(rows.map(row => row[..])) }
 // ## Groups of instruments
 
 const grouped_table =
-  "group,from,to,tick\nLIQ,0,10,0.01\nILL,0,10,0.05\nLIQ,10,,0.02\nILL,10,,0.25\nSPARE,0,,1"
+  "group,from,to,tick\nLIQ,0,10,0.01\nILL,0,10,0.05\nLIQ,10,,0.02\nILL,10,,0.25\nSPARE,0,,1\n"
 
 const listing = "XYZ,ILL\nABC,LIQ\nEUR/USD,LIQ"
 
-fn instruments_file(rows: Str) -> Text { "instrument,group\n{rows}" }
+fn instruments_file(rows: Str) -> Text { csv_file("instrument,group", rows) }
 
 const grouped = Sent {
   effective_date: "2035-04-02",
   table: grouped_table,
   instruments: instruments_file(listing),
-  best_prices: "instrument,best_bid,best_ask\nABC,10.06,10.31\nXYZ,10.10,10.20",
-  orders: """
-    order_id,firm,instrument,side,price
+  best_prices: "instrument,best_bid,best_ask\nABC,10.06,10.31\nXYZ,10.10,10.20\n",
+  orders: orders_file("""
     A1,ACME,ABC,buy,10.06
     A2,ACME,XYZ,buy,10.06
     A3,ACME,ABC,sell,10.31
     B1,BOLT,XYZ,sell,10.31
     B2,BOLT,XYZ,buy,10.40
-    """,
+    """),
 }
 
 fn listing_only(rows: Str) -> Sent { Sent { ..grouped, instruments: instruments_file(rows) } }
@@ -1586,7 +1592,7 @@ test "a group's band that's out of place is refused, on the earliest line" with 
 test "groups, instruments and orders that don't fit together are refused" with scenarios {
   with_server(() => {
     admin = log_in("admin")
-    no_groups = Sent { ..grouped, table: "from,to,tick\n0,,0.05" }
+    no_groups = Sent { ..grouped, table: "from,to,tick\n0,,0.05\n" }
     bad_name = "group: must be 1 to 64 letters, digits, hyphens or underscores"
     for (sent, message) in [
       (Sent { ..grouped, instruments: none }, "instruments: is required, as a file"),
@@ -1694,7 +1700,7 @@ fn without_orders(effective_date: Str, sent: Sent) -> Sent {
   Sent { ..sent, effective_date, orders: orders_file(""), order_count: "0" }
 }
 
-const one_table = Sent { ..grouped, table: "from,to,tick\n0,,0.05", instruments: none }
+const one_table = Sent { ..grouped, table: "from,to,tick\n0,,0.05\n", instruments: none }
 const one_band = `[{"from":"0","to":null,"tick":"0.05"}]`
 
 fn upload_three_dates(staff: TestClient) {
@@ -1941,7 +1947,11 @@ test "totals don't shorten a page, which had six of the largest tables before th
   with_server(() => {
     admin = log_in("admin")
     rows = List.filled_by(1_000, group => "G{group},0,,1")
-    sent = Sent { ..listing_only("ABC,G0\nXYZ,G1"), table: "group,from,to,tick\n{rows.join("\n")}" }
+    sent = Sent {
+      ..listing_only("ABC,G0\nXYZ,G1"),
+      table: csv_file("group,from,to,tick", rows.join("\n")),
+    }
+
     for _ in 0..7 { expect upload(admin, sent).status() == 201 }
     for client in [admin, firm_system(admin, "ACME")] {
       expect client.get("/tables").int_at("tables.size") == 6

@@ -105,7 +105,7 @@ fn PlainTable.rows(self) -> List<Text> {
 
 pub fn PlainUpload.table_file(self) -> Text {
   groups = match @tables {
-    :one(table) => return "from,to,tick\n" + table.rows().join("\n")
+    :one(table) => return "from,to,tick\n" + table.rows().join("\n") + "\n"
     :by_group(drawn) => drawn
   }
 
@@ -115,7 +115,7 @@ pub fn PlainUpload.table_file(self) -> Text {
   }
 
   if groups.is_interleaved { rows.sort_by(row => row.0) }
-  "group,from,to,tick\n" + rows.map(row => row.1).join("\n")
+  "group,from,to,tick\n" + rows.map(row => row.1).join("\n") + "\n"
 }
 
 // An upload with groups also lists `idle`, which has no orders and no best prices.
@@ -127,7 +127,7 @@ pub fn PlainUpload.instrument_rows(self) -> List<Text>? {
 pub fn PlainUpload.orders_file(self) -> Text {
   orders = @orders()
   rows = List.filled_by(orders.size, id => orders[id].cells(id))
-  "firm,order_id,instrument,side,price\n" + rows.join("\n")
+  "firm,order_id,instrument,side,price\n" + rows.map(row => "{row}\n").join("")
 }
 
 pub fn PlainUpload.best_prices_file(self) -> Text {

@@ -56,5 +56,5 @@ def form(date, order_count=None, **files):
             body += f'--cut\r\nContent-Disposition: form-data; name="{name}"\r\n\r\n{value}\r\n'
     for name, rows in files.items():
         body += f'--cut\r\nContent-Disposition: form-data; name="{name}"; filename="f.csv"\r\n\r\n'
-        body += "\n".join(rows) + "\r\n"
+        body += "".join(f"{row}\n" for row in rows) + "\r\n"
     return (body + "--cut--\r\n").encode()
