@@ -692,9 +692,8 @@ test "a snapshot that was cut short doesn't replace a good one" with scenarios {
 data RowShape { has_blank_row_above: Bool, has_line_break: Bool, ends_in_crlf: Bool }
 type RowShapes = List<RowShape> where 1 <= it.size <= 3
 
-test "only the true count gets a snapshot saved, and no cut before its last cell does" (
-  shapes: RowShapes,
-) with scenarios {
+test "only the true count gets a snapshot saved, and no cut does" (shapes: RowShapes)
+    with scenarios {
   set_time_limit(5m)
   var rows = ""
   for at, shape in shapes {
@@ -711,8 +710,7 @@ test "only the true count gets a snapshot saved, and no cut before its last cell
     }
 
     whole = counted(rows, "{shapes.size}")
-    last_comma = whole.orders.find_last(',') else panic("there's a row")
-    for size in 0..=last_comma + 1 {
+    for size in 0..whole.orders.size {
       expect upload(admin, Sent { ..whole, orders: whole.orders[..size] }).status() == 400
     }
 
@@ -1989,6 +1987,13 @@ test "uploads from before there were totals are shown as they were, even beside 
 
 // One order, which is cancelled since 10.25 is above the ask.
 const one_buy = Sent { ..counted("A1,ACME,ABC,buy,10.27", "1"), effective_date: "2035-04-02" }
+
+const one_buy_in_group = Sent {
+  ..one_buy,
+  table: "group,from,to,tick\nG,0,,0.05\n",
+  instruments: instruments_file("ABC,G"),
+}
+
 const buy_cancelled = "ACME,A1,ABC,buy,10.27,cancel,,crosses_spread"
 
 fn expect_cut_short(reply: Reply, field: Str) {
@@ -2076,5 +2081,51 @@ test "a last line may end with CRLF, or have a blank last cell" with scenarios {
     expect upload(admin, no_ask).status() == 201
     expect firm_system(admin, "ACME").get("/reports/2035-04-02").body
       == sheet(["ACME,A1,ABC,buy,10.27,move,10.25,"])
+  })
+}
+
+type FileName = table | instruments | best_prices | orders
+
+fn with_file(sent: Sent, name: FileName, text: Text) -> Sent {
+  match name {
+    :table => Sent { ..sent, table: text }
+    :instruments => Sent { ..sent, instruments: text }
+    :best_prices => Sent { ..sent, best_prices: text }
+    :orders => Sent { ..sent, orders: text }
+  }
+}
+
+// Each file's header and two rows. `one_buy_in_group` is good with the first row, or both.
+fn rows_of(name: FileName) -> [Str; 3] {
+  match name {
+    :table => ["group,from,to,tick", "G,0,,0.05", "G2,0,,0.25"]
+    :instruments => ["instrument,group", "ABC,G", "XYZ,G"]
+    :best_prices => ["instrument,best_bid,best_ask", "ABC,10.10,10.20", "XYZ,1,22"]
+    :orders => [
+      "order_id,firm,instrument,side,price", "A1,ACME,ABC,buy,10.27", "A2,ACME,ABC,buy,1.5",
+    ]
+  }
+}
+
+test "any file that's cut at any byte is saved only if the cut is between rows" with scenarios {
+  set_time_limit(5m)
+  (name, ending, has_notes) = (each(FileName.all), each("\n", "\r\n"), each(false, true))
+  var text = "", row_ends = List<Int>()
+  for at, row in rows_of(name) {
+    // A cut just after this cell's line break leaves a file that ends with a line ending.
+    note = if has_notes { ",\"a{ending}b\"" } else { "" }
+    text.add("{row}{note}{ending}")
+    if at > 0 { row_ends.push(text.size) }
+  }
+
+  with_server(() => {
+    admin = log_in("admin")
+    uncounted = Sent { ..one_buy_in_group, order_count: none }
+    for size in 0..=text.size {
+      expect upload(admin, with_file(uncounted, name, text[..size])).status()
+        == if row_ends.has(size) { 201 } else { 400 }
+    }
+
+    expect admin.get("/tables").int_at("tables.size") == row_ends.size
   })
 }

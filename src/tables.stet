@@ -18,6 +18,15 @@ pub fn add_routes(edit router: http.Router<Text>) {
 }
 
 fn assess(form: multipart.Form) -> Frozen<Assessment> {
+  // The harm: part of a row is taken for the whole of it.
+  claim if succeeds {
+    every file in form.files {
+      if file.header.field_name is "table" | "instruments" | "best_prices" | "orders" {
+        file.content.ends_with("\n")
+      }
+    }
+  }
+
   schedule = upload_form.schedule(form)
   Frozen.of(Assessment(schedule, upload_form.snapshot(form, schedule)))
 }
