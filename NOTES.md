@@ -18,6 +18,7 @@
 12. For each of my orders in a date's latest revision, the table that's in force for its instrument on that date is the one that judged it.
 13. The numbers that the history gives for an upload are the ones in its receipt, whatever is uploaded afterward, and across restarts.
 14. An upload's groups add up to its own `orders`, `moved` and `cancelled`.
+15. A file that's cut in the middle of a row is never saved.
 
 ## Other rules
 - An order goes to the next grid price on its side, or is cancelled. It never skips one to stay clear of the spread, even where a finer band next door has another price within one of its own ticks.
@@ -34,9 +35,10 @@
 - Best prices are taken as uploaded, and aren't compared with the orders. They may be locked or crossed, as in an auction. An order that's on the grid is left alone even then. If the ask is blank or out of date, a buy can be moved onto a sell in the same snapshot that it already crossed.
 - One bad row refuses the whole upload. So does an order whose instrument has no row of best prices, an instrument with two such rows, or an order id that a firm has twice in one instrument.
 - The files are checked in the order `table`, `instruments`, `best_prices`, `orders`. So a fault in `table` is reported ahead of an `instruments` that's missing or unwanted. An order whose instrument is in neither `instruments` nor `best_prices` is refused for the first.
+- A file that ends in white space after its last line ending gets `cut_short` too. One that ends between a CR and its LF is refused for that CR.
 - A column or a part of the form that's given twice refuses the upload too. A browser's file input that was left empty counts as not sent, whatever its name.
 - An `order_count` may have leading zeros. One that's sent as a file, or is 2^63 or more, is refused as malformed.
-- An unknown part of the form is reported first. A fault in a file, and then a date that's over, are reported ahead of `wrong_count` and `no_orders`.
+- An unknown part of the form is reported first. A fault in a file, which includes `cut_short`, and then a date that's over, are reported ahead of `wrong_count` and `no_orders`.
 - An upload's date and session are judged when it's saved, so one that's still arriving at midnight, or when its session ends, is refused.
 - Column names may be in any order and case, and other columns are ignored. Spaces around cells are dropped, and blank rows are skipped.
 - Firm codes, group names, instruments and order ids are compared exactly, case included. A firm's code or a group's name has 1 to 64 letters, digits, hyphens or underscores, and the other two have 1 to 200 bytes.

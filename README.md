@@ -42,7 +42,13 @@ Ticks are counted from a band's `from`, and not from zero. So a band from 0.015 
 
 Send `order_count`, so that a snapshot that was cut short can't replace a good one. It's the number of orders as the exporting system gave it, in digits alone, and leaves out the header and blank rows. If `orders` has any other number, the upload gets 400 `wrong_count`. A snapshot with no orders gets 400 `no_orders`, unless a count of 0 says that it's meant.
 
-**A cut isn't seen without a count, or when it falls inside the last row's last cell,** where it can turn a price of 10.27 into 10.2. The count says nothing about the other files.
+Each file must end with a line ending, LF or CRLF, with or without a count, since a cut can turn a price of 10.27 into 10.2. Otherwise the upload gets 400 `cut_short`, with that file as its `field`. Any other fault in that file is named first.
+
+**A cut that falls just between two rows can still go unseen:**
+- In `orders`, if there's no `order_count` and at least one order is left.
+- In `table`, unless it loses every band, or every band of a group that `instruments` names. A table that loses its last bands just ends lower.
+- In `instruments`, if a row is left and no order is in an instrument that was lost. Those instruments keep an earlier date's table, if they have one.
+- In `best_prices`, if no order is in an instrument that was lost, so that no report changes.
 
 A refusal is a 400 that says where and why, as in `table: gap from 1.00000000 to 1.50000000, between lines 2 and 3`. To correct a table or refresh its snapshot, upload again for the same date. That makes a new revision, and the old ones stay in the history.
 
@@ -109,9 +115,10 @@ If it isn't an admin's, start at step 2, as any admin.
 5. Look in `GET /tables` for uploads by those accounts, and upload again for any date that's wrong.
 
 ## How it's checked
-The proofs begin once an upload's files have been read into bands, instruments, best prices and orders. Those about a reply stop before it's written as JSON or CSV, except that the proof of privacy covers a firm's sheets. They're about the calls that finish, and take the store and the sign-in library on trust.
+Apart from the one about line endings, the proofs begin once an upload's files have been read into bands, instruments, best prices and orders. Those about a reply stop before it's written as JSON or CSV, except that the proof of privacy covers a firm's sheets. They're about the calls that finish, and take the store and the sign-in library on trust.
 
 **Proved of every table and snapshot:**
+- An upload's orders are only judged if each of its files ends with a line ending. That a cut inside a quoted cell is refused, even just after a line break, is only tested.
 - A group's table has just that group's rows, in order. An instrument is only listed once, in a group that has a table.
 - Each order is judged by the table of its own instrument's group, or by the one table if there are no groups. "The grid" below is that table's. Every upload is checked for an order that has no table.
 - A firm's report has exactly its orders that are off the new grid, in the snapshot's order.
@@ -148,7 +155,7 @@ The proofs begin once an upload's files have been read into bands, instruments, 
 **Checked on every change:** only staff upload a table.
 
 **Only tested:**
-- Reading the form, its count and its files, including each limit, one over it, files that aren't UTF-8, and snapshots that are cut at each byte.
+- Reading the form, its count and its files, including each limit, one over it, files that aren't UTF-8, and each file cut at each byte.
 - Wording a refusal, the receipt, the rest of the history and its paging, the lists of instruments, and writing the sheets, including the marks that keep a spreadsheet from altering a cell. Generated uploads go through the whole server and are compared with a plain model (src/plain_model.tests).
 - That the routes pass the right date, instrument and caller to the proved functions. A test plays the same scene with and without other firms' orders, and compares every reply that a firm gets.
 - Who can remove whom, that it ends their password and sessions, and that an admin is always left. Generated histories of restarts and removals are compared with a plain model.

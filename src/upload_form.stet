@@ -79,7 +79,7 @@ fn tick_tables(form: multipart.Form) -> Tables {
     }
   })
 
-  if grouped.is_empty() {
+  tables: Tables = if grouped.is_empty() {
     :single(TickTable(bands) catch fault { fail table_refusal(fault, lines) })
   } else {
     :grouped(groups.tables_by_group(grouped) catch found {
@@ -87,6 +87,9 @@ fn tick_tables(form: multipart.Form) -> Tables {
       fail table_refusal(found.fault, found.lines, error.any_text(", in group {found.group}"))
     })
   }
+
+  refuse_cut(form, "table")
+  tables
 }
 
 // `lines` has the line number of each band.
@@ -120,6 +123,7 @@ fn read_instruments(form: multipart.Form, edit into: Schedule) {
   })
 
   if into.group_of.is_empty() { fail refusal("instruments", "has no rows") }
+  refuse_cut(form, "instruments")
 }
 
 pub fn schedule(form: multipart.Form) -> Schedule {
@@ -141,6 +145,8 @@ fn read_best_prices(form: multipart.Form, edit into: Snapshot) {
       fail refusal("best_prices.instrument", "is repeated, on line {line}")
     }
   })
+
+  refuse_cut(form, "best_prices")
 }
 
 data OrderRow is csv.Csv {
@@ -170,6 +176,8 @@ fn read_orders(form: multipart.Form, tables: Schedule, edit into: Snapshot) {
     firms.add(firm)
     if firms.size > max_firms { fail refusal("orders", "has over {max_firms} firms") }
   })
+
+  refuse_cut(form, "orders")
 }
 
 pub fn snapshot(form: multipart.Form, tables: Schedule) -> Snapshot {
@@ -245,6 +253,15 @@ fn tidied(text: Str) -> Text {
   }
 
   tidy
+}
+
+// What's left of a row that was cut can still be a good row, so only its line ending shows that
+// it's whole. This is a file's last check, since any other fault in it is named first.
+fn refuse_cut(form: multipart.Form, field: Str) {
+  if form.file(field) is some(file) and not file.content.ends_with("\n") {
+    reason: error.Sentence = "may have been cut short. Its last line needs a line ending"
+    fail error.with_field(error.bad_request(reason, "cut_short"), field)
+  }
 }
 
 // The library refuses two files or two text fields with one name, but not one of each.
