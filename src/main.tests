@@ -2129,3 +2129,78 @@ test "any file that's cut at any byte is saved only if the cut is between rows" 
     expect admin.get("/tables").int_at("tables.size") == row_ends.size
   })
 }
+
+// ## Retries
+
+fn under_key(client: TestClient, key: Str) -> TestClient {
+  client.with_header("idempotency-key", key)
+}
+
+fn expect_already_done(reply: Reply) {
+  expect reply.status() == 409 and reply.text_at("error") == "already_done"
+  expect reply.header("x-key-conflict") == "already_done"
+}
+
+test "a retry doesn't replace a correction, whoever sends it and however late" with scenarios {
+  set_time_limit(5m)
+  with_server(() => {
+    admin = log_in("admin")
+    acme = firm_system(admin, "ACME")
+    expect add_staff(admin, "bob").status() == 201
+    expect upload(under_key(admin, "nightly-1"), one_buy).int_at("revision") == 1
+    expect upload(admin, Sent { ..one_buy, table: "from,to,tick\n0,,1\n" }).int_at("revision") == 2
+
+    expect_already_done(upload(under_key(log_in("bob"), "nightly-1"), one_buy))
+    wait(25h)
+    expect_already_done(upload(under_key(admin, "nightly-1"), one_buy))
+    wait(24h * 400)
+    start([])
+    later = log_in("admin")
+    expect_already_done(upload(under_key(later, "nightly-1"), one_buy))
+
+    expect later.get("/tables").int_at("tables.size") == 2
+    expect acme.get("/reports/2035-04-02").body == sheet(["ACME,A1,ABC,buy,10.27,move,10,"])
+    expect upload(under_key(later, "nightly-2"), one_buy).int_at("revision") == 3
+  })
+}
+
+test "only a saved upload uses up its key, which outlasts its sender and its date" with scenarios {
+  with_server(() => {
+    admin = log_in("admin")
+    bob_id = add_staff(admin, "bob").text_at("id")
+    (bob, sent) = (under_key(log_in("bob"), "k"), Sent { ..one_buy, effective_date: "2027-03-02" })
+    expect upload(bob, Sent { ..sent, order_count: "2" }).text_at("error") == "wrong_count"
+    expect upload(bob, sent).status() == 201
+    expect admin.delete("/staff/{bob_id}").status() == 204
+
+    wait(24h * 3)
+    expect_already_done(upload(under_key(admin, "k"), sent))
+  })
+}
+
+test "when two of the staff send one new key at once, one upload is saved" with scenarios {
+  with_server(() => {
+    admin = log_in("admin")
+    expect add_staff(admin, "bob").status() == 201
+    staff = [admin, log_in("bob")].map(client => under_key(client, "k"))
+    replies = simulate(only: [], () => tasks.map_index(2, i => upload(staff[i], one_buy)))
+    expect replies.map(reply => reply.status()).sorted() == [201, 409]
+    expect admin.get("/tables").int_at("tables.size") == 1
+  })
+}
+
+test "an empty key is refused, and another route's key lasts a day, for its own sender"
+    with scenarios {
+  with_server(() => {
+    admin = log_in("admin")
+    expect upload(under_key(admin, `""`), one_buy).text_at("error") == "odd_key"
+    expect add_staff(under_key(admin, "k"), "bob").status() == 201
+    expect_already_done(add_staff(under_key(admin, "k"), "cy"))
+    expect issue_key(under_key(log_in("bob"), "k"), "ACME").status() == 201
+
+    wait(25h)
+    expect upload(under_key(admin, "k"), one_buy).status() == 201
+    wait(25h)
+    expect add_staff(under_key(admin, "k"), "cy").status() == 201
+  })
+}
