@@ -1249,10 +1249,12 @@ test "whatever fails, an acknowledged upload is kept whole, and a retry doesn't 
       if reply.end is :status(201) { expect has_report(admin, reply.int_at("revision"), i) }
     }
 
-    // The library doesn't keep the reply to a multipart form, so a saved upload's retry gets 409.
+    // A key is used up exactly when its upload was saved, even for another of the staff.
+    expect add_staff(admin, "bob").status() == 201
+    retriers = [clients[0], under_key(log_in("bob"), "key-1")]
     for i in 0..2 {
       was_saved = has_report(admin, 1, i) or has_report(admin, 2, i)
-      retry = send_form(clients[i], forms[i])
+      retry = send_form(retriers[i], forms[i])
       expect if was_saved {
         retry.text_at("error") == "already_done"
       } else {
@@ -2202,5 +2204,84 @@ test "an empty key is refused, and another route's key lasts a day, for its own 
     expect upload(under_key(admin, "k"), one_buy).status() == 201
     wait(25h)
     expect add_staff(under_key(admin, "k"), "cy").status() == 201
+  })
+}
+
+type Sender = admin | bob
+type KeyName = short | upper | long | longer
+type Flaw = wrong_count | cut | past_date
+
+type RetryStep =
+  | send(by: Sender, key: KeyName?, flaw: Flaw?)
+  | wait_days(Pick)
+  | replace_bob
+  | lose_power
+
+type RetrySteps = List<RetryStep> where it.size <= 12
+
+// The long ones are too long to be a table's key, and only differ at the end.
+fn key_text(key: KeyName) -> Text { ["k", "K", "k".repeat(9_000), "k".repeat(9_001)][Int(key)] }
+
+// `used` has the keys that have saved an upload. Returns whether this one was saved.
+fn try_upload(client: TestClient, key: KeyName?, flaw: Flaw?, edit used: Set<Text>) -> Bool {
+  text = key.map(name => key_text(name))
+  reply = upload(if text is some(sent) { under_key(client, sent) } else { client }, match flaw {
+    none => one_buy
+    some(:wrong_count) => Sent { ..one_buy, order_count: "2" }
+    some(:cut) => Sent { ..one_buy, table: one_buy.table.trim_end() }
+    some(:past_date) => Sent { ..one_buy, effective_date: "2027-02-28" }
+  })
+
+  if flaw is not some(:cut) and text is some(sent) and used.has(sent) {
+    expect_already_done(reply)
+    return false
+  }
+
+  expect reply.status() == if flaw is none { 201 } else { 400 }
+  if flaw is none and text is some(sent) { used.add(sent) }
+  flaw is none
+}
+
+test "a key saves the first good upload that has it, and no other" (steps: RetrySteps)
+    with scenarios {
+  set_time_limit(5m)
+  with_server(() => {
+    var admin = log_in("admin"), used = Set<Text>(), saved = 0
+    var bob_id = add_staff(admin, "bob").text_at("id"), bob = log_in("bob")
+    for step in steps {
+      match step {
+        :send(by, key, flaw) => if try_upload(
+          if by is :bob { bob } else { admin },
+          key,
+          flaw,
+          edit used,
+        ) {
+          saved += 1
+        }
+        :wait_days(days) => {
+          wait(24h * days)
+          admin = log_in("admin")
+          bob = log_in("bob")
+        }
+        :replace_bob => {
+          expect admin.delete("/staff/{bob_id}").status() == 204
+          bob_id = add_staff(admin, "bob").text_at("id")
+          bob = log_in("bob")
+        }
+        :lose_power => {
+          power_loss()
+          start([])
+        }
+      }
+    }
+
+    // Drawn steps seldom repeat a key that was saved, so both try every key too.
+    for client in [admin, bob] {
+      for key in KeyName.all {
+        if try_upload(client, key, none, edit used) { saved += 1 }
+      }
+    }
+
+    expect admin.get("/tables").int_at("tables.size") == saved
   })
 }
