@@ -19,6 +19,7 @@
 13. The numbers that the history gives for an upload are the ones in its receipt, whatever is uploaded afterward, and across restarts.
 14. An upload's groups add up to its own `orders`, `moved` and `cancelled`.
 15. A file that's cut in the middle of a row is never saved.
+16. An idempotency key saves one upload at most. Uses from before the service kept these keys for good don't count.
 
 ## Other rules
 - An order goes to the next grid price on its side, or is cancelled. It never skips one to stay clear of the spread, even where a finer band next door has another price within one of its own ticks.
@@ -46,7 +47,8 @@
 - A report can still be fetched after its effective date. Its file name has the date and the revision.
 - An upload can't be withdrawn. For one with the wrong date, upload the tables and instruments that should apply then, with no orders and an `order_count` of 0. That revision is in force like any other, so a table without groups would replace every group's.
 - The staff's sheet has a byte-order mark, and a ' before any cell that a spreadsheet would run or alter. So a code with a digit gets one, unless it's a short whole number, and if any price is over 11 characters, the sheet's prices are marked in the same way. A firm's sheet has no marks of either kind, nor has the staff's with `format=plain`. Any other `format`, even a blank one, gets 400.
-- An upload that repeats an `idempotency-key` isn't saved, and gets 409 `already_done`, even if its date or its files differ.
+- An upload whose `idempotency-key` has already saved one gets 409 `already_done`, even if its date or its files differ. A fault in its form or its files is reported ahead of that, and `date_passed`, `wrong_count` and `no_orders` come after it. Keys are compared exactly.
+- On other routes, an idempotency key lasts a day, and only for its own sender. For that day, they can't use it for an upload as well.
 - A key is shown once, and works until it's revoked, even if whoever issued it is removed. Ten minutes after logging in, issuing one needs the `password` too.
 - Firm codes and instruments are ordered by their bytes, so `B` comes before `a`.
 - A page of the history may have fewer tables than its `limit`, if they're large. Only a `next` of null ends it.

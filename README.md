@@ -52,6 +52,8 @@ Each file must end with a line ending, LF or CRLF, with or without a count, sinc
 
 A refusal is a 400 that says where and why, as in `table: gap from 1.00000000 to 1.50000000, between lines 2 and 3`. To correct a table or refresh its snapshot, upload again for the same date. That makes a new revision, and the old ones stay in the history.
 
+To retry safely, send an `idempotency-key` header. Once a key has saved an upload, it never saves another, however late and whoever sends it. A retry gets 409 `already_done`, even if its date has since passed. So give each upload a key that none of the staff has ever used. A refused upload doesn't use up its key.
+
 ## Groups of instruments
 A group's rows in `table`, in the order listed, are its own table, and may be mixed with other groups' rows. `instruments` puts each instrument in one group, and each order is judged by its own instrument's table. There's no default group, so an order in an instrument that isn't listed refuses the upload. Going on from the example above:
 
@@ -103,6 +105,8 @@ Staff send their session's token as a bearer token, and firms send a key.
 
 **An upload that was saved before the history had totals has none of those numbers.** Such data opens as it is, but back it up first, since an earlier build refuses it after the next upload.
 
+**An idempotency key that an earlier build saw still only holds for a day, and for its own sender.** That build's data opens as it is, but back it up first, since that build refuses it once an upload has been saved with a key.
+
 **A key that was issued before `GET /keys` was added is left out of it,** until its firm is issued another. It still works, and is in `GET /firms/:firm/keys`.
 
 ## If a password is stolen
@@ -147,6 +151,7 @@ Apart from the one about line endings, the proofs begin once an upload's files h
 - Each order in a stored report is off the grid of its instrument's table in that upload, and its new price or its reason for cancelling is right for that table. Best prices aren't stored, so the spread is only covered by the proofs above. Reports that were saved before this was proved aren't checked again.
 - A stored report can only be opened for staff, or for a key of the firm that owns it.
 - An upload is only saved if it has as many orders as its `order_count` says, or at least one if it has no count. This check never refuses the right number.
+- An upload with an idempotency key is only saved if that key hadn't been used up, and then it is. It stays used up, which is also checked on every change. That a refused upload leaves its key unused is only tested.
 - The recorded order of admins never changes, except to add one at the end. No firm is dropped from the list of firms that `GET /keys` uses. These are also checked on every change.
 - A route asks for staff, unless it's one of the nine that src/main.stet lists. Who may call those is only tested, as is what takes an admin.
 
@@ -160,6 +165,7 @@ Apart from the one about line endings, the proofs begin once an upload's files h
 - That the routes pass the right date, instrument and caller to the proved functions. A test plays the same scene with and without other firms' orders, and compares every reply that a firm gets.
 - Who can remove whom, that it ends their password and sessions, and that an admin is always left. Generated histories of restarts and removals are compared with a plain model.
 - That issuing a key records its firm, and that `GET /keys` has just the keys that work, through generated histories and crashes. The compiler checks that no other route issues a key.
+- Reading an idempotency key, and what a retry is told. Generated histories of senders, delays, removals and restarts are compared with a plain model.
 - Opening data from before there were groups, or totals.
 - Logging in and out, keys, and uploads that race, arrive across midnight or are cut off by a crash.
 

@@ -35,6 +35,13 @@ claim before State.add_upload(_, _, assessment, _, _) inside tables.upload {
   }
 }
 
+// An upload that has an idempotency key is only saved if it was the one to use that key up.
+claim before State.add_upload(_, _, _, _, _) inside tables.upload {
+  any tables.idempotency_key(_) returned sent {
+    if sent is some(key) { last State.spend_key(_, key) returned true }
+  }
+}
+
 // Keys only come from the route that records their firm, so that `GET /keys` finds them.
 claim never uses api_keys.create except [firm_keys.create]
 claim never uses api_keys.add except [firm_keys.create]

@@ -1,6 +1,7 @@
 // The stored data, and the rules that it follows. Each change is synced to disk before its response
 // is sent.
 import crc
+import sha256
 import time { Date }
 import server/private_rows { Private }
 import server/saved_state { Tx }
@@ -78,9 +79,24 @@ pub type State {
 
   // The firms that have been issued a key. The library can only list keys for a firm that's named.
   pub keyed_firms: store.Table<Text, ()> = store.Table(),
+
+  // The idempotency keys that have saved an upload. The library only remembers one for a day, and
+  // for its own sender. They're hashed, since one may be too long for a table's key.
+  pub readonly spent_keys: store.Table<[u8; 32], ()> = store.Table(),
 }
 
 pub State is store.Tables
+
+// Uses up an idempotency key. Returns false if it already was.
+pub fn State.spend_key(edit self, key: Str) -> Bool {
+  claim result == ((old @spent_keys).row(sha256.sha256(key)) is none)
+  claim @spent_keys.row(sha256.sha256(key)) is not none
+
+  hash = sha256.sha256(key)
+  if @spent_keys.has(hash) { return false }
+  @spent_keys.insert(hash, ())
+  true
+}
 
 // The revision that counts for this effective date, or none if the date has no upload.
 pub fn State.latest_revision(self, date: Date) -> Int? {
@@ -353,7 +369,7 @@ pub State is saved_state.Stored {
 
   // This runs after every change. If a rule is broken, nothing is saved.
   fn rules(before: State, after: State, edit tx: Tx) {
-    State { uploads, totals, reports, instruments, added_admins, keyed_firms } = after
+    State { uploads, totals, reports, instruments, added_admins, keyed_firms, spent_keys } = after
 
     uploads_fixed = uploads.all_old_rows(before.uploads, _ => false)
     kept_uploads_fixed = tx.keeps_rule("an upload is never changed or removed", uploads_fixed)
@@ -402,6 +418,10 @@ pub State is saved_state.Stored {
     firms_stay = keyed_firms.all_changes(before.keyed_firms, (_, _, saved) => saved is not none)
     kept_firms_stay = tx.keeps_rule("a firm that was issued a key stays listed", firms_stay)
     proved require kept_firms_stay
+
+    keys_stay = spent_keys.all_changes(before.spent_keys, (_, _, saved) => saved is not none)
+    kept_keys_stay = tx.keeps_rule("an idempotency key stays used up", keys_stay)
+    proved require kept_keys_stay
 
     // This is only proved, since checking every line here would hold up other writers.
     if not tx.skips_proof {

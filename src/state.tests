@@ -30,7 +30,7 @@ fn count_orders(edit state: State, revision: Int, orders: Int) {
 }
 
 // Whether the rules allow this edit to a State that has an admin, and revision 1 with its totals,
-// an instrument and a report for Ann, who has a key.
+// its idempotency key, an instrument and a report for Ann, who has a key.
 fn is_allowed(
   make_edit: fn(edit State),
   role: Int = staff_role,
@@ -42,6 +42,7 @@ fn is_allowed(
   add_report(edit before, 1, "ann", "ann")
   list_abc(edit before, 1, "LIQ")
   count_orders(edit before, 1, 5)
+  _ = before.spend_key("nightly-1")
   var after = copy before, tx = saved_state.fake_tx("op", now, role)
   make_edit(edit after)
   saved_state.run_rules(before, after, edit tx)
@@ -113,4 +114,9 @@ test "admins keep the order that they were added in" {
 test "a firm that was issued a key stays listed" {
   expect is_allowed(state => state.keyed_firms.put(each("ann", "bo"), ()))
   expect not is_allowed(state => state.keyed_firms.remove("ann"))
+}
+
+test "an idempotency key stays used up" {
+  expect is_allowed(state => { _ = state.spend_key(each("nightly-1", "nightly-2")) })
+  expect not is_allowed(state => state.spent_keys.remove(sha256.sha256("nightly-1")))
 }

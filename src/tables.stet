@@ -56,6 +56,14 @@ data Receipt is Json {
   groups: List<GroupTotals>?,
 }
 
+fn idempotency_key(request: Request) -> Str? { request.header("idempotency-key") }
+
+// This is the library's own refusal, which a retry still gets from it on the first day.
+fn already_done() -> error.Error {
+  reason: error.Sentence = "this key was already used, and the original response isn't sent again. Fetch the current state instead"
+  error.new_with_cause(409, reason, :key_conflict, "already_done")
+}
+
 fn upload(caller: Staff<Text>, request: Request, form: multipart.Form) -> Response {
   upload_form.refuse_unknown_parts(form)
   effective_date = upload_form.effective_date(form)
@@ -63,6 +71,10 @@ fn upload(caller: Staff<Text>, request: Request, form: multipart.Form) -> Respon
   stated_count = upload_form.order_count(form)
 
   database.write(request, caller, (state, tx) => {
+    // This comes first, so that a retry is told it's done even if its date has since passed. If
+    // the upload is refused below, that undoes it.
+    if idempotency_key(request) is some(key) and not state.spend_key(key) { fail already_done() }
+
     if effective_date < time.date(tx.now) {
       fail error.with_field(error.bad_request("has passed", "date_passed"), "effective_date")
     }
