@@ -493,7 +493,8 @@ test "staff can have the codes as they were uploaded" with scenarios {
 
     expect upload(admin).status() == 201
     expect admin.get("{path}?format=plain&revision=1").body == plain
-    expect admin.get("{path}?format=plain&revision=").body == sheet(ann_rows + bo_rows)
+    expect admin.get("{path}?format=plain").body == sheet(ann_rows + bo_rows)
+    expect refusal(admin.get("{path}?format=plain&revision=")) == "revision: can't be blank"
     expect admin.get("{path}?format=plain&revision=3").status() == 404
     for format in ["excel", "PLAIN", "", "plain&format=excel"] {
       expect admin.get("{path}?format={format}").status() == 400
@@ -2283,5 +2284,58 @@ test "a key saves the first good upload that has it, and no other" (steps: Retry
     }
 
     expect admin.get("/tables").int_at("tables.size") == saved
+  })
+}
+
+// ## Queries
+
+fn refused_field(reply: Reply) -> Text {
+  expect reply.status() == 400
+  reply.text_at("field")
+}
+
+fn upload_to(client: TestClient, target: Str) -> Reply {
+  form = encoded(one_buy_in_group)
+  client.with_header("content-type", form.content_type).call_with_bytes("POST", target, form.body)
+}
+
+test "a misspelled query, or a blank revision, doesn't get another question's answer"
+    with scenarios {
+  with_server(() => {
+    admin = log_in("admin")
+    acme = firm_system(admin, "ACME")
+    for _ in 0..2 { expect upload(admin, one_buy_in_group).status() == 201 }
+    for (target, field) in [
+      ("/in-force?instrument=ABC&date=2035-04-02", "date"),
+      ("/in-force?instrument=ABC&ON=2035-04-02", "ON"),
+      ("/in-force?instrumnet=ABC", "instrumnet"),
+      ("/tables/2035-04-02/report?rev=1", "rev"),
+      ("/tables/2035-04-02/report?revision=", "revision"),
+      ("/tables/2035-04-02/report?revision", "revision"),
+      ("/tables/2035-04-02/instruments?revision=", "revision"),
+      ("/tables?form=x", "form"),
+      ("/keys?firm=BOLT", "firm"),
+    ] {
+      expect refused_field(admin.get(target)) == field
+    }
+
+    expect refused_field(acme.get("/reports/2035-04-02?revision=1")) == "revision"
+    expect refused_field(upload_to(admin, "/tables?order_count=7")) == "order_count"
+    expect admin.get("/tables").int_at("tables.size") == 2
+
+    for target in [
+      "/tables?from=&limit=1",
+      "/tables?&%6Cimit=1&",
+      "/tables/2035-04-02/report?revision=1&format=plain",
+      "/keys?",
+
+      // The other routes still ignore their queries.
+      "/staff?form=x",
+      "/firms/ACME/keys?form=x",
+    ] {
+      expect admin.get(target).status() == 200
+    }
+
+    expect anonymous().get("/tables?form=x").status() == 401
   })
 }
