@@ -27,7 +27,8 @@
 - Prices are positive, so a buy is cancelled sooner than moved to zero.
 - An upload with groups covers just the instruments that it lists, and has no default group. One without groups covers every instrument, even those that an earlier date put in a group.
 - The table in force comes from the latest effective date, on or before the day, whose latest revision covers the instrument. A new revision replaces all of its date's groups and instruments, so an instrument that it drops goes back to an earlier date's table.
-- `GET /in-force` takes the instrument exactly as it's sent, spaces included. A blank `on` gets 400, and doesn't mean today.
+- `GET /in-force` takes the instrument exactly as it's sent, spaces included.
+- An unknown name in a query is reported ahead of any other fault in the query or in an upload's parts, but after a 401. If there are several, the first is named. One that's empty, as in `?=1`, gets 400 with no `field`. The routes that README.md doesn't list for this ignore their queries.
 - Dates are in UTC. An upload is refused once its effective date is over, so past tables can't be loaded.
 - "One tick" is the tick of the band that holds the order's price, or of the nearest band if it's outside the table. A move of exactly one tick is allowed.
 - Bands are judged in the order that they're listed, and the first that's out of place is named. If it's empty, or is wholly below all those before it, the refusal says that, and names no gap or overlap.

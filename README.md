@@ -88,6 +88,8 @@ The table in force comes from the latest effective date, on or before that day, 
 ## Routes
 Staff send their session's token as a bearer token, and firms send a key.
 
+On `/tables` and the routes under it, `/reports/:date`, `/in-force` and `/keys`, a query name that the route doesn't take gets 400, with that name as its `field`. Names are compared exactly. A blank value gets 400 too, except that a blank `from` is the first page.
+
 | Route | Who | What |
 |-|-|-|
 | `POST /tables` | staff | Uploads a table and a snapshot |
@@ -166,6 +168,7 @@ Apart from the one about line endings, the proofs begin once an upload's files h
 - Who can remove whom, that it ends their password and sessions, and that an admin is always left. Generated histories of restarts and removals are compared with a plain model.
 - That issuing a key records its firm, and that `GET /keys` has just the keys that work, through generated histories and crashes. The compiler checks that no other route issues a key.
 - Reading an idempotency key, and what a retry is told. Generated histories of senders, delays, removals and restarts are compared with a plain model.
+- Reading a query, and refusing a name that its route doesn't take.
 - Opening data from before there were groups, or totals.
 - Logging in and out, keys, and uploads that race, arrive across midnight or are cut off by a crash.
 

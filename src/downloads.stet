@@ -7,6 +7,7 @@ import server/sheets
 import server/verbs { Verbs }
 import ./access { FirmViewer, Report }
 import ./grid { price_text }
+import ./query
 import ./report { Line }
 import ./state { database, ReportPart, State, UploadKey }
 
@@ -21,13 +22,19 @@ pub fn add_routes(edit router: http.Router<Text>) {
 
 type Format = | plain
 
-// `format` is `some(none)` if it's sent blank, which is refused like any other that's unknown.
-data Wanted is http.Query { revision: Int?, format: Format?? }
+data Wanted is http.Query { revision: Int??, format: Format?? }
 
-fn whole_report(caller: Staff<Text>, request: Request, date: Date, wanted: Wanted) -> Response {
-  format = wanted.format.map(sent => error.check_field("format", sent, "can't be blank"))
+fn whole_report(
+  caller: Staff<Text>,
+  request: Request,
+  date: Date,
+  sent: http.Later<Wanted>,
+) -> Response {
+  wanted = query.read(request, sent)
+  chosen = query.unless_blank("revision", wanted.revision)
+  format = query.unless_blank("format", wanted.format)
   database.read(request, state => {
-    revision = wanted.revision else error.found(state.latest_revision(date))
+    revision = chosen else error.found(state.latest_revision(date))
     if not state.uploads.has((date, revision)) { fail error.not_found() }
 
     var sheet = match format {
@@ -72,6 +79,7 @@ fn plain_sheet() -> csv.Writer { csv.Writer.for_programs(',') }
 
 fn own_report(caller: SignedIn<Text>, request: Request, date: Date) -> Response {
   viewer = access.firm_viewer(database.members(), caller)
+  query.refuse_any(request)
   database.read(request, state => firm_reply(state, viewer, date))
 }
 

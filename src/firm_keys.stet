@@ -7,6 +7,7 @@ import server/http { Request, Response, Staff }
 import server/members
 import server/verbs { HasRole, Verbs }
 import ./accounts { staff_role }
+import ./query
 import ./report { Firm }
 import ./state { database }
 
@@ -44,6 +45,7 @@ data FirmKey { key: format.Flat<api_keys.Key>, firm: Text, creator_removed: Bool
 data FirmKeys is Json { keys: List<FirmKey> }
 
 fn list_all(_: Staff<Text>, request: Request) -> Response {
+  query.refuse_any(request)
   all = database.members()
   database.read(request, state => {
     var keys = List<FirmKey>()

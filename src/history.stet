@@ -7,6 +7,7 @@ import server/http { MaybeStaff, Request }
 import server/store
 import server/verbs { Verbs }
 import ./grid { price_text, TickTable }
+import ./query
 import ./state { database, State, UploadKey, Uploads }
 import ./totals { Counts, Totals }
 
@@ -91,7 +92,8 @@ History is Json { writes_null = true }
 pub type PageSize = Int where 1 <= it <= 100
 pub data Wanted is http.Query { from: Text = "", limit: PageSize = 20 }
 
-fn list(viewer: MaybeStaff<Text>, request: Request, wanted: Wanted) -> History {
+fn list(viewer: MaybeStaff<Text>, request: Request, sent: http.Later<Wanted>) -> History {
+  wanted = query.read(request, sent)
   is_staff = viewer.staff is not none
   database.read(request, state => reply(state, is_staff, wanted))
 }

@@ -8,6 +8,7 @@ import server/http { MaybeStaff, Request, Response }
 import server/sheets
 import server/verbs { Verbs }
 import ./history { BandView }
+import ./query
 import ./report { Label }
 import ./state { database, InstrumentPart, State }
 
@@ -18,10 +19,16 @@ pub fn add_routes(edit router: http.Router<Text>) {
   })
 }
 
-data WantedList is http.Query { revision: Int? }
+data WantedList is http.Query { revision: Int?? }
 
-fn list(_: MaybeStaff<Text>, request: Request, date: Date, wanted: WantedList) -> Response {
-  database.read(request, state => list_reply(state, date, wanted.revision))
+fn list(
+  _: MaybeStaff<Text>,
+  request: Request,
+  date: Date,
+  sent: http.Later<WantedList>,
+) -> Response {
+  revision = query.unless_blank("revision", query.read(request, sent).revision)
+  database.read(request, state => list_reply(state, date, revision))
 }
 
 pub fn list_reply(state: State, date: Date, wanted: Int?) -> Response {
@@ -42,7 +49,6 @@ fn list_sheet(date: Date, revision: Int, parts: [InstrumentPart]) -> Response {
   sheets.download("tick-instruments-{date}-r{revision}.csv", sheet)
 }
 
-// `on` is `some(none)` if it's sent blank, which is refused so that it can't pass for today.
 data WantedTable is http.Query { instrument: Label, on: Date?? }
 
 pub data InForceView {
@@ -55,12 +61,9 @@ pub data InForceView {
 
 InForceView is Json { writes_null = true }
 
-fn in_force(_: MaybeStaff<Text>, request: Request, wanted: WantedTable) -> InForceView {
-  on = match wanted.on {
-    some(sent) => error.check_field("on", sent, "can't be blank")
-    none => time.date(Clock.now())
-  }
-
+fn in_force(_: MaybeStaff<Text>, request: Request, sent: http.Later<WantedTable>) -> InForceView {
+  wanted = query.read(request, sent)
+  on = query.unless_blank("on", wanted.on) else time.date(Clock.now())
   database.read(request, state => in_force_reply(state, wanted.instrument, on))
 }
 

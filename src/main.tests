@@ -2390,7 +2390,14 @@ test "each route refuses any name but its own, and a blank that would pass for n
       caller = if route.for_staff { admin } else { acme }
       for name in names {
         if route.takes.any(pair => pair.0 == name) { continue }
-        expect refused_field(route.call(caller, name, "1")) == name
+        reply = route.call(caller, name, "1")
+
+        // The library writes an empty field by leaving it out.
+        expect if name.is_empty() {
+          refusal(reply) == "isn't a name that this route takes"
+        } else {
+          refused_field(reply) == name
+        }
       }
 
       for (name, value) in route.takes {

@@ -7,6 +7,7 @@ import time { Date }
 import server/http { Created, Reply, Request, Response, Staff }
 import server/verbs { Verbs }
 import ./firm_keys
+import ./query
 import ./report { Assessment }
 import ./state { database }
 import ./totals { Counts, Totals }
@@ -65,6 +66,7 @@ fn already_done() -> error.Error {
 }
 
 fn upload(caller: Staff<Text>, request: Request, form: multipart.Form) -> Response {
+  query.refuse_any(request)
   upload_form.refuse_unknown_parts(form)
   effective_date = upload_form.effective_date(form)
   assessment = request.compute(() => assess(form))
