@@ -2413,3 +2413,55 @@ test "each route refuses any name but its own, and a blank that would pass for n
     expect admin.get("/tables").int_at("tables.size") == 1
   })
 }
+
+// ## White space
+
+fn with_no_break_spaces(text: Str) -> Text { text.replace("~", "\u{a0}") }
+
+test "a no-break space around a cell doesn't hide an instrument" with scenarios {
+  with_server(() => {
+    admin = log_in("admin")
+    expect upload(admin, Sent { ..one_buy, effective_date: "2035-03-01" }).status() == 201
+    instruments = instruments_file(with_no_break_spaces("ABC,G\n~,~\nXYZ~,G\nA~B,G"))
+    sent = Sent {
+      ..one_buy,
+      table: with_no_break_spaces("group~,from,to,tick\nG,0,,0.25\n"),
+      instruments,
+      orders: orders_file(with_no_break_spaces("~A1,ACME,ABC,buy,10.27\u{3000}")),
+    }
+
+    expect upload(admin, Sent { ..one_buy_in_group, instruments }).status() == 201
+    expect ask_in_force(admin, "XYZ", "2035-04-02").text_at("effective_date") == "2035-04-02"
+
+    expect upload(admin, sent).int_at("groups.0.instruments") == 3
+    for name in ["XYZ", "A\u{a0}B"] {
+      expect ask_in_force(admin, name, "2035-04-02").body
+        == in_force_json(name, "2035-04-02", 2, "G", `[{"from":"0","to":null,"tick":"0.25"}]`)
+    }
+
+    expect ask_in_force(admin, "XYZ\u{a0}", "2035-04-02").text_at("effective_date") == "2035-03-01"
+    expect firm_system(admin, "ACME").get("/reports/2035-04-02").body == sheet([buy_cancelled])
+    expect refusal(upload(admin, Sent { ..sent, instruments: instruments + "XYZ,G\n" }))
+      == "instruments.instrument: is repeated, on line 6"
+  })
+}
+
+test "white space outside quotes is dropped, and doesn't hide a quote that's out of place"
+    with scenarios {
+  with_server(() => {
+    admin = log_in("admin")
+    padded = with_no_break_spaces(`~"ABC"~,~,"10.20~"~`)
+    best_prices = csv_file("instrument,best_bid,best_ask", padded)
+    expect upload(admin, Sent { ..one_buy, best_prices }).int_at("cancelled") == 1
+    for (id, message) in [
+      (`"A"~"1"`, "there's text after a cell's closing quote"),
+      (`"A" "1"`, "there's text after a cell's closing quote"),
+      (`"A"~1`, "there's text after a cell's closing quote"),
+      (`A~"1"`, "an unquoted cell contains a quote"),
+      ("\"A\"~\r~", "a CR isn't followed by an LF"),
+    ] {
+      orders = orders_file("{with_no_break_spaces(id)},ACME,ABC,buy,10.27")
+      expect refusal(upload(admin, Sent { ..one_buy, orders })) == "orders: {message}, on line 2"
+    }
+  })
+}
