@@ -42,7 +42,8 @@
 - An `order_count` may have leading zeros. One that's sent as a file, or is 2^63 or more, is refused as malformed.
 - An unknown part of the form is reported first. A fault in a file, which includes `cut_short`, and then a date that's over, are reported ahead of `wrong_count` and `no_orders`.
 - An upload's date and session are judged when it's saved, so one that's still arriving at midnight, or when its session ends, is refused.
-- Column names may be in any order and case, and other columns are ignored. Spaces around cells are dropped, and blank rows are skipped.
+- Column names may be in any order and case, and other columns are ignored. Unicode white space, such as a no-break space, is dropped around a cell or a column name before anything is compared, both inside its quotes and outside them. White space inside a cell stays, and a row with nothing else is skipped as blank. A CR that's outside quotes and isn't followed by an LF is refused.
+- An upload that was saved when only spaces and tabs were dropped keeps any other white space in its names.
 - Firm codes, group names, instruments and order ids are compared exactly, case included. A firm's code or a group's name has 1 to 64 letters, digits, hyphens or underscores, and the other two have 1 to 200 bytes.
 - Firms aren't registered. A firm with no affected orders gets a sheet with just its header, and a date with no upload gets 404. An upload's receipt lists the affected firms that have no key, which is how a misspelled code shows.
 - A report can still be fetched after its effective date. Its file name has the date and the revision.

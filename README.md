@@ -29,7 +29,7 @@ The last two print:
 A cancellation's reason is `crosses_spread` or `no_price_within_tick`.
 
 ## An upload
-It's a multipart form of up to 32 MiB, with an `effective_date`, an optional `order_count` and three UTF-8 CSV files of up to 100 columns, or four with groups. A part with any other name gets 400, and a larger form gets 413. Prices have up to 8 decimal places, and go up to 10,000,000,000.
+It's a multipart form of up to 32 MiB, with an `effective_date`, an optional `order_count` and three UTF-8 CSV files of up to 100 columns, or four with groups. A part with any other name gets 400, and a larger form gets 413. Prices have up to 8 decimal places, and go up to 10,000,000,000. White space around a cell or a column name is dropped, including a no-break space.
 
 | File | Columns | Most rows |
 |-|-|-|
@@ -162,7 +162,7 @@ Apart from the one about line endings, the proofs begin once an upload's files h
 **Checked on every change:** only staff upload a table.
 
 **Only tested:**
-- Reading the form, its count and its files, including each limit, one over it, files that aren't UTF-8, and each file cut at each byte.
+- Reading the form, its count and its files, including each limit, one over it, files that aren't UTF-8, each kind of white space, and each file cut at each byte.
 - Wording a refusal, the receipt, the rest of the history and its paging, the lists of instruments, and writing the sheets, including the marks that keep a spreadsheet from altering a cell. Generated uploads go through the whole server and are compared with a plain model (src/plain_model.tests).
 - That the routes pass the right date, instrument and caller to the proved functions. A test plays the same scene with and without other firms' orders, and compares every reply that a firm gets.
 - Who can remove whom, that it ends their password and sessions, and that an admin is always left. Generated histories of restarts and removals are compared with a plain model.

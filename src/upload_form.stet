@@ -3,6 +3,7 @@ import csv
 import error
 import multipart
 import time { Date }
+import unicode
 import ./grid { Band, Bound, Price, TickTable }
 import ./groups { ListedBand, Schedule, Tables }
 import ./impact { BestPrices, Side }
@@ -211,7 +212,7 @@ fn read_rows<Row: csv.Csv + Owned>(
       }
     }
 
-    options = csv.RecordOptions { allow_missing: optional, trim_cells: true }
+    options = csv.RecordOptions { allow_missing: optional }
     while reader.next() {
       row_count += 1
       if row_count > max_rows { fail refusal(field, "has over {max_rows} rows") }
@@ -232,10 +233,11 @@ fn read_rows<Row: csv.Csv + Owned>(
   }
 }
 
-// Rewrites a file as the strict CSV that a named reader takes: with no blank rows, no spaces around
-// quotes, and plain column names. Each row stays on its line, so that a refusal can point to it.
+// Rewrites a file as the strict CSV that a named reader takes: with no blank rows, no white space
+// around cells, and plain column names. Each row stays on its line, so that a refusal can point to
+// it.
 fn tidied(text: Str) -> Text {
-  repaired = csv.repair(text, ',', csv.Leniency { trim_around_quotes: true })
+  repaired = trimmed_around_quotes(text)
   var reader = csv.reader(repaired, ','), tidy = "", line = 1
   reader.max_cells = max_columns
   while reader.next() {
@@ -244,15 +246,33 @@ fn tidied(text: Str) -> Text {
     start = tidy.size
     tidy.add("\n".repeat(reader.line - line))
     if start == 0 {
-      csv.add_exact_row(edit tidy, reader.row.map(name => name.trim().lower_ascii()), ',')
+      csv.add_exact_row(edit tidy, reader.row.map(name => unicode.trim(name).lower_ascii()), ',')
     } else {
-      csv.add_exact_row(edit tidy, reader.row, ',')
+      csv.add_exact_row(edit tidy, reader.row.map(cell => copy unicode.trim(cell)), ',')
     }
 
     line += tidy[start..].count("\n")
   }
 
   tidy
+}
+
+// Drops the white space just outside a cell's quotes, but no CR or LF. `csv.repair` only does that
+// for spaces and tabs.
+fn trimmed_around_quotes(text: Str) -> Text {
+  var trimmed = "", quotes_seen = 0
+  quote_count = text.count("\"")
+  for piece in text.split('"') {
+    bare = unicode.trim_where(piece, c => c.is_space() and c is not '\r' | '\n')
+
+    // Two quotes mustn't be brought together, where they'd stand for one inside a cell.
+    is_kept = quotes_seen % 2 == 1 or (bare.is_empty() and 0 < quotes_seen < quote_count)
+    if quotes_seen > 0 { trimmed.push('"') }
+    trimmed.add(if is_kept { piece } else { bare })
+    quotes_seen += 1
+  }
+
+  trimmed
 }
 
 // What's left of a row that was cut can still be a good row, so only its line ending shows that
