@@ -233,6 +233,26 @@ test "a table that isn't contiguous and ascending is refused, and isn't stored" 
   })
 }
 
+test "a band that doesn't end above its start is named as that, wherever it starts" with scenarios {
+  with_server(() => {
+    admin = log_in("admin")
+    message = "table: the band on line 3 must end above its start"
+    for band in ["20,10,0.05", "20,20,0.05", "10,10,0.05"] {
+      for (table, ending) in [
+        ("from,to,tick\n0,10,0.01\n{band}\n", ""),
+        ("group,from,to,tick\nG,0,10,0.01\nG,{band}\n", ", in group G"),
+      ] {
+        reply = upload(admin, Sent { table })
+        expect refusal(reply) == "{message}{ending}" and reply.text_at("error") == "not_ascending"
+      }
+    }
+
+    gap = upload(admin, Sent { table: "from,to,tick\n0,10,0.01\n20,30,0.05\n" })
+    expect refusal(gap) == "table: gap from 10.00000000 to 20.00000000, between lines 2 and 3"
+    expect gap.text_at("error") == "gap"
+  })
+}
+
 test "an overlap is named even if the two bands aren't neighbors" with scenarios {
   with_server(() => {
     admin = log_in("admin")
