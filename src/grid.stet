@@ -56,6 +56,15 @@ pub fn TickTable.new(take bands: List<Band>) -> TickTable fails Fault {
     fault is not :out_of_order(at) or overlaps_none(old bands, at, at)
   }
 
+  // The harm: staff are sent to look at a band's neighbors, when its own ends are wrong.
+  claim if fails fault {
+    every at, band in old bands {
+      if is_first_misplaced(old bands, at) and band.to is some(end) and end <= band.from {
+        fault == :empty_band(at)
+      }
+    }
+  }
+
   if bands.is_empty() { fail Fault.no_bands }
   for at, band in bands {
     if at > 0 and fault_at(bands, at) is some(fault) { fail fault }
