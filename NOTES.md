@@ -31,7 +31,7 @@
 - An unknown name in a query is reported ahead of any other fault in the query or in an upload's parts, but after a 401. If there are several, the first is named. One that's empty, as in `?=1`, gets 400 with no `field`. The routes that README.md doesn't list for this ignore their queries.
 - Dates are in UTC. An upload is refused once its effective date is over, so past tables can't be loaded.
 - "One tick" is the tick of the band that holds the order's price, or of the nearest band if it's outside the table. A move of exactly one tick is allowed.
-- Bands are judged in the order that they're listed, and the first that's out of place is named. If it's empty, or is wholly below all those before it, the refusal says that, and names no gap or overlap.
+- Bands are judged in the order that they're listed, and the first that's out of place is named. If it's empty or reversed, or is wholly below all those before it, the refusal says that, and names no gap or overlap.
 - Each group's bands are judged in that way, even if no instrument uses the group. Of the groups with a band out of place, the one whose band is on the earliest line is named. A gap or an overlap counts as being on the later of its two lines.
 - A last band's `to` isn't on the grid.
 - Best prices are taken as uploaded, and aren't compared with the orders. They may be locked or crossed, as in an auction. An order that's on the grid is left alone even then. If the ask is blank or out of date, a buy can be moved onto a sell in the same snapshot that it already crossed.

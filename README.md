@@ -132,7 +132,7 @@ Apart from the one about line endings, the proofs begin once an upload's files h
 - An order is only cancelled if that next price is missing, is over a tick away or would cross, and the reason given is true.
 - An upload's `orders` is the number of orders in its snapshot, and its groups add up to its own `orders`, `moved` and `cancelled`. That the other counts are right, and that each order is counted in its own group, is only tested.
 - A table is only accepted if it has bands and they're contiguous and ascending. Without groups, every such table passes this check. With groups, that's only tested.
-- A refused table's fault is at its first band that's out of place. A gap or an overlap has its exact prices, and an overlap is with the earliest band that it overlaps. If a band has two faults, either may be named. With groups, which group's fault is named is only tested.
+- A refused table's fault is at its first band that's out of place. A gap or an overlap has its exact prices, and an overlap is with the earliest band that it overlaps. A band that doesn't end above its start is named as that, wherever it starts. With groups, which group's fault is named is only tested.
 
 **Proved of saving and fetching:**
 - An upload is saved as its date's next revision, with its tables, instruments, totals and reports. It changes nothing that another upload saved.

@@ -67,14 +67,14 @@ pub fn TickTable.new(take bands: List<Band>) -> TickTable fails Fault {
 
   if bands.is_empty() { fail Fault.no_bands }
   for at, band in bands {
-    if at > 0 and fault_at(bands, at) is some(fault) { fail fault }
     if band.to is some(to) and to <= band.from { fail Fault.empty_band(at) }
+    if at > 0 and fault_at(bands, at) is some(fault) { fail fault }
   }
 
   TickTable { bands }
 }
 
-// Returns none if the band starts just where the one before it ends.
+// For a band that isn't empty. Returns none if it starts just where the one before it ends.
 fn fault_at(bands: [Band], at: Size) -> Fault? {
   require 0 < at < bands.size
 
@@ -83,8 +83,6 @@ fn fault_at(bands: [Band], at: Size) -> Fault? {
     if band.from == end { return none }
     if band.from > end { return :gap(at, end, band.from) }
   }
-
-  if band.to is some(end) and end <= band.from { return :empty_band(at) }
 
   for earlier in 0..at {
     from = max(bands[earlier].from, band.from)
