@@ -153,7 +153,7 @@ Apart from the one about line endings, the proofs begin once an upload's files h
 - Each order in a stored report is off the grid of its instrument's table in that upload, and its new price or its reason for cancelling is right for that table. Best prices aren't stored, so the spread is only covered by the proofs above. Reports that were saved before this was proved aren't checked again.
 - A stored report can only be opened for staff, or for a key of the firm that owns it.
 - An upload is only saved if it has as many orders as its `order_count` says, or at least one if it has no count. This check never refuses the right number.
-- An upload with an idempotency key is only saved if that key hadn't been used up, and then it is. It stays used up, which is also checked on every change. That a refused upload leaves its key unused is only tested.
+- An upload with an idempotency key is only saved after its request has found that key unused, and marked it used. Once that mark is saved it stays, which is also checked on every change. That it's saved exactly when the upload is, and so not for one that's refused, is only tested.
 - The recorded order of admins never changes, except to add one at the end. No firm is dropped from the list of firms that `GET /keys` uses. These are also checked on every change.
 - A route asks for staff, unless it's one of the nine that src/main.stet lists. Who may call those is only tested, as is what takes an admin.
 

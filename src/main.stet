@@ -38,7 +38,7 @@ claim before State.add_upload(_, _, assessment, _, _) inside tables.upload {
 // An upload that has an idempotency key is only saved if it was the one to use that key up.
 claim before State.add_upload(_, _, _, _, _) inside tables.upload {
   any tables.idempotency_key(_) returned sent {
-    if sent is some(key) { last State.spend_key(_, key) returned true }
+    if sent is some(key) { State.spend_key(_, key) returned true }
   }
 }
 
