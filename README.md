@@ -169,7 +169,7 @@ Apart from the one about line endings, the proofs begin once an upload's files h
 - That issuing a key records its firm, and that `GET /keys` has just the keys that work, through generated histories and crashes. The compiler checks that no other route issues a key.
 - Reading an idempotency key, and what a retry is told. Generated histories of senders, delays, removals and restarts are compared with a plain model.
 - Reading a query, and refusing a name that its route doesn't take.
-- Opening data from before there were groups, or totals.
+- Opening data from before there were groups, totals or lasting idempotency keys.
 - Logging in and out, keys, and uploads that race, arrive across midnight or are cut off by a crash.
 
 Four scripts, which need Python 3, run the built server. test/limits.py tries the limits on rows, firms and bytes. test/largest.py compares the largest upload's sheets with a plain model, and test/largest_groups.py reads back the largest uploads with groups. Each of those uploads takes under three seconds, and runs within 1 GB of memory. test/long_history.py times the history after five snapshots of 500,000 orders. A sheet is built whole in memory, so in 1 GB about eight of the largest can be fetched at once, and more may get 503 or 507.

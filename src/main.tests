@@ -10,6 +10,7 @@ import server/scenarios {
   Reply, TestClient, anonymous, as_user, checkpoint, kill, move_clock, power_loss, start, wait,
 }
 import server/two_worlds
+import ./build_before_spent_keys
 import ./build_before_totals
 import ./grid
 import ./old_build
@@ -1822,6 +1823,7 @@ fn any_build() -> u8 {
   match Env.get("BUILD") else "" {
     "before_groups" => old_build.save_an_upload()
     "before_totals" => build_before_totals.save_two_uploads()
+    "before_spent_keys" => build_before_spent_keys.save_an_upload()
     else => main()
   }
 }
@@ -2483,5 +2485,29 @@ test "white space outside quotes is dropped, and doesn't hide a quote that's out
       orders = orders_file("{with_no_break_spaces(id)},ACME,ABC,buy,10.27")
       expect refusal(upload(admin, Sent { ..one_buy, orders })) == "orders: {message}, on line 2"
     }
+  })
+}
+
+test "an older upload keeps its no-break space, and a key that's used after it holds for good"
+    with scenarios {
+  with_old_data("before_spent_keys", () => {
+    admin = log_in("admin")
+    expect admin.get("/tables").body
+      == `{"tables":[{"effective_date":"2035-04-02","revision":1,"is_superseded":false,`
+        + `"uploaded_at":"1970-01-01T00:00:00.000Z","uploaded_by":"olga",`
+        + `"orders":1,"moved":0,"cancelled":1,"groups":[`
+        + `{"group":"G","instruments":2,"orders":1,"moved":0,"cancelled":1,"bands":`
+        + one_band
+        + `}]}],"next":null}`
+    expect firm_system(admin, "ACME").get("/reports/2035-04-02").body == sheet([buy_cancelled])
+    expect admin.get("/tables/2035-04-02/report").body == marked_sheet([buy_cancelled])
+    expect admin.get("/tables/2035-04-02/instruments").body
+      == instrument_sheet(["ABC,G", "XYZ\u{a0},G"])
+    expect ask_in_force(admin, "XYZ\u{a0}", "2035-04-02").text_at("group") == "G"
+    expect ask_in_force(admin, "XYZ", "2035-04-02").status() == 404
+
+    expect upload(under_key(admin, "new"), one_buy).int_at("revision") == 2
+    wait(48h)
+    expect_already_done(upload(under_key(admin, "new"), one_buy))
   })
 }
