@@ -1,7 +1,7 @@
 # Notes
 
 ## Open questions for the owner
-- **Should firms see the history's `orders`, `moved` and `cancelled`?** The ticket that added them doesn't say who sees them, and firms read the history too. A firm could subtract its own orders to learn how many the others have, and how many of those are moved or cancelled, even in one instrument if a group has just that. Rule 6 forbids it, so only staff get those three. If firms should have them, rule 6 has to change first.
+None.
 
 ## Rules that must always hold
 1. My order is reported exactly when its price is off the new grid.
@@ -9,7 +9,7 @@
 3. My buy is never moved to or above the best ask, nor my sell to or below the best bid.
 4. My order is only cancelled if the next grid price on its side breaks rule 2 or 3, or there is none.
 5. A table whose bands aren't contiguous and ascending is never stored, and the refusal names its first gap or overlap.
-6. No other firm sees my orders, or can tell from its sheet, the history, a list of instruments or the table in force what they are, and only operations staff upload a table.
+6. No other firm sees my orders, or can tell from its sheet, the history, a list of instruments or the table in force what they are, and only operations staff upload a table. Best prices are public, so a sheet may hint at them.
 7. An upload's tables, instruments, reports and totals are saved together or not at all, and are never changed or lost afterward.
 8. Once someone is removed, neither their password nor any of their sessions works, and no removal leaves us without an admin.
 9. An upload that gives a count is only saved if it has exactly that many orders.
@@ -47,10 +47,13 @@
 - Firm codes, group names, instruments and order ids are compared exactly, case included. A firm's code or a group's name has 1 to 64 letters, digits, hyphens or underscores, and the other two have 1 to 200 bytes.
 - Firms aren't registered. A firm with no affected orders gets a sheet with just its header, and a date with no upload gets 404. An upload's receipt lists the affected firms that have no key, which is how a misspelled code shows.
 - A report can still be fetched after its effective date. Its file name has the date and the revision.
+- Revisions are numbered as they're saved, so a large upload supersedes a small one that was sent after it but saved first.
+- The history names an uploader only by their name, which can be given to someone else once they're removed.
+- The history has to fit in memory. Once that's full, uploads get 507 until the service is restarted with more.
 - An upload can't be withdrawn. For one with the wrong date, upload the tables and instruments that should apply then, with no orders and an `order_count` of 0. That revision is in force like any other, so a table without groups would replace every group's.
 - The staff's sheet has a byte-order mark, and a ' before any cell that a spreadsheet would run or alter. So a code with a digit gets one, unless it's a short whole number, and if any price is over 11 characters, the sheet's prices are marked in the same way. A firm's sheet has no marks of either kind, nor has the staff's with `format=plain`. Any other `format`, even a blank one, gets 400.
 - An upload whose `idempotency-key` has already saved one gets 409 `already_done`, even if its date or its files differ. A fault in its form or its files is reported ahead of that, and `date_passed`, `wrong_count` and `no_orders` come after it. Keys are compared exactly.
-- On other routes, an idempotency key lasts a day, and only for its own sender. For that day, they can't use it for an upload as well.
+- On other routes, an idempotency key lasts a day, and only for its own sender. For that day, an upload that they send with it gets 409, which may be `key_reused`.
 - A key is shown once, and works until it's revoked, even if whoever issued it is removed. Ten minutes after logging in, issuing one needs the `password` too.
 - Firm codes and instruments are ordered by their bytes, so `B` comes before `a`.
 - A page of the history may have fewer tables than its `limit`, if they're large. Only a `next` of null ends it.

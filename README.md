@@ -1,6 +1,6 @@
 # Tick Table Change Impact
 
-An HTTP service that stores a venue's effective-dated tick tables. Operations staff upload a new table, or one for each group of instruments, with a snapshot of the resting orders and best prices. Each order that falls off the new grid is given a new price, down for a buy and up for a sell, or is marked for cancellation. Each member firm fetches its own orders as a CSV sheet. NOTES.md has the open questions and the finer rules.
+An HTTP service that stores a venue's effective-dated tick tables. Operations staff upload a new table, or one for each group of instruments, with a snapshot of the resting orders and best prices. Each order that falls off the new grid is given a new price, down for a buy and up for a sell, or is marked for cancellation. Each member firm fetches its own orders as a CSV sheet. NOTES.md has the finer rules.
 
 ## Running it
 
@@ -143,7 +143,7 @@ Apart from the one about line endings, the proofs begin once an upload's files h
 - After an upload, the table that's in force on its date for each order's instrument is the one that judged the order, and an upload for another date doesn't change that (src/guarantees.stet).
 
 **Proved of privacy** (src/privacy.stet): other firms' orders make no difference to a firm's sheet or its 404, the history, the lists of instruments or the tables in force. That's proved of the four functions that a firm's routes call, and compares accepted uploads with the same tables, instruments, best prices and time of upload. So a firm can still learn:
-- Something about the best prices, which other firms' orders may have set. They decide whether its own order is moved or cancelled.
+- Something about the best prices, which are public, though other firms' orders may have set them. They decide whether its own order is moved or cancelled.
 - That there's no new revision, when another firm's bad row got one refused.
 - Which instruments have orders, if staff list only those.
 - Whatever it can tell from how long a reply takes.

@@ -1,5 +1,7 @@
 # Reviews
 
+Both reviews' bugs have since been fixed, and the owner has settled all of their questions. Files that are cut in a row, idempotency keys, query names and no-break spaces are now handled as README.md says. The rest stay as the program answered them.
+
 ## 2027-01-07, at 936bf35
 One small bug, in the wording of a refusal. I found no wrong price, wrong total, lost upload, panic or leak between firms.
 
