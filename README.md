@@ -124,7 +124,7 @@ If it isn't an admin's, start at step 2, as any admin.
 Apart from the one about line endings, the proofs begin once an upload's files have been read into bands, instruments, best prices and orders. Those about a reply stop before it's written as JSON or CSV, except that the proof of privacy covers a firm's sheets. They're about the calls that finish, and take the store and the sign-in library on trust.
 
 **Proved of every table and snapshot:**
-- An upload's orders are only judged if each of its files ends with a line ending. That a cut inside a quoted cell is refused, even just after a line break, is only tested.
+- An upload's files only pass their checks if each ends with a line ending. That a cut inside a quoted cell is refused, even just after a line break, is only tested.
 - A group's table has just that group's rows, in order. An instrument is only listed once, in a group that has a table.
 - Each order is judged by the table of its own instrument's group, or by the one table if there are no groups. "The grid" below is that table's. Every upload is checked for an order that has no table.
 - A firm's report has exactly its orders that are off the new grid, in the snapshot's order.
