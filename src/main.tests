@@ -24,7 +24,16 @@ fn try_log_in(name: Str) -> Reply {
   anonymous().post("/login", "name={name}&password={name}+long+password", :form)
 }
 
-fn log_in(name: Str) -> TestClient { as_user(name).with_login(try_log_in(name)) }
+// A test's own record of someone who has been added.
+data Person { name: Text, id: Text, client: TestClient, is_admin: Bool, is_removed: Bool = false }
+
+// Logs them in. `is_admin` is only for the test's own record, and isn't sent.
+fn Person.new(name: Str, is_admin: Bool = false) -> Person {
+  login = try_log_in(name)
+  Person { name, id: login.text_at("id"), client: as_user(name).with_login(login), is_admin }
+}
+
+fn log_in(name: Str) -> TestClient { Person(name).client }
 
 // An upload's form. A test changes the parts that it's about.
 data Sent {
@@ -64,9 +73,8 @@ fn encoded(sent: Sent) -> multipart.EncodedForm {
   multipart.encode(parts_of(sent)) catch _ { panic("the test's form is valid") }
 }
 
-fn send_form(client: TestClient, form: multipart.EncodedForm) -> Reply {
-  client.with_header("content-type", form.content_type)
-    .call_with_bytes("POST", "/tables", form.body)
+fn send_form(client: TestClient, form: multipart.EncodedForm, target: Str = "/tables") -> Reply {
+  client.with_header("content-type", form.content_type).call_with_bytes("POST", target, form.body)
 }
 
 fn post_form(client: TestClient, parts: [multipart.Part]) -> Reply {
@@ -395,21 +403,6 @@ test "a column, a file or a date that's given twice is refused, since either cou
   })
 }
 
-test "orders that are sent both as a file and as text are refused" with scenarios {
-  with_server(() => {
-    sent = Sent {}
-    reply = post_form(log_in("admin"), [
-      :field("effective_date", sent.effective_date),
-      :file("table", "table.csv", "text/csv", sent.table),
-      :file("orders", "orders.csv", "text/csv", sent.orders),
-      :field("orders", orders_file("cy-2,cy,ABC,buy,10.12")),
-      :file("best_prices", "best_prices.csv", "text/csv", sent.best_prices),
-    ])
-
-    expect refusal(reply) == "orders: it was sent more than once"
-  })
-}
-
 test "every part of the form is refused if it's repeated, in either way and at either end"
     with scenarios {
   with_server(() => {
@@ -430,7 +423,7 @@ test "every part of the form is refused if it's repeated, in either way and at e
   })
 }
 
-fn sheet(rows: [Str]) -> Text {
+fn sheet(rows: [Text]) -> Text {
   var text = "firm,order_id,instrument,side,price,action,new_price,reason\r\n"
   for row in rows { text.add("{row}\r\n") }
   text
@@ -438,18 +431,18 @@ fn sheet(rows: [Str]) -> Text {
 
 // The staff's sheet of rows whose ids, such as n1, have a letter and a digit, and so are marked.
 fn marked_sheet(rows: [Text]) -> Text {
-  "\u{feff}" + sheet_of(rows.map(row => {
+  "\u{feff}" + sheet(rows.map(row => {
     (firm, rest) = row.cut(',')
     cells = "{firm},'{rest else panic("a row has several cells")}"
     "\"{cells.replace(",", `","`)}\""
   }))
 }
 
-const ann_rows: [Str] = [
+const ann_rows: List<Text> = [
   "ann,ann-1,ABC,buy,10.12,move,10.1,", "ann,ann-3,XYZ,buy,200.7,cancel,,crosses_spread",
 ]
 
-const bo_rows: [Str] = [
+const bo_rows: List<Text> = [
   "bo,bo-1,ABC,sell,10.17,move,10.2,", "bo,bo-2,NEW,buy,0.004,cancel,,no_price_within_tick",
 ]
 
@@ -461,7 +454,7 @@ test "staff download every firm's affected orders, of any revision" with scenari
     expect upload(admin, Sent { orders: orders_file(""), order_count: "0" }).status() == 201
 
     first = admin.get("/tables/2027-04-01/report?revision=1")
-    expect first.body == marked_sheet((ann_rows + bo_rows).map(row => "{row}"))
+    expect first.body == marked_sheet(ann_rows + bo_rows)
     expect first.header("content-disposition").contains("tick-report-2027-04-01-r1.csv")
     expect admin.get("/tables/2027-04-01/report").body == "\u{feff}" + sheet([])
     expect admin.get("/tables/2027-04-01/report?revision=3").status() == 404
@@ -643,7 +636,7 @@ test "an order's id comes back as it was sent, and can't add a row or a cell to 
     cells = [`"say ""no"""`, "\"1,ABC,buy,1,move,2,\r\nann,2\"", "=1+1", "'007", "1e5"]
     orders = orders_file(cells.map(id => "{id},ann,ABC,buy,10.12").join("\n"))
     expect upload(admin, Sent { orders }).int_at("orders") == cells.size
-    as_sent = sheet_of(cells.map(id => "ann,{id},ABC,buy,10.12,move,10.1,"))
+    as_sent = sheet(cells.map(id => "ann,{id},ABC,buy,10.12,move,10.1,"))
     expect firm_system(admin, "ann").get("/reports/2027-04-01").body == as_sent
     expect admin.get("/tables/2027-04-01/report?format=plain").body == as_sent
   })
@@ -668,7 +661,7 @@ test "a later upload for a date replaces a firm's report, and other dates keep t
 
 const acme_orders = "A1,ACME,ABC,buy,10.07\n\nA2,ACME,ABC,buy,10.02\nA3,ACME,ABC,sell,10.27\n"
 
-const acme_rows: [Str] = [
+const acme_rows: List<Text> = [
   "ACME,A1,ABC,buy,10.07,move,10.05,", "ACME,A2,ABC,buy,10.02,move,10,",
   "ACME,A3,ABC,sell,10.27,move,10.3,",
 ]
@@ -902,10 +895,10 @@ fn expect_only_later_removes_earlier(admins: [Person]) {
 
 test "an admin is still the later one if the clock was set back first" with scenarios {
   with_server(() => {
-    admin = logged_in("admin", true)
+    admin = Person("admin", is_admin: true)
     move_clock(-24h)
     restart_with_admin("ann")
-    expect_only_later_removes_earlier([admin, logged_in("ann", true)])
+    expect_only_later_removes_earlier([admin, Person("ann", is_admin: true)])
   })
 }
 
@@ -931,16 +924,8 @@ test "admins in older data can remove each other in order, and be removed by a n
 
     move_clock(-24h)
     restart_with_admin("ann")
-    expect_only_later_removes_earlier(["cy", "bo", "ann"].map(name => logged_in(name, true)))
+    expect_only_later_removes_earlier(["cy", "bo", "ann"].map(name => Person(name, is_admin: true)))
   })
-}
-
-// A test's own record of someone who has been added.
-data Person { name: Text, id: Text, client: TestClient, is_admin: Bool, is_removed: Bool = false }
-
-fn logged_in(name: Str, is_admin: Bool) -> Person {
-  login = try_log_in(name)
-  Person { name, id: login.text_at("id"), client: as_user(name).with_login(login), is_admin }
 }
 
 // A Pick chooses among everyone so far, including those who have been removed.
@@ -959,14 +944,14 @@ test "people have access from when they're added until an admin with the right r
 ) with scenarios {
   set_time_limit(5m)
   with_server(() => {
-    var people: List<Person> = [logged_in("admin", true)]
+    var people: List<Person> = [Person("admin", is_admin: true)]
     for step in [:new_admin(false)] + steps {
       name = "p{99 - people.size}"  // so that the names aren't in the order of joining
       match step {
         :new_admin(sets_clock_back) => {
           if sets_clock_back { move_clock(-24h) }
           restart_with_admin(name)
-          people.push(logged_in(name, true))
+          people.push(Person(name, is_admin: true))
         }
         :restart_as(pick) => {
           admins = people.filter(person => person.is_admin)
@@ -976,7 +961,7 @@ test "people have access from when they're added until an admin with the right r
           caller = people[by % people.size]
           status = add_staff(caller.client, name).status()
           expect status == if caller.is_removed { 401 } else if caller.is_admin { 201 } else { 403 }
-          if status == 201 { people.push(logged_in(name, false)) }
+          if status == 201 { people.push(Person(name)) }
         }
         :remove(by, whom) => try_removal(edit people, by % people.size, whom % people.size)
       }
@@ -1023,7 +1008,7 @@ test "when every admin removes every admin at once, the latest is left" with sce
   with_server(() => {
     admins = ["admin", "ann", "bo"].map(name => {
       restart_with_admin(name)
-      logged_in(name, true)
+      Person(name, is_admin: true)
     })
 
     _ = simulate(only: [], () => tasks.map_index(9, i => {
@@ -1077,9 +1062,9 @@ data IssuedKey { firm: Text, id: Text, client: TestClient, creator: Int }
 test "the staff's list has just the keys that work, in order" (steps: KeySteps) with scenarios {
   set_time_limit(5m)
   with_server(() => {
-    admin = logged_in("admin", true)
+    admin = Person("admin", is_admin: true)
     expect add_staff(admin.client, "bob").status() == 201
-    var people: List<Person> = [admin, logged_in("bob", false)], working = List<IssuedKey>()
+    var people: List<Person> = [admin, Person("bob")], working = List<IssuedKey>()
     for step in steps {
       match step {
         :issue(by, pick) => {
@@ -1096,7 +1081,7 @@ test "the staff's list has just the keys that work, in order" (steps: KeySteps) 
         :replace_staff => {
           try_removal(edit people, 0, people.size - 1)
           expect add_staff(admin.client, "bob").status() == 201
-          people.push(logged_in("bob", false))
+          people.push(Person("bob"))
         }
         :lose_power => {
           power_loss()
@@ -1447,7 +1432,7 @@ test "the history and every sheet agree with a plain model" (steps: PlainSteps) 
       }
 
       for firm in Member.all {
-        expect firms[Int(firm)].get("/reports/{dates[day]}").body == sheet_of(plain.rows_for(firm))
+        expect firms[Int(firm)].get("/reports/{dates[day]}").body == sheet(plain.rows_for(firm))
       }
 
       expect_in_force(firms[0], dates, saved)
@@ -1480,7 +1465,7 @@ test "the history and every sheet agree with a plain model" (steps: PlainSteps) 
         expect admin.get("/tables/{date}/report?revision={at + 1}").body
           == marked_sheet(all_rows(plain))
         expect admin.get("/tables/{date}/report?revision={at + 1}&format=plain").body
-          == sheet_of(all_rows(plain))
+          == sheet(all_rows(plain))
         position += 1
       }
     }
@@ -1504,8 +1489,6 @@ fn expect_in_force(client: TestClient, dates: [Str], saved: [List<PlainUpload>])
 }
 
 fn all_rows(plain: PlainUpload) -> List<Text> { Member.all.flat_map(firm => plain.rows_for(firm)) }
-
-fn sheet_of(rows: [Text]) -> Text { sheet(rows.map(row => row[..])) }
 
 // ## Groups of instruments
 
@@ -1844,7 +1827,7 @@ test "an upload from before there were groups has the same history and sheets" w
         + `"uploaded_at":"1970-01-01T00:00:00.000Z","uploaded_by":"olga",`
         + `"bands":[{"from":"0","to":null,"tick":"0.05"}]}],"next":null}`
     expect firm_system(admin, "ACME").get("/reports/2035-04-02").body == sheet(acme_rows[..1])
-    expect admin.get("/tables/2035-04-02/report").body == marked_sheet(["{acme_rows[0]}"])
+    expect admin.get("/tables/2035-04-02/report").body == marked_sheet(acme_rows[..1])
   })
 }
 
@@ -1860,8 +1843,7 @@ test "an upload from before there were groups covers every instrument, until it'
     expect admin.get("/tables/2035-04-02/instruments").status() == 404
     expect upload(admin, grouped).int_at("revision") == 2
     start([])
-    expect admin.get("/tables/2035-04-02/report?revision=1").body
-      == marked_sheet(["{acme_rows[0]}"])
+    expect admin.get("/tables/2035-04-02/report?revision=1").body == marked_sheet(acme_rows[..1])
     expect ask_in_force(admin, "NEW", "2035-04-02").status() == 404
   })
 }
@@ -2316,11 +2298,6 @@ fn refused_field(reply: Reply) -> Text {
   reply.text_at("field")
 }
 
-fn upload_to(client: TestClient, target: Str) -> Reply {
-  form = encoded(one_buy_in_group)
-  client.with_header("content-type", form.content_type).call_with_bytes("POST", target, form.body)
-}
-
 test "a misspelled query, or a blank revision, doesn't get another question's answer"
     with scenarios {
   with_server(() => {
@@ -2342,7 +2319,8 @@ test "a misspelled query, or a blank revision, doesn't get another question's an
     }
 
     expect refused_field(acme.get("/reports/2035-04-02?revision=1")) == "revision"
-    expect refused_field(upload_to(admin, "/tables?order_count=7")) == "order_count"
+    expect refused_field(send_form(admin, encoded(one_buy_in_group), "/tables?order_count=7"))
+      == "order_count"
     expect admin.get("/tables").int_at("tables.size") == 2
 
     for target in [
@@ -2393,7 +2371,7 @@ const query_routes: [QueryRoute] = [
 fn QueryRoute.call(self, client: TestClient, name: Str, value: Str) -> Reply {
   others = @takes.filter(pair => pair.0 != name).map(pair => "{pair.0}={pair.1}&")
   target = "{@path}?{others.join("")}{name.percent_encode()}={value}"
-  if @is_upload { upload_to(client, target) } else { client.get(target) }
+  if @is_upload { send_form(client, encoded(one_buy_in_group), target) } else { client.get(target) }
 }
 
 type QueryName = Text where it.size <= 40
