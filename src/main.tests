@@ -3,90 +3,27 @@ import csv
 import json
 import multipart
 import tasks
-import time
 import server/access_test { Customer }
+import server/members
 import server/request_search
-import server/scenarios {
-  Reply, TestClient, anonymous, as_user, checkpoint, kill, move_clock, power_loss, start, wait,
-}
+import server/saved_state
+import server/saved_state_disk
+import server/scenarios { Reply, TestClient, anonymous, kill, move_clock, power_loss, start, wait }
 import server/two_worlds
+import ./accounts
 import ./build_before_spent_keys
 import ./build_before_totals
 import ./grid
 import ./old_build
 import ./plain_model { Group, Member, PlainUpload, Stock }
-
-fn with_server(scene: fn()) {
-  scenarios.run(main, settings: ["ADMIN_NAME=admin", "ADMIN_PASSWORD=admin long password"], scene)
-}
-
-fn try_log_in(name: Str) -> Reply {
-  anonymous().post("/login", "name={name}&password={name}+long+password", :form)
-}
-
-// A test's own record of someone who has been added.
-data Person { name: Text, id: Text, client: TestClient, is_admin: Bool, is_removed: Bool = false }
-
-// Logs them in. `is_admin` is only for the test's own record, and isn't sent.
-fn Person.new(name: Str, is_admin: Bool = false) -> Person {
-  login = try_log_in(name)
-  Person { name, id: login.text_at("id"), client: as_user(name).with_login(login), is_admin }
-}
-
-fn log_in(name: Str) -> TestClient { Person(name).client }
-
-// An upload's form. A test changes the parts that it's about.
-data Sent {
-  effective_date: Text = "2027-04-01",
-  table: Text = "from,to,tick\n0,10,0.01\n10,100,0.05\n100,,0.5\n",
-  orders: Text = orders_file("""
-    bo-1,bo,ABC,sell,10.17
-    ann-1,ann,ABC,buy,10.12
-    ann-2,ann,ABC,buy,10.10
-    ann-3,ann,XYZ,buy,200.7
-    cy-1,cy,ABC,sell,10.2
-    bo-2,bo,NEW,buy,0.004
-    """),
-  best_prices: Text =
-    "instrument,best_bid,best_ask\nABC,10.12,10.17\nXYZ,200.7,200.5\nNEW,0.004,\n",
-  order_count: Text? = none,
-  instruments: Text? = none,
-}
-
-fn parts_of(sent: Sent) -> List<multipart.Part> {
-  var parts: List<multipart.Part> = [
-    :field("effective_date", sent.effective_date),
-    :file("table", "table.csv", "text/csv", sent.table),
-    :file("orders", "orders.csv", "text/csv", sent.orders),
-    :file("best_prices", "best_prices.csv", "text/csv", sent.best_prices),
-  ]
-
-  if sent.order_count is some(count) { parts.push(:field("order_count", count)) }
-  if sent.instruments is some(file) {
-    parts.push(:file("instruments", "instruments.csv", "text/csv", file))
-  }
-
-  parts
-}
-
-fn encoded(sent: Sent) -> multipart.EncodedForm {
-  multipart.encode(parts_of(sent)) catch _ { panic("the test's form is valid") }
-}
-
-fn send_form(client: TestClient, form: multipart.EncodedForm, target: Str = "/tables") -> Reply {
-  client.with_header("content-type", form.content_type).call_with_bytes("POST", target, form.body)
-}
-
-fn post_form(client: TestClient, parts: [multipart.Part]) -> Reply {
-  send_form(client, multipart.encode(parts) catch _ { panic("the test's form is valid") })
-}
-
-fn upload(client: TestClient, sent: Sent = Sent {}) -> Reply { send_form(client, encoded(sent)) }
-
-// Returns the message of a reply that has to be a 400.
-fn refusal(reply: Reply) -> Text {
-  expect reply.status() == 400
-  reply.text_at("message")
+import ./scenes/helpers {
+  Person, Pick, Sent, acme_orders, acme_rows, add_staff, ann_rows, ask_in_force, bo_rows,
+  buy_cancelled, counted, csv_file, encoded, expect_already_done, firm_system, grouped,
+  grouped_table, ill_bands, in_force_json, instrument_sheet, instruments_file, issue_key, liq_bands,
+  listing, listing_only, log_in, marked_sheet, one_band, one_buy, one_buy_in_group, one_table,
+  orders_file, parts_of, post_form, refusal, refused_field, send_form, sheet, totals_at, totals_in,
+  try_log_in, try_removal, under_key, upload, usual_totals, wait_until, with_key, with_server,
+  without_orders,
 }
 
 test "each date's uploads are numbered, across a crash" with scenarios {
@@ -116,12 +53,6 @@ test "the effective date is a real one, and isn't over" with scenarios {
       == "effective_date: must be a date, such as 2027-03-01"
     expect refusal(post_form(admin, [])) == "effective_date: is required"
   })
-}
-
-// Lets time pass until the server's clock reads `moment`.
-fn wait_until(moment: Str) {
-  target = time.parse(moment) else panic("the test's time is valid")
-  wait(target - Moment.from_ms(checkpoint().at))
 }
 
 test "an effective date is over at midnight in UTC, and no sooner" with scenarios {
@@ -275,14 +206,6 @@ test "an overlap is named even if the two bands aren't neighbors" with scenarios
   })
 }
 
-// A whole file, whose last line has its line ending.
-fn csv_file(header: Str, rows: Str) -> Text {
-  text = "{header}\n{rows}"
-  if text.ends_with("\n") { text } else { text + "\n" }
-}
-
-fn orders_file(rows: Str) -> Text { csv_file("order_id,firm,instrument,side,price", rows) }
-
 test "a snapshot with a bad order is refused whole" with scenarios {
   with_server(() => {
     admin = log_in("admin")
@@ -423,29 +346,6 @@ test "every part of the form is refused if it's repeated, in either way and at e
   })
 }
 
-fn sheet(rows: [Text]) -> Text {
-  var text = "firm,order_id,instrument,side,price,action,new_price,reason\r\n"
-  for row in rows { text.add("{row}\r\n") }
-  text
-}
-
-// The staff's sheet of rows whose ids, such as n1, have a letter and a digit, and so are marked.
-fn marked_sheet(rows: [Text]) -> Text {
-  "\u{feff}" + sheet(rows.map(row => {
-    (firm, rest) = row.cut(',')
-    cells = "{firm},'{rest else panic("a row has several cells")}"
-    "\"{cells.replace(",", `","`)}\""
-  }))
-}
-
-const ann_rows: List<Text> = [
-  "ann,ann-1,ABC,buy,10.12,move,10.1,", "ann,ann-3,XYZ,buy,200.7,cancel,,crosses_spread",
-]
-
-const bo_rows: List<Text> = [
-  "bo,bo-1,ABC,sell,10.17,move,10.2,", "bo,bo-2,NEW,buy,0.004,cancel,,no_price_within_tick",
-]
-
 test "staff download every firm's affected orders, of any revision" with scenarios {
   with_server(() => {
     admin = log_in("admin")
@@ -577,10 +477,6 @@ test "the bid and the ask are each read from their own column" with scenarios {
   })
 }
 
-fn issue_key(staff: TestClient, firm: Str) -> Reply {
-  staff.post("/firms/{firm}/keys", json.object().put("label", "{firm} gateway").finish())
-}
-
 test "staff issue, list and revoke a firm's keys, each of which is shown once" with scenarios {
   with_server(() => {
     admin = log_in("admin")
@@ -604,14 +500,6 @@ test "an old session needs its password to issue a key" with scenarios {
     expect admin.post("/firms/ann/keys", `{"label":"a","password":"admin long password"}`).status()
       == 201
   })
-}
-
-fn with_key(firm: Str, issued: Reply) -> TestClient {
-  as_user(firm).with_header("authorization", "Bearer {issued.text_at("key")}")
-}
-
-fn firm_system(staff: TestClient, firm: Str) -> TestClient {
-  with_key(firm, issue_key(staff, firm))
 }
 
 test "each firm fetches just its own orders, even after a power failure" with scenarios {
@@ -657,23 +545,6 @@ test "a later upload for a date replaces a firm's report, and other dates keep t
     expect bo.get("/reports/2027-04-01").body == sheet([])
     expect bo.get("/reports/2027-05-01").body == sheet(bo_rows)
   })
-}
-
-const acme_orders = "A1,ACME,ABC,buy,10.07\n\nA2,ACME,ABC,buy,10.02\nA3,ACME,ABC,sell,10.27\n"
-
-const acme_rows: List<Text> = [
-  "ACME,A1,ABC,buy,10.07,move,10.05,", "ACME,A2,ABC,buy,10.02,move,10,",
-  "ACME,A3,ABC,sell,10.27,move,10.3,",
-]
-
-// An upload of these orders in ABC, with one band.
-fn counted(rows: Str, take order_count: Text?) -> Sent {
-  Sent {
-    table: "from,to,tick\n0,,0.05\n",
-    orders: orders_file(rows),
-    best_prices: "instrument,best_bid,best_ask\nABC,10.10,10.20\n",
-    order_count,
-  }
 }
 
 test "a snapshot that was cut short doesn't replace a good one" with scenarios {
@@ -830,13 +701,6 @@ test "a firm reads the history, but not who uploaded it" with scenarios {
   })
 }
 
-fn add_staff(admin: TestClient, name: Str) -> Reply {
-  admin.post(
-    "/staff",
-    json.object().put("name", name).put("password", "{name} long password").finish(),
-  )
-}
-
 test "an admin adds and removes staff, whose uploads and keys outlast them" with scenarios {
   with_server(() => {
     admin = log_in("admin")
@@ -928,9 +792,6 @@ test "admins in older data can remove each other in order, and be removed by a n
   })
 }
 
-// A Pick chooses among everyone so far, including those who have been removed.
-type Pick = Int where 0 <= it <= 11
-
 type StaffStep =
   | new_admin(sets_clock_back: Bool)
   | restart_as(Pick)
@@ -980,27 +841,6 @@ test "people have access from when they're added until an admin with the right r
       expect try_log_in(person.name).status() == if person.is_removed { 401 } else { 200 }
     }
   })
-}
-
-// `people` is in the order that they were added.
-fn try_removal(edit people: List<Person>, by: Int, whom: Int) {
-  (caller, target) = (people[by], people[whom])
-  status = caller.client.delete("/staff/{target.id}").status()
-  expect status
-    == if caller.is_removed {
-      401
-    } else if not caller.is_admin {
-      403
-    } else if target.is_removed {
-      404
-    } else if target.is_admin and whom >= by {
-      403
-    } else {
-      204
-    }
-
-  if status == 204 { people[whom].is_removed = true }
-  expect people.any(person => person.is_admin and not person.is_removed)
 }
 
 test "when every admin removes every admin at once, the latest is left" with scenarios {
@@ -1490,35 +1330,6 @@ fn expect_in_force(client: TestClient, dates: [Str], saved: [List<PlainUpload>])
 
 fn all_rows(plain: PlainUpload) -> List<Text> { Member.all.flat_map(firm => plain.rows_for(firm)) }
 
-// ## Groups of instruments
-
-const grouped_table =
-  "group,from,to,tick\nLIQ,0,10,0.01\nILL,0,10,0.05\nLIQ,10,,0.02\nILL,10,,0.25\nSPARE,0,,1\n"
-
-const listing = "XYZ,ILL\nABC,LIQ\nEUR/USD,LIQ"
-
-fn instruments_file(rows: Str) -> Text { csv_file("instrument,group", rows) }
-
-const grouped = Sent {
-  effective_date: "2035-04-02",
-  table: grouped_table,
-  instruments: instruments_file(listing),
-  best_prices: "instrument,best_bid,best_ask\nABC,10.06,10.31\nXYZ,10.10,10.20\n",
-  orders: orders_file("""
-    A1,ACME,ABC,buy,10.06
-    A2,ACME,XYZ,buy,10.06
-    A3,ACME,ABC,sell,10.31
-    B1,BOLT,XYZ,sell,10.31
-    B2,BOLT,XYZ,buy,10.40
-    """),
-}
-
-fn listing_only(rows: Str) -> Sent { Sent { ..grouped, instruments: instruments_file(rows) } }
-
-// Bands, as the history writes them.
-const liq_bands = `[{"from":"0","to":"10","tick":"0.01"},{"from":"10","to":null,"tick":"0.02"}]`
-const ill_bands = `[{"from":"0","to":"10","tick":"0.05"},{"from":"10","to":null,"tick":"0.25"}]`
-
 test "each order is judged by its group's table, and the history keeps every group" with scenarios {
   with_server(() => {
     admin = log_in("admin")
@@ -1647,10 +1458,6 @@ test "groups and instruments are read as a spreadsheet saves them" with scenario
   })
 }
 
-fn instrument_sheet(rows: [Text]) -> Text {
-  "instrument,group\r\n" + rows.map(row => "{row}\r\n").join("")
-}
-
 test "a new revision replaces the instruments, and each revision's list is kept" with scenarios {
   with_server(() => {
     admin = log_in("admin")
@@ -1689,24 +1496,6 @@ test "a list is in the order of the instruments' bytes, and has no marks" with s
     expect admin.get("/tables/2035-04-02/instruments").body == instrument_sheet(rows)
   })
 }
-
-fn ask_in_force(client: TestClient, instrument: Str, on: Str) -> Reply {
-  client.get("/in-force?instrument={instrument.percent_encode()}&on={on}")
-}
-
-// The whole reply that says which table is in force.
-fn in_force_json(instrument: Str, date: Str, revision: Int, group: Str?, bands: Str) -> Text {
-  name = group.map(text => json.quote(text)) else "null"
-  "\{\"instrument\":\"{instrument}\",\"effective_date\":\"{date}\",\"revision\":{revision},"
-    + "\"group\":{name},\"bands\":{bands}}"
-}
-
-fn without_orders(effective_date: Str, sent: Sent) -> Sent {
-  Sent { ..sent, effective_date, orders: orders_file(""), order_count: "0" }
-}
-
-const one_table = Sent { ..grouped, table: "from,to,tick\n0,,0.05\n", instruments: none }
-const one_band = `[{"from":"0","to":null,"tick":"0.05"}]`
 
 fn upload_three_dates(staff: TestClient) {
   for sent in [
@@ -1848,41 +1637,6 @@ test "an upload from before there were groups covers every instrument, until it'
   })
 }
 
-// ## Totals in the history
-
-// The numbers of the history's upload at this position, and then each group's, as in
-// "5 3 1, LIQ 2 2 1 0". One that's left out is a dash.
-fn totals_at(history: Reply, position: Int) -> Text {
-  totals_in(history.json_at("tables.{position}"))
-}
-
-// The same for one upload's JSON, which may be its receipt.
-fn totals_in(body: Str) -> Text {
-  {
-    shown = json.parse(body)
-    var parts: List<Text> = [numbers_in(shown.root(), ["orders", "moved", "cancelled"])]
-    if shown.root().tree().get("groups") is not none {
-      for group in shown.at("groups").items() {
-        numbers = numbers_in(group, ["instruments", "orders", "moved", "cancelled"])
-        parts.push("{group.at("group").text()} {numbers}")
-      }
-    }
-
-    parts.join(", ")
-  } catch _ {
-    panic("an upload's numbers are JSON numbers")
-  }
-}
-
-fn numbers_in(object: json.Node, names: [Str]) -> Text {
-  fields = object.tree()
-  names
-    .map(name => if fields.get(name) is none { "-" } else { "{object.at(name).int()}" })
-    .join(" ")
-}
-
-const usual_totals = "5 3 1, LIQ 2 2 1 0, ILL 1 3 2 1, SPARE 0 0 0 0"
-
 test "the history has an upload's totals, and they outlast a restart" with scenarios {
   with_server(() => {
     admin = log_in("admin")
@@ -1989,19 +1743,6 @@ test "uploads from before there were totals are shown as they were, even beside 
       == [usual_totals, "- - -, LIQ - - - -, ILL - - - -, SPARE - - - -", "- - -"]
   })
 }
-
-// ## Files that were cut short
-
-// One order, which is cancelled since 10.25 is above the ask.
-const one_buy = Sent { ..counted("A1,ACME,ABC,buy,10.27", "1"), effective_date: "2035-04-02" }
-
-const one_buy_in_group = Sent {
-  ..one_buy,
-  table: "group,from,to,tick\nG,0,,0.05\n",
-  instruments: instruments_file("ABC,G"),
-}
-
-const buy_cancelled = "ACME,A1,ABC,buy,10.27,cancel,,crosses_spread"
 
 fn expect_cut_short(reply: Reply, field: Str) {
   expect refusal(reply) == "{field}: may have been cut short. Its last line needs a line ending"
@@ -2135,17 +1876,6 @@ test "any file that's cut at any byte is saved only if the cut is between rows" 
 
     expect admin.get("/tables").int_at("tables.size") == row_ends.size
   })
-}
-
-// ## Retries
-
-fn under_key(client: TestClient, key: Str) -> TestClient {
-  client.with_header("idempotency-key", key)
-}
-
-fn expect_already_done(reply: Reply) {
-  expect reply.status() == 409 and reply.text_at("error") == "already_done"
-  expect reply.header("x-key-conflict") == "already_done"
 }
 
 test "a retry doesn't replace a correction, whoever sends it and however late" with scenarios {
@@ -2291,13 +2021,6 @@ test "a key saves the first good upload that has it, and no other" (steps: Retry
   })
 }
 
-// ## Queries
-
-fn refused_field(reply: Reply) -> Text {
-  expect reply.status() == 400
-  reply.text_at("field")
-}
-
 test "a misspelled query, or a blank revision, doesn't get another question's answer"
     with scenarios {
   with_server(() => {
@@ -2413,8 +2136,6 @@ test "each route refuses any name but its own, and a blank that would pass for n
     expect admin.get("/tables").int_at("tables.size") == 1
   })
 }
-
-// ## White space
 
 fn with_no_break_spaces(text: Str) -> Text { text.replace("~", "\u{a0}") }
 
