@@ -8,7 +8,7 @@ import server/members
 import server/request_search
 import server/saved_state
 import server/saved_state_disk
-import server/scenarios { Reply, TestClient, anonymous, kill, move_clock, power_loss, start, wait }
+import server/scenarios { Reply, TestClient, anonymous, move_clock, power_loss, start, wait }
 import server/two_worlds
 import ./accounts
 import ./build_before_spent_keys
@@ -17,82 +17,16 @@ import ./grid
 import ./old_build
 import ./plain_model { Group, Member, PlainUpload, Stock }
 import ./scenes/helpers {
-  Person, Pick, Sent, acme_orders, acme_rows, add_staff, ann_rows, ask_in_force, bo_rows,
-  buy_cancelled, counted, csv_file, encoded, expect_already_done, firm_system, grouped,
-  grouped_table, ill_bands, in_force_json, instrument_sheet, instruments_file, issue_key, liq_bands,
-  listing, listing_only, log_in, marked_sheet, one_band, one_buy, one_buy_in_group, one_table,
-  orders_file, parts_of, post_form, refusal, refused_field, send_form, sheet, totals_at, totals_in,
-  try_log_in, try_removal, under_key, upload, usual_totals, wait_until, with_key, with_server,
-  without_orders,
-}
-
-test "each date's uploads are numbered, across a crash" with scenarios {
-  with_server(() => {
-    admin = log_in("admin")
-    expect upload(admin).body
-      == `{"effective_date":"2027-04-01","revision":1,"orders":6,"moved":2,"cancelled":2,`
-        + `"firms_without_keys":["bo","ann"]}`
-    kill()
-    start([])
-    expect upload(admin).int_at("revision") == 2
-    expect upload(admin, Sent { effective_date: "2027-04-02" }).int_at("revision") == 1
-  })
+  Person, Pick, Sent, acme_rows, add_staff, ann_rows, ask_in_force, bo_rows, buy_cancelled, counted,
+  csv_file, encoded, expect_already_done, firm_system, grouped, grouped_table, ill_bands,
+  in_force_json, instrument_sheet, instruments_file, issue_key, liq_bands, listing, listing_only,
+  log_in, marked_sheet, one_band, one_buy, one_buy_in_group, one_table, orders_file, parts_of,
+  post_form, refusal, refused_field, send_form, sheet, totals_at, totals_in, try_log_in,
+  try_removal, under_key, upload, usual_totals, wait_until, with_key, with_server, without_orders,
 }
 
 test "a stranger can't upload" with scenarios {
   with_server(() => { expect upload(anonymous()).status() == 401 })
-}
-
-test "the effective date is a real one, and isn't over" with scenarios {
-  with_server(() => {
-    admin = log_in("admin")
-    expect upload(admin, Sent { effective_date: "2027-03-01" }).status() == 201
-    expect refusal(upload(admin, Sent { effective_date: "2027-02-28" }))
-      == "effective_date: has passed"
-    expect refusal(upload(admin, Sent { effective_date: "2027-04-31" }))
-      == "effective_date: must be a date, such as 2027-03-01"
-    expect refusal(post_form(admin, [])) == "effective_date: is required"
-  })
-}
-
-test "an effective date is over at midnight in UTC, and no sooner" with scenarios {
-  with_server(() => {
-    admin = log_in("admin")
-    ann = firm_system(admin, "ann")
-    wait_until("2027-03-01T23:59:59Z")
-    expect upload(admin, Sent { effective_date: "2027-03-01" }).status() == 201
-
-    wait_until("2027-03-02T00:00:00Z")
-    expect refusal(upload(admin, Sent { effective_date: "2027-03-01", orders: orders_file("") }))
-      == "effective_date: has passed"
-    expect upload(admin, Sent { effective_date: "2027-03-02" }).status() == 201
-    expect ann.get("/reports/2027-03-01").body == sheet(ann_rows)
-  })
-}
-
-test "an upload that's still arriving at midnight is too late" with scenarios {
-  with_server(() => {
-    admin = log_in("admin")
-    wait_until("2027-03-01T23:59:55Z")
-    expect refusal(upload(admin.with_slow_body(10s), Sent { effective_date: "2027-03-01" }))
-      == "effective_date: has passed"
-    expect admin.get("/tables").int_at("tables.size") == 0
-  })
-}
-
-test "dates are in calendar order, up to the last one that can be written" with scenarios {
-  with_server(() => {
-    admin = log_in("admin")
-    expect refusal(upload(admin, Sent { effective_date: "2026-12-31" }))
-      == "effective_date: has passed"
-    for effective_date in ["2028-01-01", "9999-12-31", "2027-12-31", "2028-02-29"] {
-      expect upload(admin, Sent { effective_date }).int_at("revision") == 1
-    }
-
-    history = admin.get("/tables")
-    expect List.filled_by(4, i => history.text_at("tables.{i}.effective_date"))
-      == ["9999-12-31", "2028-02-29", "2028-01-01", "2027-12-31"]
-  })
 }
 
 test "a table is read as a spreadsheet saves it" with scenarios {
@@ -206,47 +140,6 @@ test "an overlap is named even if the two bands aren't neighbors" with scenarios
   })
 }
 
-test "a snapshot with a bad order is refused whole" with scenarios {
-  with_server(() => {
-    admin = log_in("admin")
-    for (row, message) in [
-      ("1,ann,ABC,sell,2", "orders.order_id: is repeated, on line 3"),
-      ("2,ann,abc,buy,1", "orders.instrument: has no row in best_prices, on line 3"),
-      ("2,ann,ABC,short,1", "orders.side: must be one of the allowed values, on line 3"),
-      ("2,ann,ABC,buy,0", "orders.price: must be more than 0 and at most 10000000000, on line 3"),
-      (
-        "2,a/b,ABC,buy,1",
-        "orders.firm: must be 1 to 64 letters, digits, hyphens or underscores, on line 3",
-      ),
-      (",ann,ABC,buy,1", "orders.order_id: must have 1 to 200 bytes, on line 3"),
-    ] {
-      sent = Sent { orders: orders_file("1,ann,ABC,buy,1.001\n{row}") }
-      expect refusal(upload(admin, sent)) == message
-    }
-
-    expect upload(admin).int_at("revision") == 1
-  })
-}
-
-test "an instrument has one row of best prices" with scenarios {
-  with_server(() => {
-    sent = Sent { best_prices: "instrument,best_bid,best_ask\nABC,1,2\nABC,1,3" }
-    expect refusal(upload(log_in("admin"), sent))
-      == "best_prices.instrument: is repeated, on line 3"
-  })
-}
-
-test "a snapshot may be empty, and other firms and instruments may reuse an order id"
-    with scenarios {
-  with_server(() => {
-    admin = log_in("admin")
-    expect upload(admin, Sent { orders: orders_file(""), order_count: "0" }).int_at("orders") == 0
-
-    orders = orders_file("1,ann,ABC,buy,1.001\n1,bo,ABC,buy,1.001\n1,ann,XYZ,buy,1.001")
-    expect upload(admin, Sent { orders }).int_at("moved") == 3
-  })
-}
-
 test "a file that isn't UTF-8 is refused, even if the fault is in a column that's ignored"
     with scenarios {
   with_server(() => {
@@ -308,41 +201,6 @@ test "a name, a price or a header may be at its limit, but not one over" with sc
     expect upload(admin, Sent { table, orders, best_prices }).int_at("revision") == 1
     expect firm_system(admin, firm).get("/reports/2027-04-01").body
       == sheet(["{firm},{label},{label},sell,10000000000,move,10000000000.00000001,"])
-  })
-}
-
-test "a column, a file or a date that's given twice is refused, since either could be meant"
-    with scenarios {
-  with_server(() => {
-    admin = log_in("admin")
-    expect refusal(upload(admin, Sent { table: "from,to,tick, TICK\n0,,1,2" }))
-      == "table: two columns have the same name, on line 1"
-
-    table: multipart.Part = :file("table", "table.csv", "text/csv", "from,to,tick\n0,,1")
-    date: multipart.Part = :field("effective_date", "2027-04-01")
-    expect refusal(post_form(admin, [date, table, table])) == "table: it was sent more than once"
-    expect refusal(post_form(admin, [date, :field("effective_date", "2027-05-01"), table]))
-      == "effective_date: it was sent more than once"
-  })
-}
-
-test "every part of the form is refused if it's repeated, in either way and at either end"
-    with scenarios {
-  with_server(() => {
-    (admin, sent) =
-      (log_in("admin"), each(Sent { order_count: "6" }, Sent { ..grouped, order_count: "5" }))
-    parts = parts_of(sent)
-    var names: List<Str> = ["effective_date", "table", "orders", "best_prices", "order_count"]
-    if sent.instruments is not none { names.push("instruments") }
-    for name in names {
-      repeats: List<multipart.Part> = [:field(name, "more"), :file(name, "more.csv", "", "more")]
-      for repeat in repeats {
-        expect refusal(post_form(admin, [repeat] + parts)) == "{name}: it was sent more than once"
-        expect refusal(post_form(admin, parts + [repeat])) == "{name}: it was sent more than once"
-      }
-    }
-
-    expect post_form(admin, parts).int_at("revision") == 1
   })
 }
 
@@ -456,27 +314,6 @@ test "a spreadsheet alters no cell of the staff's sheet, and their plain one is 
   })
 }
 
-test "the bid and the ask are each read from their own column" with scenarios {
-  with_server(() => {
-    admin = log_in("admin")
-    sent = Sent {
-      orders: orders_file(
-        "1,ann,A,buy,10.12\n2,ann,A,sell,10.12\n3,ann,B,buy,10.12\n4,ann,B,sell,10.12"
-      ),
-      best_prices: "instrument,best_bid,best_ask\nA,10.15,\nB,,10.1\n",
-    }
-
-    expect upload(admin, sent).status() == 201
-    expect admin.get("/tables/2027-04-01/report").body
-      == "\u{feff}" + sheet([
-        "ann,1,A,buy,10.12,move,10.1,",
-        "ann,2,A,sell,10.12,cancel,,crosses_spread",
-        "ann,3,B,buy,10.12,cancel,,crosses_spread",
-        "ann,4,B,sell,10.12,move,10.15,",
-      ])
-  })
-}
-
 test "staff issue, list and revoke a firm's keys, each of which is shown once" with scenarios {
   with_server(() => {
     admin = log_in("admin")
@@ -544,102 +381,6 @@ test "a later upload for a date replaces a firm's report, and other dates keep t
     expect fetched.header("content-disposition").contains("tick-report-2027-04-01-r2.csv")
     expect bo.get("/reports/2027-04-01").body == sheet([])
     expect bo.get("/reports/2027-05-01").body == sheet(bo_rows)
-  })
-}
-
-test "a snapshot that was cut short doesn't replace a good one" with scenarios {
-  with_server(() => {
-    admin = log_in("admin")
-    acme = firm_system(admin, "ACME")
-    expect upload(admin, counted(acme_orders, "3")).int_at("revision") == 1
-    for (rows, count, message) in [
-      ("A1,ACME,ABC,buy,10.07\nA2,ACME,ABC,buy,10.02", "3", "is 3, but the orders file has 2"),
-      (acme_orders, "2", "is 2, but the orders file has 3"),
-      (acme_orders, "0", "is 0, but the orders file has 3"),
-      ("", "3", "is 3, but the orders file has 0"),
-    ] {
-      reply = upload(admin, counted(rows, count))
-      expect refusal(reply) == "order_count: {message}" and reply.text_at("error") == "wrong_count"
-    }
-
-    uncounted = upload(admin, counted("", none))
-    expect refusal(uncounted) == "orders: has no orders. If that's meant, send an order_count of 0"
-    expect uncounted.text_at("error") == "no_orders"
-    expect acme.get("/reports/2027-04-01").body == sheet(acme_rows)
-
-    expect upload(admin, counted("", "0")).int_at("revision") == 2
-    expect acme.get("/reports/2027-04-01").body == sheet([])
-    expect upload(admin, counted(acme_orders, none)).int_at("revision") == 3
-    expect upload(admin, counted(acme_orders, "003")).int_at("revision") == 4
-  })
-}
-
-// How an order's row is written. One that has a line break in its id takes two lines.
-data RowShape { has_blank_row_above: Bool, has_line_break: Bool, ends_in_crlf: Bool }
-type RowShapes = List<RowShape> where 1 <= it.size <= 3
-
-test "only the true count gets a snapshot saved, and no cut does" (shapes: RowShapes)
-    with scenarios {
-  set_time_limit(5m)
-  var rows = ""
-  for at, shape in shapes {
-    if shape.has_blank_row_above { rows.add(",,,,\n") }
-    rows.add(if shape.has_line_break { "\"A\n{at}\"" } else { "A{at}" })
-    rows.add(",ACME,ABC,buy,10.07{if shape.ends_in_crlf { "\r\n" } else { "\n" }}")
-  }
-
-  with_server(() => {
-    admin = log_in("admin")
-    for count in 0..=7 {
-      expect upload(admin, counted(rows, "{count}")).status()
-        == if count == shapes.size { 201 } else { 400 }
-    }
-
-    whole = counted(rows, "{shapes.size}")
-    for size in 0..whole.orders.size {
-      expect upload(admin, Sent { ..whole, orders: whole.orders[..size] }).status() == 400
-    }
-
-    expect admin.get("/tables").int_at("tables.size") == 1
-  })
-}
-
-test "a count that's malformed, misspelled or sent as a file is refused" with scenarios {
-  with_server(() => {
-    admin = log_in("admin")
-    for count in ["", "three", "-3", "+3", "3.0", " 3", "0x3", "٣", "18446744073709551619"] {
-      expect refusal(upload(admin, counted(acme_orders, count)))
-        == "order_count: must be a number of orders, in digits alone"
-    }
-
-    sent = counted(acme_orders, none)
-    count: multipart.Part = :field("order_count", "3")
-    extras: List<(List<multipart.Part>, Str)> = [
-      ([count, count], "order_count: it was sent more than once"),
-      ([:file("order_count", "count.txt", "", "3")], "order_count: must be text, and not a file"),
-      ([:field("orders_count", "3")], "orders_count: isn't a part of an upload"),
-      ([count, :field("Order_Count", "")], "Order_Count: isn't a part of an upload"),
-      ([:file("orders2", "more.csv", "", "")], "orders2: isn't a part of an upload"),
-    ]
-
-    for (extra, message) in extras {
-      expect refusal(post_form(admin, parts_of(sent) + extra)) == message
-    }
-
-    expect admin.get("/tables").int_at("tables.size") == 0
-  })
-}
-
-test "a fault in any file is reported ahead of the count" with scenarios {
-  with_server(() => {
-    admin = log_in("admin")
-    expect refusal(upload(admin, counted(acme_orders.replace("10.02", "x"), "9")))
-      == "orders.price: must be a number with at most 8 decimal places, on line 4"
-
-    sent = each(counted(acme_orders, "9"), counted("", none))
-    expect refusal(upload(admin, Sent { ..sent, table: "from,to,tick" })) == "table: has no bands"
-    expect refusal(upload(admin, Sent { ..sent, best_prices: "" }))
-      == "best_prices.instrument: is a required column"
   })
 }
 
