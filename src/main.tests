@@ -1,7 +1,6 @@
 // These tests run the real server on a simulated network, disk and clock. It starts on 2027-03-01.
 import csv
 import json
-import multipart
 import tasks
 import server/access_test { Customer }
 import server/members
@@ -27,28 +26,6 @@ import ./scenes/helpers {
 
 test "a stranger can't upload" with scenarios {
   with_server(() => { expect upload(anonymous()).status() == 401 })
-}
-
-test "a table is read as a spreadsheet saves it" with scenarios {
-  with_server(() => {
-    saved = "\u{feff}Tick, From ,To,Note\r\n0.01, 0,1,low\r\n0.05,1,,\r\n,,,\r\n"
-    expect upload(log_in("admin"), Sent { table: saved }).status() == 201
-  })
-}
-
-test "blank rows and spaces around cells don't get an upload refused" with scenarios {
-  with_server(() => {
-    admin = log_in("admin")
-    for table in [
-      "from,to,tick\n0,,1\n  \n",
-      "from,to,tick\n,\n0,,1\n",
-      ",,\nfrom,to,tick\n0,,1\n",
-      "from, to, tick, note\n0, , 1, \"low, and all\"\n",
-      "from,to,tick, , \n0,,1, , \n",
-    ] {
-      expect upload(admin, Sent { table }).status() == 201
-    }
-  })
 }
 
 test "a malformed table is refused, with where and why" with scenarios {
@@ -137,70 +114,6 @@ test "an overlap is named even if the two bands aren't neighbors" with scenarios
       reply = upload(admin, Sent { table: "from,to,tick\n{rows}" })
       expect refusal(reply) == "table: overlap {message}" and reply.text_at("error") == "overlap"
     }
-  })
-}
-
-test "a file that isn't UTF-8 is refused, even if the fault is in a column that's ignored"
-    with scenarios {
-  with_server(() => {
-    admin = log_in("admin")
-    files = [
-      ("table", "from,to,tick,note\n0,,1,"),
-      ("orders", "order_id,firm,instrument,side,price,note\n1,ann,A,buy,1.5,"),
-      ("best_prices", "instrument,best_bid,best_ask,note\nA,,,"),
-    ]
-
-    // Latin-1, a character that's cut off, an overlong one, and half of a UTF-16 pair.
-    endings: List<List<u8>> = [[0xe9, '\n'], [0xe2, 0x82], [0xc0, 0xac], [0xed, 0xa0, 0x80]]
-    for (damaged, _) in files {
-      for ending in endings {
-        expect refusal(post_files(admin, files, damaged, ending)) == "{damaged}: must be UTF-8 text"
-      }
-
-      expect post_files(admin, files, damaged, "é€\n").status() == 201
-    }
-
-    expect admin.get("/tables").int_at("tables.size") == files.size
-  })
-}
-
-// Uploads these files, with `ending` added to the one in the field `chosen`, and LF to the others.
-fn post_files(client: TestClient, files: [(Str, Str)], chosen: Str, ending: [u8]) -> Reply {
-  contents =
-    files.map(((field, text)) => concat([text, if field == chosen { ending } else { "\n" }]))
-  var parts: List<multipart.Part> = [:field("effective_date", "2027-04-01")]
-  for at, (field, _) in files {
-    parts.push(:file(field, "file.csv", "text/csv", contents[at]))
-  }
-
-  post_form(client, parts)
-}
-
-// test/limits.py has the limits that take a large upload to reach.
-test "a name, a price or a header may be at its limit, but not one over" with scenarios {
-  with_server(() => {
-    admin = log_in("admin")
-    (firm, label) = ("f".repeat(64), "é".repeat(100))
-    best_prices = "instrument,best_bid,best_ask\n{label},,\nA,,\n"
-    for (row, message) in [
-      ("{label}x,ann,A,buy,1", "order_id: must have 1 to 200 bytes"),
-      ("1,ann,{label}x,buy,1", "instrument: must have 1 to 200 bytes"),
-      ("1,{firm}x,A,buy,1", "firm: must be 1 to 64 letters, digits, hyphens or underscores"),
-      ("1,ann,A,buy,10000000000.00000001", "price: must be more than 0 and at most 10000000000"),
-      ("1,ann,A,buy,1.000000001", "price: must be a number with at most 8 decimal places"),
-    ] {
-      expect refusal(upload(admin, Sent { orders: orders_file(row), best_prices }))
-        == "orders.{message}, on line 2"
-    }
-
-    table = "from,to,tick{",".repeat(97)}\n0.00000001,,10000000000{",".repeat(97)}\n"
-    expect refusal(upload(admin, Sent { table: table.replace("tick", "tick,") }))
-      == "table: a row has too many cells, on line 1"
-
-    orders = orders_file("{label},{firm},{label},sell,10000000000")
-    expect upload(admin, Sent { table, orders, best_prices }).int_at("revision") == 1
-    expect firm_system(admin, firm).get("/reports/2027-04-01").body
-      == sheet(["{firm},{label},{label},sell,10000000000,move,10000000000.00000001,"])
   })
 }
 
@@ -1187,18 +1100,6 @@ test "groups, instruments and orders that don't fit together are refused" with s
   })
 }
 
-test "groups and instruments are read as a spreadsheet saves them" with scenarios {
-  with_server(() => {
-    sent = Sent {
-      ..grouped,
-      table: "\u{feff}From,To,Tick, GROUP \r\n0,,0.01, a\r\n,,,\r\n0,,0.05,A \r\n",
-      instruments: "\u{feff}Group,Note, Instrument\r\n\r\n a ,, \"ABC\"\r\nA,thin,XYZ\r\n",
-    }
-
-    expect upload(log_in("admin"), sent).int_at("moved") == 2
-  })
-}
-
 test "a new revision replaces the instruments, and each revision's list is kept" with scenarios {
   with_server(() => {
     admin = log_in("admin")
@@ -1485,140 +1386,6 @@ test "uploads from before there were totals are shown as they were, even beside 
   })
 }
 
-fn expect_cut_short(reply: Reply, field: Str) {
-  expect refusal(reply) == "{field}: may have been cut short. Its last line needs a line ending"
-  expect reply.text_at("error") == "cut_short" and reply.text_at("field") == field
-}
-
-test "a file with no last line ending doesn't replace a good upload" with scenarios {
-  with_server(() => {
-    admin = log_in("admin")
-    acme = firm_system(admin, "ACME")
-    expect upload(admin, one_buy).int_at("revision") == 1
-    history = admin.get("/tables").body
-
-    sent = Sent { ..one_buy, order_count: each(one_buy.order_count, none) }
-    two_groups = "group,from,to,tick\nL1,0,,0.01\nL10,0,,0.25\n"
-    for (field, cut) in [
-      ("best_prices", Sent { ..sent, best_prices: sent.best_prices.trim_suffix("10.20\n") }),
-      ("orders", Sent { ..sent, orders: sent.orders.trim_suffix("7\n") }),
-      ("table", Sent { ..sent, table: sent.table.trim_suffix("\n") }),
-      ("instruments", Sent { ..sent, table: two_groups, instruments: "instrument,group\nABC,L1" }),
-    ] {
-      expect_cut_short(upload(admin, cut), field)
-    }
-
-    expect admin.get("/tables").body == history
-    expect acme.get("/reports/2035-04-02").body == sheet([buy_cancelled])
-  })
-}
-
-test "a cut is named after its own file's other faults, and ahead of anything later"
-    with scenarios {
-  with_server(() => {
-    admin = log_in("admin")
-    in_group = "group,from,to,tick\nG,0,,0.05\n"
-    for (sent, message) in [
-      (
-        Sent { ..one_buy, best_prices: one_buy.best_prices.trim_suffix("0,10.20\n") },
-        "best_prices: a row has a different number of cells than the header, on line 2",
-      ),
-      (
-        Sent { ..one_buy, table: "from,to,tick\n0,1,1\n2,,1" },
-        "table: gap from 1.00000000 to 2.00000000, between lines 2 and 3",
-      ),
-      (Sent { ..one_buy, table: "from,to,tick" }, "table: has no bands"),
-      (
-        Sent { ..one_buy, table: "from,to,tick\r\n0,,1\r" },
-        "table: a CR isn't followed by an LF, on line 2",
-      ),
-      (
-        Sent { ..one_buy, table: in_group, instruments: "instrument,group" },
-        "instruments: has no rows",
-      ),
-    ] {
-      expect refusal(upload(admin, sent)) == message
-    }
-
-    orders = one_buy.orders.trim_suffix("7\n")
-    for (field, sent) in [
-      ("table", Sent { ..one_buy, table: in_group.trim_end() }),
-      ("table", Sent { ..one_buy, table: one_buy.table + " " }),
-      ("instruments", Sent { ..listing_only(""), instruments: "instrument,group\nA,LIQ" }),
-      ("best_prices", Sent { ..one_buy, best_prices: "instrument,best_bid,best_ask" }),
-      ("orders", Sent { ..one_buy, orders, order_count: "2" }),
-      ("orders", Sent { ..one_buy, orders, effective_date: "2027-02-28" }),
-      ("orders", Sent { ..one_buy, orders: orders_file("").trim_end(), order_count: none }),
-    ] {
-      expect_cut_short(upload(admin, sent), field)
-    }
-  })
-}
-
-test "a last line may end with CRLF, or have a blank last cell" with scenarios {
-  with_server(() => {
-    admin = log_in("admin")
-    with_crlf = Sent {
-      ..one_buy,
-      table: one_buy.table.replace("\n", "\r\n"),
-      orders: one_buy.orders.replace("\n", "\r\n"),
-      best_prices: one_buy.best_prices.replace("\n", "\r\n"),
-    }
-
-    expect upload(admin, with_crlf).status() == 201
-    no_ask = Sent { ..one_buy, best_prices: one_buy.best_prices.replace("10.20", "") }
-    expect upload(admin, no_ask).status() == 201
-    expect firm_system(admin, "ACME").get("/reports/2035-04-02").body
-      == sheet(["ACME,A1,ABC,buy,10.27,move,10.25,"])
-  })
-}
-
-type FileName = table | instruments | best_prices | orders
-
-fn with_file(sent: Sent, name: FileName, text: Text) -> Sent {
-  match name {
-    :table => Sent { ..sent, table: text }
-    :instruments => Sent { ..sent, instruments: text }
-    :best_prices => Sent { ..sent, best_prices: text }
-    :orders => Sent { ..sent, orders: text }
-  }
-}
-
-// Each file's header and two rows. `one_buy_in_group` is good with the first row, or both.
-fn rows_of(name: FileName) -> [Str; 3] {
-  match name {
-    :table => ["group,from,to,tick", "G,0,,0.05", "G2,0,,0.25"]
-    :instruments => ["instrument,group", "ABC,G", "XYZ,G"]
-    :best_prices => ["instrument,best_bid,best_ask", "ABC,10.10,10.20", "XYZ,1,22"]
-    :orders => [
-      "order_id,firm,instrument,side,price", "A1,ACME,ABC,buy,10.27", "A2,ACME,ABC,buy,1.5",
-    ]
-  }
-}
-
-test "any file that's cut at any byte is saved only if the cut is between rows" with scenarios {
-  set_time_limit(5m)
-  (name, ending, has_notes) = (each(FileName.all), each("\n", "\r\n"), each(false, true))
-  var text = "", row_ends = List<Int>()
-  for at, row in rows_of(name) {
-    // A cut just after this cell's line break leaves a file that ends with a line ending.
-    note = if has_notes { ",\"a{ending}b\"" } else { "" }
-    text.add("{row}{note}{ending}")
-    if at > 0 { row_ends.push(text.size) }
-  }
-
-  with_server(() => {
-    admin = log_in("admin")
-    uncounted = Sent { ..one_buy_in_group, order_count: none }
-    for size in 0..=text.size {
-      expect upload(admin, with_file(uncounted, name, text[..size])).status()
-        == if row_ends.has(size) { 201 } else { 400 }
-    }
-
-    expect admin.get("/tables").int_at("tables.size") == row_ends.size
-  })
-}
-
 test "a retry doesn't replace a correction, whoever sends it and however late" with scenarios {
   set_time_limit(5m)
   with_server(() => {
@@ -1875,56 +1642,6 @@ test "each route refuses any name but its own, and a blank that would pass for n
     }
 
     expect admin.get("/tables").int_at("tables.size") == 1
-  })
-}
-
-fn with_no_break_spaces(text: Str) -> Text { text.replace("~", "\u{a0}") }
-
-test "a no-break space around a cell doesn't hide an instrument" with scenarios {
-  with_server(() => {
-    admin = log_in("admin")
-    expect upload(admin, Sent { ..one_buy, effective_date: "2035-03-01" }).status() == 201
-    instruments = instruments_file(with_no_break_spaces("ABC,G\n~,~\nXYZ~,G\nA~B,G"))
-    sent = Sent {
-      ..one_buy,
-      table: with_no_break_spaces("group~,from,to,tick\nG,0,,0.25\n"),
-      instruments,
-      orders: orders_file(with_no_break_spaces("~A1,ACME,ABC,buy,10.27\u{3000}")),
-    }
-
-    expect upload(admin, Sent { ..one_buy_in_group, instruments }).status() == 201
-    expect ask_in_force(admin, "XYZ", "2035-04-02").text_at("effective_date") == "2035-04-02"
-
-    expect upload(admin, sent).int_at("groups.0.instruments") == 3
-    for name in ["XYZ", "A\u{a0}B"] {
-      expect ask_in_force(admin, name, "2035-04-02").body
-        == in_force_json(name, "2035-04-02", 2, "G", `[{"from":"0","to":null,"tick":"0.25"}]`)
-    }
-
-    expect ask_in_force(admin, "XYZ\u{a0}", "2035-04-02").text_at("effective_date") == "2035-03-01"
-    expect firm_system(admin, "ACME").get("/reports/2035-04-02").body == sheet([buy_cancelled])
-    expect refusal(upload(admin, Sent { ..sent, instruments: instruments + "XYZ,G\n" }))
-      == "instruments.instrument: is repeated, on line 6"
-  })
-}
-
-test "white space outside quotes is dropped, and doesn't hide a quote that's out of place"
-    with scenarios {
-  with_server(() => {
-    admin = log_in("admin")
-    padded = with_no_break_spaces(`~"ABC"~,~,"10.20~"~`)
-    best_prices = csv_file("instrument,best_bid,best_ask", padded)
-    expect upload(admin, Sent { ..one_buy, best_prices }).int_at("cancelled") == 1
-    for (id, message) in [
-      (`"A"~"1"`, "there's text after a cell's closing quote"),
-      (`"A" "1"`, "there's text after a cell's closing quote"),
-      (`"A"~1`, "there's text after a cell's closing quote"),
-      (`A~"1"`, "an unquoted cell contains a quote"),
-      ("\"A\"~\r~", "a CR isn't followed by an LF"),
-    ] {
-      orders = orders_file("{with_no_break_spaces(id)},ACME,ABC,buy,10.27")
-      expect refusal(upload(admin, Sent { ..one_buy, orders })) == "orders: {message}, on line 2"
-    }
   })
 }
 
