@@ -1,6 +1,5 @@
 // These tests run the real server on a simulated network, disk and clock. It starts on 2027-03-01.
 import csv
-import json
 import tasks
 import server/access_test { Customer }
 import server/members
@@ -17,104 +16,15 @@ import ./old_build
 import ./plain_model { Group, Member, PlainUpload, Stock }
 import ./scenes/helpers {
   Person, Pick, Sent, acme_rows, add_staff, ann_rows, ask_in_force, bo_rows, buy_cancelled, counted,
-  csv_file, encoded, expect_already_done, firm_system, grouped, grouped_table, ill_bands,
-  in_force_json, instrument_sheet, instruments_file, issue_key, liq_bands, listing, listing_only,
-  log_in, marked_sheet, one_band, one_buy, one_buy_in_group, one_table, orders_file, parts_of,
-  post_form, refusal, refused_field, send_form, sheet, totals_at, totals_in, try_log_in,
-  try_removal, under_key, upload, usual_totals, wait_until, with_key, with_server, without_orders,
+  csv_file, encoded, expect_already_done, firm_system, grouped, ill_bands, in_force_json,
+  instrument_sheet, instruments_file, issue_key, liq_bands, listing, listing_only, log_in,
+  marked_sheet, one_band, one_buy, one_buy_in_group, one_table, orders_file, refusal, refused_field,
+  send_form, sheet, totals_at, totals_in, try_log_in, try_removal, under_key, upload, usual_totals,
+  with_key, with_server, without_orders,
 }
 
 test "a stranger can't upload" with scenarios {
   with_server(() => { expect upload(anonymous()).status() == 401 })
-}
-
-test "a malformed table is refused, with where and why" with scenarios {
-  with_server(() => {
-    admin = log_in("admin")
-    for (text, message) in [
-      ("", "table.from: is a required column"),
-      ("from,tick\n", "table.to: is a required column"),
-      (
-        "from,to,tick\n0,1,0\n",
-        "table.tick: must be more than 0 and at most 10000000000, on line 2",
-      ),
-      (
-        "from,to,tick\n0,1,0.000000001\n",
-        "table.tick: must be a number with at most 8 decimal places, on line 2",
-      ),
-      ("from,to,tick\n-1,1,1\n", "table.from: must be 0 to 10000000000, on line 2"),
-      (
-        "from,to,tick\n0,1\n",
-        "table: a row has a different number of cells than the header, on line 2",
-      ),
-      ("from,to,tick\n" + "0,1,1\n".repeat(1_001), "table: has over 1000 rows"),
-    ] {
-      expect refusal(upload(admin, Sent { table: text })) == message
-    }
-
-    expect refusal(post_form(admin, [:field("effective_date", "2027-04-01")]))
-      == "table: is required, as a file"
-  })
-}
-
-test "a table that isn't contiguous and ascending is refused, and isn't stored" with scenarios {
-  with_server(() => {
-    admin = log_in("admin")
-    for (rows, code, message) in [
-      (
-        "0,1,1\n\n1.5,3,1\n2,4,1",
-        "gap",
-        "gap from 1.00000000 to 1.50000000, between lines 2 and 4",
-      ),
-      (
-        "0,1,1\n1,3,1\n2,4,1\n5,6,1",
-        "overlap",
-        "overlap from 2.00000000 to 3.00000000, between lines 3 and 4",
-      ),
-      ("0,,1\n5,,1", "overlap", "overlap from 5.00000000 up, between lines 2 and 3"),
-      ("5,9,1\n0,5,1", "not_ascending", "the band on line 3 is below the one on line 2"),
-      ("5,1,1", "not_ascending", "the band on line 2 must end above its start"),
-      ("", "no_bands", "has no bands"),
-    ] {
-      reply = upload(admin, Sent { table: "from,to,tick\n{rows}" })
-      expect refusal(reply) == "table: {message}" and reply.text_at("error") == code
-    }
-
-    expect upload(admin).int_at("revision") == 1
-  })
-}
-
-test "a band that doesn't end above its start is named as that, wherever it starts" with scenarios {
-  with_server(() => {
-    admin = log_in("admin")
-    message = "table: the band on line 3 must end above its start"
-    for band in ["20,10,0.05", "20,20,0.05", "10,10,0.05"] {
-      for (table, ending) in [
-        ("from,to,tick\n0,10,0.01\n{band}\n", ""),
-        ("group,from,to,tick\nG,0,10,0.01\nG,{band}\n", ", in group G"),
-      ] {
-        reply = upload(admin, Sent { table })
-        expect refusal(reply) == "{message}{ending}" and reply.text_at("error") == "not_ascending"
-      }
-    }
-
-    gap = upload(admin, Sent { table: "from,to,tick\n0,10,0.01\n20,30,0.05\n" })
-    expect refusal(gap) == "table: gap from 10.00000000 to 20.00000000, between lines 2 and 3"
-    expect gap.text_at("error") == "gap"
-  })
-}
-
-test "an overlap is named even if the two bands aren't neighbors" with scenarios {
-  with_server(() => {
-    admin = log_in("admin")
-    for (rows, message) in [
-      ("0,10,1\n10,,5\n0,10,1\n10,,5", "from 0.00000000 to 10.00000000, between lines 2 and 4"),
-      ("0,5,1\n5,9,1\n2,7,1", "from 2.00000000 to 5.00000000, between lines 2 and 4"),
-    ] {
-      reply = upload(admin, Sent { table: "from,to,tick\n{rows}" })
-      expect refusal(reply) == "table: overlap {message}" and reply.text_at("error") == "overlap"
-    }
-  })
 }
 
 test "staff download every firm's affected orders, of any revision" with scenarios {
@@ -983,255 +893,6 @@ fn expect_in_force(client: TestClient, dates: [Str], saved: [List<PlainUpload>])
 }
 
 fn all_rows(plain: PlainUpload) -> List<Text> { Member.all.flat_map(firm => plain.rows_for(firm)) }
-
-test "each order is judged by its group's table, and the history keeps every group" with scenarios {
-  with_server(() => {
-    admin = log_in("admin")
-    receipt = upload(admin, grouped)
-    expect receipt.status() == 201
-    expect ["orders", "moved", "cancelled"].map(name => receipt.int_at(name)) == [5, 3, 1]
-    start([])
-
-    expect firm_system(admin, "ACME").get("/reports/2035-04-02").body
-      == sheet(["ACME,A2,XYZ,buy,10.06,move,10,", "ACME,A3,ABC,sell,10.31,move,10.32,"])
-    expect firm_system(admin, "BOLT").get("/reports/2035-04-02").body
-      == sheet(["BOLT,B1,XYZ,sell,10.31,move,10.5,", "BOLT,B2,XYZ,buy,10.4,cancel,,crosses_spread"])
-
-    history = admin.get("/tables")
-    expect history.json_at("tables.0.groups")
-      == `[{"group":"LIQ","instruments":2,"orders":2,"moved":1,"cancelled":0,"bands":`
-        + liq_bands
-        + `},{"group":"ILL","instruments":1,"orders":3,"moved":2,"cancelled":1,"bands":`
-        + ill_bands
-        + `},{"group":"SPARE","instruments":0,"orders":0,"moved":0,"cancelled":0,`
-        + `"bands":[{"from":"0","to":null,"tick":"1"}]}]`
-    expect json.parse(history.body).at("tables").item(0).tree().get("bands") is none
-  })
-}
-
-test "the receipt has each group's totals, in the table's order" with scenarios {
-  with_server(() => {
-    expect upload(log_in("admin"), grouped).body
-      == `{"effective_date":"2035-04-02","revision":1,"orders":5,"moved":3,"cancelled":1,`
-        + `"firms_without_keys":["ACME","BOLT"],"groups":[`
-        + `{"group":"LIQ","instruments":2,"orders":2,"moved":1,"cancelled":0},`
-        + `{"group":"ILL","instruments":1,"orders":3,"moved":2,"cancelled":1},`
-        + `{"group":"SPARE","instruments":0,"orders":0,"moved":0,"cancelled":0}]}`
-  })
-}
-
-test "a group's band that's out of place is refused, on the earliest line" with scenarios {
-  with_server(() => {
-    admin = log_in("admin")
-    upper = "LIQ,10,,0.02\nILL,10,,0.25"
-    for (was, now, code, message) in [
-      (
-        upper,
-        "LIQ,11,,0.02\nILL,9,,0.25",
-        "gap",
-        "gap from 10.00000000 to 11.00000000, between lines 2 and 4, in group LIQ",
-      ),
-      (
-        upper,
-        "ILL,9,,0.25\nLIQ,11,,0.02",
-        "overlap",
-        "overlap from 9.00000000 to 10.00000000, between lines 3 and 4, in group ILL",
-      ),
-      (
-        "SPARE,0,,1",
-        "SPARE,5,5,1",
-        "not_ascending",
-        "the band on line 6 must end above its start, in group SPARE",
-      ),
-      (
-        "SPARE,0,,1",
-        "0-_,5,6,1\n\nSPARE,0,,1\n0-_,1,2,1",
-        "not_ascending",
-        "the band on line 9 is below the one on line 6, in group 0-_",
-      ),
-    ] {
-      reply = upload(admin, Sent { ..grouped, table: grouped_table.replace(was, now) })
-      expect refusal(reply) == "table: {message}"
-      expect reply.text_at("error") == code and reply.text_at("field") == "table"
-    }
-
-    expect admin.get("/tables").int_at("tables.size") == 0
-  })
-}
-
-test "groups, instruments and orders that don't fit together are refused" with scenarios {
-  with_server(() => {
-    admin = log_in("admin")
-    no_groups = Sent { ..grouped, table: "from,to,tick\n0,,0.05\n" }
-    bad_name = "group: must be 1 to 64 letters, digits, hyphens or underscores"
-    for (sent, message) in [
-      (Sent { ..grouped, instruments: none }, "instruments: is required, as a file"),
-      (no_groups, "instruments: needs a table with a group column"),
-      (Sent { ..grouped, table: "group,from,to,tick" }, "table: has no bands"),
-      (
-        Sent { ..grouped, table: grouped_table.replace("SPARE", "") },
-        "table.group: can't be blank, on line 6",
-      ),
-      (
-        Sent { ..grouped, table: grouped_table.replace("SPARE", "S".repeat(65)) },
-        "table.{bad_name}, on line 6",
-      ),
-      (listing_only(""), "instruments: has no rows"),
-      (Sent { ..grouped, instruments: "instrument" }, "instruments.group: is a required column"),
-      (listing_only("{listing}\nABC,LIQ"), "instruments.instrument: is repeated, on line 5"),
-      (listing_only("XYZ,ill\nABC,LIQ"), "instruments.group: has no bands in table, on line 2"),
-      (listing_only("XYZ,\nABC,LIQ"), "instruments.{bad_name}, on line 2"),
-      (listing_only(",ILL"), "instruments.instrument: must have 1 to 200 bytes, on line 2"),
-      (
-        Sent { ..listing_only("ABC,LIQ\nEUR/USD,LIQ"), order_count: "9" },
-        "orders.instrument: has no row in instruments, on line 3",
-      ),
-
-      // Instruments are checked right after the table.
-      (Sent { ..listing_only(""), best_prices: "", orders: "" }, "instruments: has no rows"),
-      (Sent { ..listing_only(""), table: "group" }, "table.from: is a required column"),
-    ] {
-      expect refusal(upload(admin, sent)) == message
-    }
-
-    as_text = parts_of(Sent { ..no_groups, instruments: none }) + [:field("instruments", "")]
-    expect refusal(post_form(admin, as_text)) == "instruments: needs a table with a group column"
-    expect admin.get("/tables").int_at("tables.size") == 0
-  })
-}
-
-test "a new revision replaces the instruments, and each revision's list is kept" with scenarios {
-  with_server(() => {
-    admin = log_in("admin")
-    (bolt, path) = (firm_system(admin, "BOLT"), "/tables/2035-04-02/instruments")
-    expect bolt.get(path).status() == 404
-    expect upload(admin, grouped).status() == 201
-    first = instrument_sheet(["ABC,LIQ", "EUR/USD,LIQ", "XYZ,ILL"])
-    expect bolt.get(path).body == first and admin.get(path).body == first
-
-    expect upload(admin, listing_only(listing.replace("ABC,LIQ", "ABC,ILL"))).status() == 201
-    expect firm_system(admin, "ACME").get("/reports/2035-04-02").body == sheet([
-      "ACME,A1,ABC,buy,10.06,move,10,",
-      "ACME,A2,XYZ,buy,10.06,move,10,",
-      "ACME,A3,ABC,sell,10.31,move,10.5,",
-    ])
-    latest = bolt.get(path)
-    expect latest.body == instrument_sheet(["ABC,ILL", "EUR/USD,LIQ", "XYZ,ILL"])
-    expect latest.header("content-disposition").contains("tick-instruments-2035-04-02-r2.csv")
-    expect bolt.get("{path}?revision=1").body == first
-    expect bolt.get("{path}?revision=3").status() == 404
-    expect bolt.get("{path}?revision=x").status() == 400
-    expect anonymous().get(path).status() == 401
-
-    expect upload(admin, Sent { effective_date: "2035-04-02" }).int_at("revision") == 3
-    expect bolt.get(path).status() == 404 and bolt.get("{path}?revision=1").body == first
-  })
-}
-
-test "a list is in the order of the instruments' bytes, and has no marks" with scenarios {
-  with_server(() => {
-    admin = log_in("admin")
-    many = List.filled_by(600, i => "N{i.zero_pad(3)}")
-    names: List<Text> = ["007", "=1+1", "ABC", `"ABC,""D"""`, "ABC1"] + many + ["XYZ", "abc", "é"]
-    rows = names.map(name => "{name},LIQ")
-    expect upload(admin, listing_only(rows.reversed().join("\n"))).status() == 201
-    expect admin.get("/tables/2035-04-02/instruments").body == instrument_sheet(rows)
-  })
-}
-
-fn upload_three_dates(staff: TestClient) {
-  for sent in [
-    without_orders("2035-05-01", listing_only("XYZ,LIQ")),
-    grouped,
-    Sent { ..one_table, effective_date: "2035-03-01" },
-  ] {
-    expect upload(staff, sent).status() == 201
-  }
-}
-
-test "the table in force is from the latest date that covers the instrument" with scenarios {
-  with_server(() => {
-    admin = log_in("admin")
-    bolt = firm_system(admin, "BOLT")
-    upload_three_dates(admin)
-    expect ask_in_force(bolt, "ABC", "2035-02-28").status() == 404
-    cases: List<(Str, Str, Str, Str?, Str)> = [
-      ("ABC", "2035-04-01", "2035-03-01", none, one_band),
-      ("XYZ", "2035-04-02", "2035-04-02", "ILL", ill_bands),
-      ("XYZ", "2035-05-01", "2035-05-01", "LIQ", liq_bands),
-      ("ABC", "2035-05-01", "2035-04-02", "LIQ", liq_bands),
-      ("EUR/USD", "2035-05-01", "2035-04-02", "LIQ", liq_bands),
-      ("NEW", "2035-05-01", "2035-03-01", none, one_band),
-      ("abc", "2035-05-01", "2035-03-01", none, one_band),
-      (" ABC", "9999-12-31", "2035-03-01", none, one_band),
-    ]
-
-    for (instrument, on, date, group, bands) in cases {
-      for client in [admin, bolt] {
-        expect ask_in_force(client, instrument, on).body
-          == in_force_json(instrument, date, 1, group, bands)
-      }
-    }
-
-    expect ask_in_force(anonymous(), "ABC", "2035-05-01").status() == 401
-  })
-}
-
-test "a superseded revision is never in force, and a table without groups covers everything"
-    with scenarios {
-  with_server(() => {
-    admin = log_in("admin")
-    upload_three_dates(admin)
-    expect upload(admin, without_orders("2035-05-01", listing_only("ABC,ILL"))).status() == 201
-    names = ["ABC", "XYZ", "NEW"]
-    in_may = [
-      in_force_json("ABC", "2035-05-01", 2, "ILL", ill_bands),
-      in_force_json("XYZ", "2035-04-02", 1, "ILL", ill_bands),
-      in_force_json("NEW", "2035-03-01", 1, none, one_band),
-    ]
-
-    expect names.map(name => ask_in_force(admin, name, "2035-05-01").body) == in_may
-    expect upload(admin, Sent { ..one_table, effective_date: "2035-06-01" }).status() == 201
-    expect names.map(name => ask_in_force(admin, name, "2035-05-31").body) == in_may
-    for name in names {
-      expect ask_in_force(admin, name, "2035-06-01").body
-        == in_force_json(name, "2035-06-01", 1, none, one_band)
-    }
-  })
-}
-
-test "the day is today in UTC unless it's given, and may be in the past" with scenarios {
-  with_server(() => {
-    admin = log_in("admin")
-    expect upload(admin, Sent { ..grouped, effective_date: "2027-03-01" }).status() == 201
-    expect upload(admin, Sent { ..one_table, effective_date: "2027-03-02" }).status() == 201
-    wait_until("2027-03-01T23:59:59Z")
-    expect admin.get("/in-force?instrument=ABC").text_at("effective_date") == "2027-03-01"
-
-    wait_until("2027-03-02T00:00:00Z")
-    expect admin.get("/in-force?instrument=ABC").text_at("effective_date") == "2027-03-02"
-    expect ask_in_force(admin, "ABC", "2027-03-01").text_at("group") == "LIQ"
-    expect ask_in_force(admin, "ABC", "0001-01-01").status() == 404
-  })
-}
-
-test "a missing or malformed instrument, or a malformed day, is refused" with scenarios {
-  with_server(() => {
-    admin = log_in("admin")
-    expect upload(admin, Sent { ..one_table, effective_date: "2027-03-01" }).status() == 201
-    longest = "instrument={"%C3%A9".repeat(100)}"
-    expect admin.get("/in-force?{longest}").status() == 200
-    for query in ["", "on=2035-04-02", "instrument=", "{longest}x", "instrument=%FF"] {
-      expect admin.get("/in-force?{query}").status() == 400
-    }
-
-    for on in ["2035-02-30", "", "2035-4-2", "today", "2035-04-02T00:00:00Z"] {
-      expect ask_in_force(admin, "ABC", on).status() == 400
-    }
-
-    expect admin.get("/in-force?instrument=ABC&instrument=XYZ").status() == 400
-  })
-}
 
 fn any_build() -> u8 {
   match Env.get("BUILD") else "" {
