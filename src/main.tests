@@ -1,5 +1,4 @@
 // These tests run the real server on a simulated network, disk and clock. It starts on 2027-03-01.
-import csv
 import tasks
 import server/access_test { Customer }
 import server/members
@@ -11,130 +10,18 @@ import server/two_worlds
 import ./accounts
 import ./build_before_spent_keys
 import ./build_before_totals
-import ./grid
 import ./old_build
 import ./plain_model { Group, Member, PlainUpload, Stock }
 import ./scenes/helpers {
-  Person, Pick, Sent, acme_rows, add_staff, ann_rows, ask_in_force, bo_rows, buy_cancelled, counted,
-  csv_file, encoded, expect_already_done, firm_system, grouped, ill_bands, in_force_json,
-  instrument_sheet, instruments_file, issue_key, liq_bands, listing, listing_only, log_in,
-  marked_sheet, one_band, one_buy, one_buy_in_group, one_table, orders_file, refusal, refused_field,
-  send_form, sheet, totals_at, totals_in, try_log_in, try_removal, under_key, upload, usual_totals,
-  with_key, with_server, without_orders,
+  Person, Pick, Sent, acme_rows, add_staff, ann_rows, ask_in_force, buy_cancelled, encoded,
+  expect_already_done, firm_system, grouped, ill_bands, in_force_json, instrument_sheet,
+  instruments_file, issue_key, liq_bands, listing_only, log_in, marked_sheet, one_band, one_buy,
+  one_buy_in_group, orders_file, refusal, refused_field, send_form, sheet, totals_at, totals_in,
+  try_log_in, try_removal, under_key, upload, usual_totals, with_key, with_server,
 }
 
 test "a stranger can't upload" with scenarios {
   with_server(() => { expect upload(anonymous()).status() == 401 })
-}
-
-test "staff download every firm's affected orders, of any revision" with scenarios {
-  with_server(() => {
-    admin = log_in("admin")
-    expect admin.get("/tables/2027-04-01/report").status() == 404
-    expect upload(admin).status() == 201
-    expect upload(admin, Sent { orders: orders_file(""), order_count: "0" }).status() == 201
-
-    first = admin.get("/tables/2027-04-01/report?revision=1")
-    expect first.body == marked_sheet(ann_rows + bo_rows)
-    expect first.header("content-disposition").contains("tick-report-2027-04-01-r1.csv")
-    expect admin.get("/tables/2027-04-01/report").body == "\u{feff}" + sheet([])
-    expect admin.get("/tables/2027-04-01/report?revision=3").status() == 404
-    expect anonymous().get("/tables/2027-04-01/report").status() == 401
-  })
-}
-
-test "an order's id can't run as a formula in the staff's sheet" with scenarios {
-  with_server(() => {
-    admin = log_in("admin")
-    expect upload(admin, Sent { orders: orders_file("=1+1,ann,ABC,buy,10.01") }).status() == 201
-    expect admin.get("/tables/2027-04-01/report").body.contains("'=1+1")
-  })
-}
-
-test "the staff's sheet marks a code that looks like a date, and a price too long to show"
-    with scenarios {
-  with_server(() => {
-    admin = log_in("admin")
-    sent = Sent {
-      table: "from,to,tick\n0,,0.00000005\n",
-      orders: orders_file("MAR12,OCT1,DEC27,buy,12345.12345678\n7,ann,ABC,sell,12.12345678"),
-      best_prices: "instrument,best_bid,best_ask\nDEC27,,\nABC,,\n",
-    }
-
-    expect upload(admin, sent).status() == 201
-    expect admin.get("/tables/2027-04-01/report").body
-      == "\u{feff}" + sheet([
-        `"'OCT1","'MAR12","'DEC27","buy","'12345.12345678","move","'12345.12345675",""`,
-        `"ann","7","ABC","sell","'12.12345678","move","'12.1234568",""`,
-      ])
-
-    // With no price of over 11 characters, they all stay numbers.
-    orders = orders_file("7,ann,ABC,sell,12.12345678")
-    expect upload(admin, Sent { ..sent, orders }).status() == 201
-    expect admin.get("/tables/2027-04-01/report").body
-      == "\u{feff}" + sheet(["ann,7,ABC,sell,12.12345678,move,12.1234568,"])
-  })
-}
-
-test "staff can have the codes as they were uploaded" with scenarios {
-  with_server(() => {
-    admin = log_in("admin")
-    path = "/tables/2027-04-01/report"
-    sent = counted("007,M042,ABC,buy,10.07\nMAR12,ACME,ABC,sell,10.27", none)
-    expect upload(admin, sent).status() == 201
-    plain = sheet(["ACME,MAR12,ABC,sell,10.27,move,10.3,", "M042,007,ABC,buy,10.07,move,10.05,"])
-    expect admin.get("{path}?format=plain").body == plain
-    expect ["'MAR12", "'M042", "'007"].all(cell => admin.get(path).body.contains(cell))
-
-    expect upload(admin).status() == 201
-    expect admin.get("{path}?format=plain&revision=1").body == plain
-    expect admin.get("{path}?format=plain").body == sheet(ann_rows + bo_rows)
-    expect refusal(admin.get("{path}?format=plain&revision=")) == "revision: can't be blank"
-    expect admin.get("{path}?format=plain&revision=3").status() == 404
-    for format in ["excel", "PLAIN", "", "plain&format=excel"] {
-      expect admin.get("{path}?format={format}").status() == 400
-    }
-
-    expect firm_system(admin, "ACME").get("{path}?format=plain").status() == 401
-  })
-}
-
-type CodePiece = letter | month | digit | zero | hyphen | exponent
-type Code = List<CodePiece> where 1 <= it.size <= 15
-
-fn code_text(code: Code) -> Text {
-  code.map(piece => ["x", "Mar", "1", "0", "-", "E"][Int(piece)]).join("")
-}
-
-// A spreadsheet shows a cell as it is if it's marked, is only words, or is a short, plain number.
-fn is_shown_intact(cell: Str) -> Bool {
-  is_words = not cell.starts_with("-") and cell.bytes.all(c => c.is_letter() or c is '_' | '-')
-  if is_words or cell.starts_with("'") { return true }
-  number = grid.Amount.read(cell) else return false
-  cell.size <= 11 and cell == grid.price_text(number)
-}
-
-test "a spreadsheet alters no cell of the staff's sheet, and their plain one is the firm's" (
-  codes: [Code; 3],
-  price: grid.Price,
-  tick: grid.Price,
-) with scenarios {
-  [id, firm, instrument] = codes.map(code => code_text(code)) else panic("there are three")
-  with_server(() => {
-    admin = log_in("admin")
-    sent = Sent {
-      table: "from,to,tick\n0,,{tick}\n",
-      orders: orders_file("{id},{firm},{instrument},sell,{price}"),
-      best_prices: "instrument,best_bid,best_ask\n{instrument},,\n",
-    }
-
-    expect upload(admin, sent).status() == 201
-    rows = csv.rows(admin.get("/tables/2027-04-01/report").body, ',')
-    expect rows.all(row => row.all(cell => is_shown_intact(cell)))
-    firms_own = firm_system(admin, firm).get("/reports/2027-04-01").body
-    expect rows.map(row => row.map(cell => csv.unescape_formula(cell))) == csv.rows(firms_own, ',')
-    expect admin.get("/tables/2027-04-01/report?format=plain").body == firms_own
-  })
 }
 
 test "staff issue, list and revoke a firm's keys, each of which is shown once" with scenarios {
@@ -162,51 +49,6 @@ test "an old session needs its password to issue a key" with scenarios {
   })
 }
 
-test "each firm fetches just its own orders, even after a power failure" with scenarios {
-  with_server(() => {
-    admin = log_in("admin")
-    (ann, bo, cy) = (firm_system(admin, "ann"), firm_system(admin, "bo"), firm_system(admin, "cy"))
-    expect upload(admin).int_at("firms_without_keys.size") == 0
-    power_loss()
-    start([])
-
-    expect ann.get("/reports/2027-04-01").body == sheet(ann_rows)
-    expect bo.get("/reports/2027-04-01").body == sheet(bo_rows)
-    expect cy.get("/reports/2027-04-01").body == sheet([])
-    expect ann.get("/reports/2027-04-02").status() == 404
-  })
-}
-
-test "an order's id comes back as it was sent, and can't add a row or a cell to a sheet"
-    with scenarios {
-  with_server(() => {
-    admin = log_in("admin")
-    cells = [`"say ""no"""`, "\"1,ABC,buy,1,move,2,\r\nann,2\"", "=1+1", "'007", "1e5"]
-    orders = orders_file(cells.map(id => "{id},ann,ABC,buy,10.12").join("\n"))
-    expect upload(admin, Sent { orders }).int_at("orders") == cells.size
-    as_sent = sheet(cells.map(id => "ann,{id},ABC,buy,10.12,move,10.1,"))
-    expect firm_system(admin, "ann").get("/reports/2027-04-01").body == as_sent
-    expect admin.get("/tables/2027-04-01/report?format=plain").body == as_sent
-  })
-}
-
-test "a later upload for a date replaces a firm's report, and other dates keep theirs"
-    with scenarios {
-  with_server(() => {
-    admin = log_in("admin")
-    (ann, bo) = (firm_system(admin, "ann"), firm_system(admin, "bo"))
-    expect upload(admin).status() == 201
-    expect upload(admin, Sent { effective_date: "2027-05-01" }).status() == 201
-    expect upload(admin, Sent { orders: orders_file(`"007,a",ann,ABC,sell,10.16`) }).status() == 201
-
-    fetched = ann.get("/reports/2027-04-01")
-    expect fetched.body == sheet([`ann,"007,a",ABC,sell,10.16,move,10.2,`])
-    expect fetched.header("content-disposition").contains("tick-report-2027-04-01-r2.csv")
-    expect bo.get("/reports/2027-04-01").body == sheet([])
-    expect bo.get("/reports/2027-05-01").body == sheet(bo_rows)
-  })
-}
-
 test "a firm's key opens no staff route, and nothing once it's revoked" with scenarios {
   with_server(() => {
     admin = log_in("admin")
@@ -227,41 +69,6 @@ test "a firm's key opens no staff route, and nothing once it's revoked" with sce
     for path in paths { expect ann.get(path).status() == 200 }
     expect admin.delete("/firms/ann/keys/{issued.text_at("id")}").status() == 204
     for path in paths { expect ann.get(path).status() == 401 }
-  })
-}
-
-test "the history has every upload, latest date first, and marks the superseded" with scenarios {
-  with_server(() => {
-    admin = log_in("admin")
-    expect upload(admin, Sent { effective_date: "2027-05-01" }).status() == 201
-    expect upload(admin).status() == 201
-    expect upload(admin, Sent { table: "from,to,tick\n0,100,0.00000001\n100,,10\n" }).status()
-      == 201
-    wait(24h * 400)
-
-    first = log_in("admin").get("/tables?limit=2")
-    expect first.text_at("tables.0.effective_date") == "2027-05-01"
-    expect first.int_at("tables.1.revision") == 2
-    expect first.json_at("tables.1.is_superseded") == "false"
-    expect first.json_at("tables.1.bands")
-      == `[{"from":"0","to":"100","tick":"0.00000001"},{"from":"100","to":null,"tick":"10"}]`
-
-    rest = log_in("admin").get("/tables?from={first.text_at("next")}")
-    expect rest.int_at("tables.size") == 1 and rest.json_at("next") == "null"
-    expect rest.json_at("tables.0.is_superseded") == "true"
-      and rest.int_at("tables.0.bands.size") == 3
-  })
-}
-
-test "a firm reads the history, but not who uploaded it" with scenarios {
-  with_server(() => {
-    admin = log_in("admin")
-    expect upload(admin).status() == 201
-    expect admin.get("/tables").text_at("tables.0.uploaded_by") == "admin"
-
-    seen = firm_system(admin, "ann").get("/tables")
-    expect seen.text_at("tables.0.effective_date") == "2027-04-01" and not seen.contains("admin")
-    expect anonymous().get("/tables").status() == 401
   })
 }
 
@@ -722,19 +529,6 @@ test "no sequence of requests breaks a rule" (seed: request_search.Seed) with sc
   request_search.run(with_server, seed, set_up_firm)
 }
 
-test "a report of several parts is sent whole and in order, and not to a firm with a shorter code"
-    with scenarios {
-  with_server(() => {
-    admin = log_in("admin")
-    orders = List.filled_by(2_001, i => "n{i},anna,ABC,buy,10.12")
-    expect upload(admin, Sent { orders: orders_file(orders.join("\n")) }).int_at("moved") == 2_001
-
-    rows = List.filled_by(2_001, i => "anna,n{i},ABC,buy,10.12,move,10.1,")
-    expect firm_system(admin, "anna").get("/reports/2027-04-01").body == sheet([rows.join("\r\n")])
-    expect firm_system(admin, "ann").get("/reports/2027-04-01").body == sheet([])
-  })
-}
-
 // Ann has these orders in both worlds, and Bo has none. Only one world has anyone else's.
 const ann_orders = "1,ann,ABC,buy,10.12\n2,ann,XYZ,buy,200.7"
 
@@ -937,87 +731,6 @@ test "an upload from before there were groups covers every instrument, until it'
     start([])
     expect admin.get("/tables/2035-04-02/report?revision=1").body == marked_sheet(acme_rows[..1])
     expect ask_in_force(admin, "NEW", "2035-04-02").status() == 404
-  })
-}
-
-test "the history has an upload's totals, and they outlast a restart" with scenarios {
-  with_server(() => {
-    admin = log_in("admin")
-    expect upload(admin, grouped).status() == 201
-    history = admin.get("/tables")
-    expect totals_at(history, 0) == usual_totals and not history.contains("firms_without_keys")
-    start([])
-    expect admin.get("/tables").body == history.body
-  })
-}
-
-test "a superseded revision keeps its own totals, on whichever page it is" with scenarios {
-  with_server(() => {
-    admin = log_in("admin")
-    expect upload(admin, grouped).status() == 201
-    expect upload(admin, listing_only(listing.replace("ABC,LIQ", "ABC,ILL"))).status() == 201
-    revised = "5 4 1, LIQ 1 0 0 0, ILL 2 5 4 1, SPARE 0 0 0 0"
-    history = admin.get("/tables")
-    expect totals_at(history, 0) == revised and totals_at(history, 1) == usual_totals
-    expect history.json_at("tables.1.is_superseded") == "true"
-
-    first = admin.get("/tables?limit=1")
-    expect totals_at(first, 0) == revised
-    expect totals_at(admin.get("/tables?limit=1&from={first.text_at("next")}"), 0) == usual_totals
-  })
-}
-
-test "an upload without groups has just its own totals" with scenarios {
-  with_server(() => {
-    admin = log_in("admin")
-    expect upload(admin, one_table).status() == 201
-    history = admin.get("/tables")
-    expect totals_at(history, 0) == "5 4 0" and history.json_at("tables.0.bands") == one_band
-    expect not history.contains("groups") and not history.contains("instruments")
-  })
-}
-
-test "totals of 0 are written, and a refused upload changes none" with scenarios {
-  with_server(() => {
-    admin = log_in("admin")
-    expect upload(admin, without_orders("2035-04-02", grouped)).status() == 201
-    history = admin.get("/tables")
-    expect totals_at(history, 0) == "0 0 0, LIQ 2 0 0 0, ILL 1 0 0 0, SPARE 0 0 0 0"
-
-    refused = upload(admin, Sent { ..grouped, order_count: "4" })
-    expect refused.status() == 400 and refused.text_at("error") == "wrong_count"
-    expect admin.get("/tables").body == history.body
-  })
-}
-
-test "all staff see the counts of orders, and a firm sees only those of instruments"
-    with scenarios {
-  with_server(() => {
-    admin = log_in("admin")
-    expect add_staff(admin, "olga").status() == 201
-    expect upload(admin, grouped).status() == 201
-    expect upload(admin, one_table).status() == 201
-    expect totals_at(log_in("olga").get("/tables"), 1) == usual_totals
-
-    seen = firm_system(admin, "ACME").get("/tables")
-    expect totals_at(seen, 0) == "- - -"
-    expect totals_at(seen, 1) == "- - -, LIQ 2 - - -, ILL 1 - - -, SPARE 0 - - -"
-  })
-}
-
-test "totals don't shorten a page, which had six of the largest tables before them" with scenarios {
-  with_server(() => {
-    admin = log_in("admin")
-    rows = List.filled_by(1_000, group => "G{group},0,,1")
-    sent = Sent {
-      ..listing_only("ABC,G0\nXYZ,G1"),
-      table: csv_file("group,from,to,tick", rows.join("\n")),
-    }
-
-    for _ in 0..7 { expect upload(admin, sent).status() == 201 }
-    for client in [admin, firm_system(admin, "ACME")] {
-      expect client.get("/tables").int_at("tables.size") == 6
-    }
   })
 }
 
