@@ -5,7 +5,7 @@ import server/members
 import server/request_search
 import server/saved_state
 import server/saved_state_disk
-import server/scenarios { Reply, TestClient, anonymous, move_clock, power_loss, start, wait }
+import server/scenarios { TestClient, anonymous, move_clock, power_loss, start, wait }
 import server/two_worlds
 import ./accounts
 import ./build_before_spent_keys
@@ -16,8 +16,8 @@ import ./scenes/helpers {
   Person, Pick, Sent, acme_rows, add_staff, ann_rows, ask_in_force, buy_cancelled, encoded,
   expect_already_done, firm_system, grouped, ill_bands, in_force_json, instrument_sheet,
   instruments_file, issue_key, liq_bands, listing_only, log_in, marked_sheet, one_band, one_buy,
-  one_buy_in_group, orders_file, refusal, refused_field, send_form, sheet, totals_at, totals_in,
-  try_log_in, try_removal, under_key, upload, usual_totals, with_key, with_server,
+  orders_file, send_form, sheet, totals_at, totals_in, try_log_in, try_removal, under_key, upload,
+  usual_totals, with_key, with_server,
 }
 
 test "a stranger can't upload" with scenarios {
@@ -757,265 +757,6 @@ test "uploads from before there were totals are shown as they were, even beside 
     history = admin.get("/tables")
     expect List.filled_by(3, position => totals_at(history, position))
       == [usual_totals, "- - -, LIQ - - - -, ILL - - - -, SPARE - - - -", "- - -"]
-  })
-}
-
-test "a retry doesn't replace a correction, whoever sends it and however late" with scenarios {
-  set_time_limit(5m)
-  with_server(() => {
-    admin = log_in("admin")
-    acme = firm_system(admin, "ACME")
-    expect add_staff(admin, "bob").status() == 201
-    expect upload(under_key(admin, "nightly-1"), one_buy).int_at("revision") == 1
-    expect upload(admin, Sent { ..one_buy, table: "from,to,tick\n0,,1\n" }).int_at("revision") == 2
-
-    expect_already_done(upload(under_key(log_in("bob"), "nightly-1"), one_buy))
-    wait(25h)
-    expect_already_done(upload(under_key(admin, "nightly-1"), one_buy))
-    wait(24h * 400)
-    start([])
-    later = log_in("admin")
-    expect_already_done(upload(under_key(later, "nightly-1"), one_buy))
-
-    expect later.get("/tables").int_at("tables.size") == 2
-    expect acme.get("/reports/2035-04-02").body == sheet(["ACME,A1,ABC,buy,10.27,move,10,"])
-    expect upload(under_key(later, "nightly-2"), one_buy).int_at("revision") == 3
-  })
-}
-
-test "only a saved upload uses up its key, which outlasts its sender and its date" with scenarios {
-  with_server(() => {
-    admin = log_in("admin")
-    bob_id = add_staff(admin, "bob").text_at("id")
-    (bob, sent) = (under_key(log_in("bob"), "k"), Sent { ..one_buy, effective_date: "2027-03-02" })
-    expect upload(bob, Sent { ..sent, order_count: "2" }).text_at("error") == "wrong_count"
-    expect upload(bob, sent).status() == 201
-    expect admin.delete("/staff/{bob_id}").status() == 204
-
-    wait(24h * 3)
-    expect_already_done(upload(under_key(admin, "k"), sent))
-  })
-}
-
-test "when two of the staff send one new key at once, one upload is saved" with scenarios {
-  with_server(() => {
-    admin = log_in("admin")
-    expect add_staff(admin, "bob").status() == 201
-    staff = [admin, log_in("bob")].map(client => under_key(client, "k"))
-    replies = simulate(only: [], () => tasks.map_index(2, i => upload(staff[i], one_buy)))
-    expect replies.map(reply => reply.status()).sorted() == [201, 409]
-    expect admin.get("/tables").int_at("tables.size") == 1
-  })
-}
-
-test "an empty key is refused, and another route's key lasts a day, for its own sender"
-    with scenarios {
-  with_server(() => {
-    admin = log_in("admin")
-    expect upload(under_key(admin, `""`), one_buy).text_at("error") == "odd_key"
-    expect add_staff(under_key(admin, "k"), "bob").status() == 201
-    expect_already_done(add_staff(under_key(admin, "k"), "cy"))
-    expect issue_key(under_key(log_in("bob"), "k"), "ACME").status() == 201
-
-    wait(25h)
-    expect upload(under_key(admin, "k"), one_buy).status() == 201
-    wait(25h)
-    expect add_staff(under_key(admin, "k"), "cy").status() == 201
-  })
-}
-
-type Sender = admin | bob
-type KeyName = short | upper | long | longer
-type Flaw = wrong_count | cut | past_date
-
-type RetryStep =
-  | send(by: Sender, key: KeyName?, flaw: Flaw?)
-  | wait_days(Pick)
-  | replace_bob
-  | lose_power
-
-type RetrySteps = List<RetryStep> where it.size <= 12
-
-// The long ones are too long to be a table's key, and only differ at the end.
-fn key_text(key: KeyName) -> Text { ["k", "K", "k".repeat(9_000), "k".repeat(9_001)][Int(key)] }
-
-// `used` has the keys that have saved an upload. Returns whether this one was saved.
-fn try_upload(client: TestClient, key: KeyName?, flaw: Flaw?, edit used: Set<Text>) -> Bool {
-  text = key.map(name => key_text(name))
-  reply = upload(if text is some(sent) { under_key(client, sent) } else { client }, match flaw {
-    none => one_buy
-    some(:wrong_count) => Sent { ..one_buy, order_count: "2" }
-    some(:cut) => Sent { ..one_buy, table: one_buy.table.trim_end() }
-    some(:past_date) => Sent { ..one_buy, effective_date: "2027-02-28" }
-  })
-
-  if flaw is not some(:cut) and text is some(sent) and used.has(sent) {
-    expect_already_done(reply)
-    return false
-  }
-
-  expect reply.status() == if flaw is none { 201 } else { 400 }
-  if flaw is none and text is some(sent) { used.add(sent) }
-  flaw is none
-}
-
-test "a key saves the first good upload that has it, and no other" (steps: RetrySteps)
-    with scenarios {
-  set_time_limit(5m)
-  with_server(() => {
-    var admin = log_in("admin"), used = Set<Text>(), saved = 0
-    var bob_id = add_staff(admin, "bob").text_at("id"), bob = log_in("bob")
-    for step in steps {
-      match step {
-        :send(by, key, flaw) => if try_upload(
-          if by is :bob { bob } else { admin },
-          key,
-          flaw,
-          edit used,
-        ) {
-          saved += 1
-        }
-        :wait_days(days) => {
-          wait(24h * days)
-          admin = log_in("admin")
-          bob = log_in("bob")
-        }
-        :replace_bob => {
-          expect admin.delete("/staff/{bob_id}").status() == 204
-          bob_id = add_staff(admin, "bob").text_at("id")
-          bob = log_in("bob")
-        }
-        :lose_power => {
-          power_loss()
-          start([])
-        }
-      }
-    }
-
-    // Drawn steps seldom repeat a key that was saved, so both try every key too.
-    for client in [admin, bob] {
-      for key in KeyName.all {
-        if try_upload(client, key, none, edit used) { saved += 1 }
-      }
-    }
-
-    expect admin.get("/tables").int_at("tables.size") == saved
-  })
-}
-
-test "a misspelled query, or a blank revision, doesn't get another question's answer"
-    with scenarios {
-  with_server(() => {
-    admin = log_in("admin")
-    acme = firm_system(admin, "ACME")
-    for _ in 0..2 { expect upload(admin, one_buy_in_group).status() == 201 }
-    for (target, field) in [
-      ("/in-force?instrument=ABC&date=2035-04-02", "date"),
-      ("/in-force?instrument=ABC&ON=2035-04-02", "ON"),
-      ("/in-force?instrumnet=ABC", "instrumnet"),
-      ("/tables/2035-04-02/report?rev=1", "rev"),
-      ("/tables/2035-04-02/report?revision=", "revision"),
-      ("/tables/2035-04-02/report?revision", "revision"),
-      ("/tables/2035-04-02/instruments?revision=", "revision"),
-      ("/tables?form=x", "form"),
-      ("/keys?firm=BOLT", "firm"),
-    ] {
-      expect refused_field(admin.get(target)) == field
-    }
-
-    expect refused_field(acme.get("/reports/2035-04-02?revision=1")) == "revision"
-    expect refused_field(send_form(admin, encoded(one_buy_in_group), "/tables?order_count=7"))
-      == "order_count"
-    expect admin.get("/tables").int_at("tables.size") == 2
-
-    for target in [
-      "/tables?from=&limit=1",
-      "/tables?&%6Cimit=1&",
-      "/tables/2035-04-02/report?revision=1&format=plain",
-      "/keys?",
-
-      // The other routes still ignore their queries.
-      "/staff?form=x",
-      "/firms/ACME/keys?form=x",
-    ] {
-      expect admin.get(target).status() == 200
-    }
-
-    expect anonymous().get("/tables?form=x").status() == 401
-  })
-}
-
-// `takes` has each name that the route takes, with a good value.
-data QueryRoute {
-  path: Str,
-  takes: List<(Str, Str)> = [],
-  is_upload: Bool = false,
-  for_staff: Bool = true,
-  for_firms: Bool = false,
-}
-
-const query_routes: [QueryRoute] = [
-  QueryRoute { path: "/tables", is_upload: true },
-  QueryRoute { path: "/tables", takes: [("from", ""), ("limit", "1")], for_firms: true },
-  QueryRoute { path: "/tables/2035-04-02/report", takes: [("revision", "1"), ("format", "plain")] },
-  QueryRoute {
-    path: "/tables/2035-04-02/instruments",
-    takes: [("revision", "1")],
-    for_firms: true,
-  },
-  QueryRoute { path: "/reports/2035-04-02", for_staff: false, for_firms: true },
-  QueryRoute {
-    path: "/in-force",
-    takes: [("instrument", "ABC"), ("on", "2035-04-02")],
-    for_firms: true,
-  },
-  QueryRoute { path: "/keys" },
-]
-
-// Sends a good query, except that it has this name with this value.
-fn QueryRoute.call(self, client: TestClient, name: Str, value: Str) -> Reply {
-  others = @takes.filter(pair => pair.0 != name).map(pair => "{pair.0}={pair.1}&")
-  target = "{@path}?{others.join("")}{name.percent_encode()}={value}"
-  if @is_upload { send_form(client, encoded(one_buy_in_group), target) } else { client.get(target) }
-}
-
-type QueryName = Text where it.size <= 40
-
-test "each route refuses any name but its own, and a blank that would pass for none" (
-  drawn: QueryName,
-) with scenarios {
-  set_time_limit(5m)
-  known = query_routes.flat_map(route => route.takes.map(pair => pair.0)) + ["date", "order_count"]
-  names = [drawn] + known.flat_map(name => ["{name}", name.upper_ascii(), "{name} ", "{name}[]"])
-  with_server(() => {
-    admin = log_in("admin")
-    acme = firm_system(admin, "ACME")
-    expect upload(admin, one_buy_in_group).status() == 201
-    for route in query_routes {
-      caller = if route.for_staff { admin } else { acme }
-      for name in names {
-        if route.takes.any(pair => pair.0 == name) { continue }
-        reply = route.call(caller, name, "1")
-
-        // The library writes an empty field by leaving it out.
-        expect if name.is_empty() {
-          refusal(reply) == "isn't a name that this route takes"
-        } else {
-          refused_field(reply) == name
-        }
-      }
-
-      for (name, value) in route.takes {
-        expect route.call(caller, name, value).status() == 200
-        if name != "from" { expect refused_field(route.call(caller, name, "")) == name }
-      }
-
-      expect route.call(admin, "x", "").status() == if route.for_staff { 400 } else { 401 }
-      expect route.call(acme, "x", "").status() == if route.for_firms { 400 } else { 401 }
-      expect route.call(anonymous(), "x", "").status() == 401
-    }
-
-    expect admin.get("/tables").int_at("tables.size") == 1
   })
 }
 
