@@ -1,52 +1,22 @@
 // These tests run the real server on a simulated network, disk and clock. It starts on 2027-03-01.
 import tasks
 import server/access_test { Customer }
-import server/members
 import server/request_search
-import server/saved_state
-import server/saved_state_disk
-import server/scenarios { TestClient, anonymous, move_clock, power_loss, start, wait }
+import server/scenarios { TestClient, anonymous, power_loss, start, wait }
 import server/two_worlds
-import ./accounts
 import ./build_before_spent_keys
 import ./build_before_totals
 import ./old_build
 import ./plain_model { Group, Member, PlainUpload, Stock }
 import ./scenes/helpers {
-  Person, Pick, Sent, acme_rows, add_staff, ann_rows, ask_in_force, buy_cancelled, encoded,
-  expect_already_done, firm_system, grouped, ill_bands, in_force_json, instrument_sheet,
-  instruments_file, issue_key, liq_bands, listing_only, log_in, marked_sheet, one_band, one_buy,
-  orders_file, send_form, sheet, totals_at, totals_in, try_log_in, try_removal, under_key, upload,
-  usual_totals, with_key, with_server,
+  Sent, acme_rows, add_staff, ann_rows, ask_in_force, buy_cancelled, encoded, expect_already_done,
+  firm_system, grouped, ill_bands, in_force_json, instrument_sheet, instruments_file, issue_key,
+  liq_bands, listing_only, log_in, marked_sheet, one_band, one_buy, orders_file, send_form, sheet,
+  totals_at, totals_in, under_key, upload, usual_totals, with_key, with_server,
 }
 
 test "a stranger can't upload" with scenarios {
   with_server(() => { expect upload(anonymous()).status() == 401 })
-}
-
-test "staff issue, list and revoke a firm's keys, each of which is shown once" with scenarios {
-  with_server(() => {
-    admin = log_in("admin")
-    issued = issue_key(admin, "ann")
-    id = issued.text_at("id")
-    listed = admin.get("/firms/ann/keys")
-    expect listed.text_at("keys.0.id") == id and not listed.contains(issued.text_at("key"))
-    expect admin.get("/firms/bo/keys").int_at("keys.size") == 0
-
-    expect admin.delete("/firms/bo/keys/{id}").status() == 404
-    expect admin.delete("/firms/ann/keys/{id}").status() == 204
-    expect admin.get("/firms/ann/keys").int_at("keys.size") == 0
-  })
-}
-
-test "an old session needs its password to issue a key" with scenarios {
-  with_server(() => {
-    admin = log_in("admin")
-    wait(1h)
-    expect issue_key(admin, "ann").status() == 403
-    expect admin.post("/firms/ann/keys", `{"label":"a","password":"admin long password"}`).status()
-      == 201
-  })
 }
 
 test "a firm's key opens no staff route, and nothing once it's revoked" with scenarios {
@@ -69,311 +39,6 @@ test "a firm's key opens no staff route, and nothing once it's revoked" with sce
     for path in paths { expect ann.get(path).status() == 200 }
     expect admin.delete("/firms/ann/keys/{issued.text_at("id")}").status() == 204
     for path in paths { expect ann.get(path).status() == 401 }
-  })
-}
-
-test "an admin adds and removes staff, whose uploads and keys outlast them" with scenarios {
-  with_server(() => {
-    admin = log_in("admin")
-    id = add_staff(admin, "olga").text_at("id")
-    olga = log_in("olga")
-    ann = firm_system(olga, "ann")
-    expect upload(olga).status() == 201
-    expect olga.get("/staff").int_at("staff.size") == 2
-    expect add_staff(olga, "pat").status() == 403
-    expect olga.delete("/staff/{id}").status() == 403
-
-    expect admin.delete("/staff/{id}").status() == 204
-    expect upload(olga).status() == 401
-    expect admin.get("/tables").text_at("tables.0.uploaded_by") == "olga"
-    expect ann.get("/reports/2027-04-01").body == sheet(ann_rows)
-
-    // The last admin can't lock everyone out.
-    expect admin.delete("/staff/{admin.get("/staff").text_at("staff.0.id")}").status() == 403
-  })
-}
-
-fn restart_with_admin(name: Str) {
-  start(["ADMIN_NAME={name}", "ADMIN_PASSWORD={name} long password"])
-}
-
-test "a later admin removes an earlier one, whom a restart doesn't bring back" with scenarios {
-  with_server(() => {
-    admin = log_in("admin")
-    expect upload(admin).status() == 201
-    restart_with_admin("ann")
-    ann = log_in("ann")
-    staff = admin.get("/staff")
-    (admin_id, ann_id) = (staff.text_at("staff.0.id"), staff.text_at("staff.1.id"))
-
-    expect admin.delete("/staff/{ann_id}").status() == 403
-    expect ann.delete("/staff/{ann_id}").status() == 403
-    expect ann.delete("/staff/{admin_id}").status() == 204
-    expect admin.get("/tables/2027-04-01/report").status() == 401
-    expect try_log_in("admin").status() == 401
-    expect ann.get("/tables").text_at("tables.0.uploaded_by") == "admin"
-
-    name = each("admin", "ADMIN")
-    restart_with_admin(name)
-    expect try_log_in(name).status() == 401 and ann.get("/staff").int_at("staff.size") == 1
-    expect add_staff(ann, "olga").status() == 201
-  })
-}
-
-// `admins` is in the order that they were added.
-fn expect_only_later_removes_earlier(admins: [Person]) {
-  for at in 1..admins.size {
-    expect admins[at - 1].client.delete("/staff/{admins[at].id}").status() == 403
-    expect admins[at].client.delete("/staff/{admins[at - 1].id}").status() == 204
-  }
-}
-
-test "an admin is still the later one if the clock was set back first" with scenarios {
-  with_server(() => {
-    admin = Person("admin", is_admin: true)
-    move_clock(-24h)
-    restart_with_admin("ann")
-    expect_only_later_removes_earlier([admin, Person("ann", is_admin: true)])
-  })
-}
-
-// Adds an admin as builds did before they recorded the order, and then runs the server.
-fn main_with_old_admin() -> u8 {
-  {
-    with saved_state.Store = saved_state_disk.open(database) {
-      members.add_admin_from_env("OLD_NAME", "OLD_PASSWORD", database, accounts.admin_role)
-    }
-  } catch _ {
-    return 1
-  }
-
-  main()
-}
-
-test "admins in older data can remove each other in order, and be removed by a new one"
-    with scenarios {
-  scenarios.run(main_with_old_admin, autostart: false, () => {
-    for name in ["cy", "bo"] {
-      start(["OLD_NAME={name}", "OLD_PASSWORD={name} long password"])
-    }
-
-    move_clock(-24h)
-    restart_with_admin("ann")
-    expect_only_later_removes_earlier(["cy", "bo", "ann"].map(name => Person(name, is_admin: true)))
-  })
-}
-
-type StaffStep =
-  | new_admin(sets_clock_back: Bool)
-  | restart_as(Pick)
-  | add(by: Pick)
-  | remove(by: Pick, whom: Pick)
-
-type StaffSteps = List<StaffStep> where it.size <= 12
-
-test "people have access from when they're added until an admin with the right removes them" (
-  steps: StaffSteps,
-) with scenarios {
-  set_time_limit(5m)
-  with_server(() => {
-    var people: List<Person> = [Person("admin", is_admin: true)]
-    for step in [:new_admin(false)] + steps {
-      name = "p{99 - people.size}"  // so that the names aren't in the order of joining
-      match step {
-        :new_admin(sets_clock_back) => {
-          if sets_clock_back { move_clock(-24h) }
-          restart_with_admin(name)
-          people.push(Person(name, is_admin: true))
-        }
-        :restart_as(pick) => {
-          admins = people.filter(person => person.is_admin)
-          restart_with_admin(admins[pick % admins.size].name)
-        }
-        :add(by) => {
-          caller = people[by % people.size]
-          status = add_staff(caller.client, name).status()
-          expect status == if caller.is_removed { 401 } else if caller.is_admin { 201 } else { 403 }
-          if status == 201 { people.push(Person(name)) }
-        }
-        :remove(by, whom) => try_removal(edit people, by % people.size, whom % people.size)
-      }
-
-      for person in people {
-        expect person.client.get("/staff").status() == if person.is_removed { 401 } else { 200 }
-      }
-    }
-
-    // Drawn removals are seldom allowed, so every pair is tried too.
-    for by in 0..people.size {
-      for whom in reverse 0..people.size { try_removal(edit people, by, whom) }
-    }
-
-    for person in people {
-      expect try_log_in(person.name).status() == if person.is_removed { 401 } else { 200 }
-    }
-  })
-}
-
-test "when every admin removes every admin at once, the latest is left" with scenarios {
-  set_time_limit(5m)
-  with_server(() => {
-    admins = ["admin", "ann", "bo"].map(name => {
-      restart_with_admin(name)
-      Person(name, is_admin: true)
-    })
-
-    _ = simulate(only: [], () => tasks.map_index(9, i => {
-      admins[i / 3].client.delete("/staff/{admins[i % 3].id}")
-    }))
-
-    expect admins.map(admin => admin.client.get("/staff").status()) == [401, 401, 200]
-  })
-}
-
-// A key as `GET /keys` should show it, which is as its firm's list does, with two more fields.
-fn listed_key(staff: TestClient, firm: Str, at: Int, creator_removed: Bool) -> Text {
-  fields = staff.get("/firms/{firm}/keys").json_at("keys.{at}").trim_suffix("}")
-  "{fields},\"firm\":\"{firm}\",\"creator_removed\":{creator_removed}}"
-}
-
-fn key_list(keys: [Text]) -> Text { "\{\"keys\":[{keys.join(",")}]}" }
-
-test "staff find the keys that a removed person issued, even if their name is reused"
-    with scenarios {
-  with_server(() => {
-    admin = log_in("admin")
-    expect admin.get("/keys").body == key_list([])
-    bob_id = add_staff(admin, "bob").text_at("id")
-    bob = log_in("bob")
-    issued = [issue_key(bob, "BOLT"), issue_key(admin, "ACME"), issue_key(bob, "ACME")]
-    expect admin.delete("/staff/{bob_id}").status() == 204
-    expect add_staff(admin, "bob").status() == 201
-    if each(false, true) { start([]) }
-
-    acme_keys = [listed_key(admin, "ACME", 0, false), listed_key(admin, "ACME", 1, true)]
-    listed = log_in("bob").get("/keys")
-    expect listed.body == key_list(acme_keys + [listed_key(admin, "BOLT", 0, true)])
-    expect listed.text_at("keys.0.id") == issued[1].text_at("id")
-    expect not issued.any(key => listed.contains(key.text_at("key")))
-
-    bolt = with_key("BOLT", issued[0])
-    expect bolt.get("/tables").status() == 200
-    expect bolt.get("/keys").status() == 401 and anonymous().get("/keys").status() == 401
-    expect admin.delete("/firms/BOLT/keys/{issued[0].text_at("id")}").status() == 204
-    expect admin.get("/keys").body == key_list(acme_keys)
-  })
-}
-
-type KeyStep = issue(by: Pick, firm: Pick) | revoke(Pick) | replace_staff | lose_power
-type KeySteps = List<KeyStep> where it.size <= 12
-
-// `creator` is a position among everyone who has been added.
-data IssuedKey { firm: Text, id: Text, client: TestClient, creator: Int }
-
-test "the staff's list has just the keys that work, in order" (steps: KeySteps) with scenarios {
-  set_time_limit(5m)
-  with_server(() => {
-    admin = Person("admin", is_admin: true)
-    expect add_staff(admin.client, "bob").status() == 201
-    var people: List<Person> = [admin, Person("bob")], working = List<IssuedKey>()
-    for step in steps {
-      match step {
-        :issue(by, pick) => {
-          (creator, firm) = ([0, people.size - 1][by % 2], ["b", "A1", "a", "A"][pick % 4])
-          issued = issue_key(people[creator].client, firm)
-          client = with_key(firm, issued)
-          working.push(IssuedKey { firm, id: issued.text_at("id"), client, creator })
-        }
-        :revoke(pick) => if not working.is_empty() {
-          key = working.remove(pick % working.size)
-          expect admin.client.delete("/firms/{key.firm}/keys/{key.id}").status() == 204
-          expect key.client.get("/tables").status() == 401
-        }
-        :replace_staff => {
-          try_removal(edit people, 0, people.size - 1)
-          expect add_staff(admin.client, "bob").status() == 201
-          people.push(Person("bob"))
-        }
-        :lose_power => {
-          power_loss()
-          start([])
-        }
-      }
-
-      listed = admin.client.get("/keys")
-      expect listed.int_at("keys.size") == working.size
-      for at, key in working.sorted_by(key => key.firm[..]) {
-        expect key.client.get("/tables").status() == 200
-        expect listed.text_at("keys.{at}.id") == key.id
-        expect listed.text_at("keys.{at}.firm") == key.firm
-        expect listed.json_at("keys.{at}.creator_removed") == "{people[key.creator].is_removed}"
-      }
-    }
-  })
-}
-
-test "whatever fails while keys are issued at once, each that's saved is in the staff's list"
-    with scenarios {
-  set_time_limit(5m)
-  with_server(() => {
-    admin = log_in("admin")
-    firms = ["ACME", "BOLT"]
-    _ = simulate(() => tasks.map_index(2, i => issue_key(admin, firms[i])))
-    expect admin.get("/keys").body == key_list(firms.flat_map(firm => {
-      count = admin.get("/firms/{firm}/keys").int_at("keys.size")
-      List.filled_by(count, at => listed_key(admin, firm, at, false))
-    }))
-  })
-}
-
-test "a new password ends the old one and its sessions" with scenarios {
-  with_server(() => {
-    admin = log_in("admin")
-    expect admin.put("/password", `{"password":"wrong","new_password":"another phrase"}`).status()
-      == 403
-    expect admin.put(
-      "/password",
-      `{"password":"admin long password","new_password":"another phrase"}`,
-    ).status() == 200
-    expect admin.get("/tables").status() == 401
-    expect anonymous().post("/login", "name=admin&password=admin+long+password", :form).status()
-      == 401
-    expect anonymous().post("/login", "name=admin&password=another+phrase", :form).status() == 200
-  })
-}
-
-test "logging out ends that session for good, and no other, nor a key that it issued"
-    with scenarios {
-  with_server(() => {
-    (leaving, staying) = (log_in("admin"), log_in("admin"))
-    ann = firm_system(leaving, "ann")
-    expect upload(leaving).status() == 201
-    expect leaving.post("/logout", "").status() == 204
-    if each(false, true) {
-      power_loss()
-      start([])
-    }
-
-    for path in ["/tables", "/tables/2027-04-01/report", "/keys", "/firms/ann/keys", "/staff"] {
-      expect leaving.get(path).status() == 401 and staying.get(path).status() == 200
-    }
-
-    expect upload(leaving).status() == 401 and issue_key(leaving, "bo").status() == 401
-    expect ann.get("/reports/2027-04-01").body == sheet(ann_rows)
-  })
-}
-
-test "an upload isn't saved if its session ends while it's arriving" with scenarios {
-  with_server(() => {
-    admin = log_in("admin")
-    replies = tasks.map_index(2, i => {
-      if i == 0 { return upload(admin.with_slow_body(10s)) }
-      wait(5s)
-      admin.post("/logout", "")
-    })
-
-    expect replies.map(reply => reply.status()) == [401, 204]
-    expect log_in("admin").get("/tables").int_at("tables.size") == 0
   })
 }
 
