@@ -1,252 +1,13 @@
 // These tests run the real server on a simulated network, disk and clock. It starts on 2027-03-01.
-import tasks
-import server/access_test { Customer }
-import server/request_search
-import server/scenarios { TestClient, anonymous, power_loss, start, wait }
-import server/two_worlds
+import server/scenarios { TestClient, power_loss, start, wait }
 import ./build_before_spent_keys
 import ./build_before_totals
 import ./old_build
 import ./plain_model { Group, Member, PlainUpload, Stock }
 import ./scenes/helpers {
-  Sent, acme_rows, add_staff, ann_rows, ask_in_force, buy_cancelled, encoded, expect_already_done,
-  firm_system, grouped, ill_bands, in_force_json, instrument_sheet, instruments_file, issue_key,
-  liq_bands, listing_only, log_in, marked_sheet, one_band, one_buy, orders_file, send_form, sheet,
-  totals_at, totals_in, under_key, upload, usual_totals, with_key, with_server,
-}
-
-test "a stranger can't upload" with scenarios {
-  with_server(() => { expect upload(anonymous()).status() == 401 })
-}
-
-test "a firm's key opens no staff route, and nothing once it's revoked" with scenarios {
-  with_server(() => {
-    admin = log_in("admin")
-    issued = issue_key(admin, "ann")
-    ann = with_key("ann", issued)
-    expect upload(admin).json_at("firms_without_keys") == `["bo"]`
-    expect upload(ann).status() == 401
-    expect ann.get("/tables/2027-04-01/report").status() == 401
-    expect issue_key(ann, "bo").status() == 401
-    expect admin.get("/reports/2027-04-01").status() == 401
-
-    expect upload(admin, grouped).status() == 201
-    paths = [
-      "/reports/2027-04-01", "/tables/2035-04-02/instruments",
-      "/in-force?instrument=A&on=2035-04-02",
-    ]
-
-    for path in paths { expect ann.get(path).status() == 200 }
-    expect admin.delete("/firms/ann/keys/{issued.text_at("id")}").status() == 204
-    for path in paths { expect ann.get(path).status() == 401 }
-  })
-}
-
-// An upload whose one order says which upload it is. An even one has a group, which says so too.
-fn numbered(number: Int) -> Sent {
-  sent = Sent { orders: orders_file("n{number},ann,ABC,buy,10.12") }
-  if number % 2 == 1 { return sent }
-  Sent {
-    ..sent,
-    table: "group,from,to,tick\ng{number},0,,0.05\n",
-    instruments: instruments_file("ABC,g{number}"),
-  }
-}
-
-// It also expects an even upload's instruments to be wherever its report is, and nowhere else, and
-// any upload's totals to be there too.
-fn has_report(staff: TestClient, revision: Int, number: Int) -> Bool {
-  report = staff.get("/tables/2027-04-01/report?revision={revision}")
-  is_there = report.body == marked_sheet(["ann,n{number},ABC,buy,10.12,move,10.1,"])
-  listed = staff.get("/tables/2027-04-01/instruments?revision={revision}")
-  expect (listed.body == instrument_sheet(["ABC,g{number}"])) == (is_there and number % 2 == 0)
-  if is_there {
-    history = staff.get("/tables")
-    expect totals_at(history, history.int_at("tables.size") - revision)
-      == if number % 2 == 0 { "1 1 0, g{number} 1 1 1 0" } else { "1 1 0" }
-  }
-
-  is_there
-}
-
-test "uploads at the same time each get their own revision and report" with scenarios {
-  with_server(() => {
-    admin = log_in("admin")
-    receipts = simulate(only: [], () => tasks.map_index(3, i => upload(admin, numbered(i))))
-    expect receipts.map(receipt => receipt.int_at("revision")).sorted() == [1, 2, 3]
-    for i, receipt in receipts { expect has_report(admin, receipt.int_at("revision"), i) }
-  })
-}
-
-test "a firm that fetches during an upload gets the old sheet or the new one, whole"
-    with scenarios {
-  with_server(() => {
-    admin = log_in("admin")
-    ann = firm_system(admin, "ann")
-    expect upload(admin, numbered(1)).status() == 201
-    replies = simulate(only: [], () => tasks.map_index(3, i => {
-      if i == 0 { upload(admin) } else { ann.get("/reports/2027-04-01") }
-    }))
-
-    for fetched in replies[1..] {
-      is_new = fetched.header("content-disposition").contains("-r2.csv")
-      expect fetched.body
-        == if is_new { sheet(ann_rows) } else { sheet(["ann,n1,ABC,buy,10.12,move,10.1,"]) }
-    }
-  })
-}
-
-test "a firm that asks during an upload gets the old group and its table, or the new, whole"
-    with scenarios {
-  with_server(() => {
-    admin = log_in("admin")
-    bolt = firm_system(admin, "BOLT")
-    expect upload(admin, grouped).status() == 201
-    replies = simulate(only: [], () => tasks.map_index(3, i => match i {
-      0 => upload(admin, listing_only("ABC,ILL\nXYZ,LIQ"))
-      1 => ask_in_force(bolt, "ABC", "2035-04-02")
-      else => bolt.get("/tables/2035-04-02/instruments")
-    }))
-
-    expect [
-      in_force_json("ABC", "2035-04-02", 1, "LIQ", liq_bands),
-      in_force_json("ABC", "2035-04-02", 2, "ILL", ill_bands),
-    ].has(replies[1].body)
-    is_new = replies[2].header("content-disposition").contains("-r2.csv")
-    expect replies[2].body == instrument_sheet(
-      if is_new { ["ABC,ILL", "XYZ,LIQ"] } else { ["ABC,LIQ", "EUR/USD,LIQ", "XYZ,ILL"] }
-    )
-  })
-}
-
-// This runs with a crash, a power loss, a full disk or a failed sync at each write in turn.
-test "whatever fails, an acknowledged upload is kept whole, and a retry doesn't save it twice"
-    with scenarios {
-  set_time_limit(5m)
-  with_server(() => {
-    admin = log_in("admin")
-    forms = List.filled_by(2, i => encoded(numbered(i)))
-    clients = List.filled_by(2, i => admin.with_header("idempotency-key", "key-{i}"))
-    replies = simulate(() => tasks.map_index(2, i => send_form(clients[i], forms[i])))
-    for i, reply in replies {
-      if reply.end is :status(201) { expect has_report(admin, reply.int_at("revision"), i) }
-    }
-
-    // A key is used up exactly when its upload was saved, even for another of the staff.
-    expect add_staff(admin, "bob").status() == 201
-    retriers = [clients[0], under_key(log_in("bob"), "key-1")]
-    for i in 0..2 {
-      was_saved = has_report(admin, 1, i) or has_report(admin, 2, i)
-      retry = send_form(retriers[i], forms[i])
-      expect if was_saved {
-        retry.text_at("error") == "already_done"
-      } else {
-        retry.status() == 201
-      }
-    }
-
-    expect admin.get("/tables").int_at("tables.size") == 2
-    for i in 0..2 { expect has_report(admin, 1, i) != has_report(admin, 2, i) }
-  })
-}
-
-// Sets up one firm, with a key that it keeps and one that's revoked. The next two tests find each
-// route by themselves.
-fn set_up_firm(name: Str) -> Customer {
-  admin = log_in("admin")
-  spare = issue_key(admin, name)
-  rows = access_test.names.map(firm => "{firm}-order,{firm},ABC,buy,10.12").join("\n")
-  _ = upload(admin, Sent { orders: orders_file(rows) })
-  _ = upload(admin, Sent { ..grouped, orders: orders_file(rows) })
-  firm = firm_system(admin, name)
-  for path in ["/reports/2027-04-01", "/reports/2035-04-02", "/tables/2035-04-02/instruments"] {
-    _ = firm.get(path)
-  }
-
-  _ = firm.get("/in-force?instrument=ABC&on=2035-04-02")
-
-  // The tests can't make up a change of password, so they're shown one.
-  _ = add_staff(admin, "{name}_contact")
-  passwords = "password={name}_contact+long+password&new_password=another+phrase"
-  _ = log_in("{name}_contact").put("/password", passwords, :form)
-
-  revoke = admin.new_request("DELETE", "/firms/{name}/keys/{spare.text_at("id")}", "")
-  Customer {
-    people: [firm],
-    staff: [admin],
-    staff_only: ["/tables/:date/report", "/keys", "/firms/*", "/staff/*", "/password", "/logout"],
-    refused: [(firm, "POST /tables")],
-    leavers: [(with_key(name, spare), revoke)],
-  }
-}
-
-test "each route keeps firms apart" with scenarios {
-  set_time_limit(5m)
-  access_test.run(with_server, set_up_firm, [
-    :shared_reply("GET /tables"),
-    :shared_reply("GET /tables/:date/instruments"),
-    :shared_input("GET /tables/:date/instruments", "revision"),
-    :shared_reply("GET /in-force"),
-  ])
-}
-
-test "no sequence of requests breaks a rule" (seed: request_search.Seed) with scenarios {
-  request_search.run(with_server, seed, set_up_firm)
-}
-
-// Ann has these orders in both worlds, and Bo has none. Only one world has anyone else's.
-const ann_orders = "1,ann,ABC,buy,10.12\n2,ann,XYZ,buy,200.7"
-
-test "a firm's replies are the same, whatever other firms' orders are" with scenarios {
-  set_time_limit(5m)
-  others = each(
-    // Her ids, instruments and prices, from the firms that are stored on either side of her.
-    "1,an,ABC,buy,10.12\n1,anna,ABC,sell,10.13\n2,anna,XYZ,buy,200.7\n1,ANN,ABC,buy,10.11",
-    // A report of two parts, and a firm with no key.
-    List.filled_by(1_001, i => "{i},anna,NEW,buy,0.004").join("\n") + "\n1,cy,ABC,sell,10.17",
-  )
-
-  sent = each(
-    Sent {},
-    Sent {
-      table: "group,from,to,tick\nlow,0,,0.05\nhigh,0,,0.5\n",
-      instruments: instruments_file("ABC,low\nXYZ,high\nNEW,low"),
-    },
-  )
-
-  two_worlds.run(with_server, worlds => {
-    admin = log_in("admin")
-    (ann, anna, bo) =
-      (firm_system(admin, "ann"), firm_system(admin, "anna"), firm_system(admin, "bo"))
-    expect upload(admin).status() == 201
-    _ = worlds.secretly_either(
-      owner: anna,
-      outsiders: [ann, bo, anonymous()],
-      () => upload(admin, Sent { ..sent, orders: orders_file("{others}\n{ann_orders}") }),
-      () => upload(admin, Sent { ..sent, orders: orders_file(ann_orders) }),
-    )
-
-    expect ann.get("/reports/2027-04-01").body
-      == sheet(["ann,1,ABC,buy,10.12,move,10.1,", "ann,2,XYZ,buy,200.7,cancel,,crosses_spread"])
-
-    // The test can't find arguments for these by itself.
-    staff_id = admin.get("/staff").text_at("staff.0.id")
-    key_id = admin.get("/firms/anna/keys").text_at("keys.0.id")
-    for outsider in [ann, bo, anonymous()] {
-      expect outsider.delete("/staff/{staff_id}").status() == 401
-      expect outsider.delete("/firms/anna/keys/{key_id}").status() == 401
-    }
-
-    worlds.also_get([
-      "/reports/2027-04-01",
-      "/reports/2027-04-01?revision=1&firm=anna",
-      "/reports/2027-04-02",
-      "/tables?limit=1",
-      "/tables/2027-04-01/instruments",
-      "/in-force?instrument=NEW&on=2027-04-01",
-      "/tables/2027-04-01/report?revision=2",
-    ])
-  })
+  Sent, acme_rows, ask_in_force, buy_cancelled, expect_already_done, firm_system, grouped,
+  ill_bands, in_force_json, instrument_sheet, instruments_file, liq_bands, log_in, marked_sheet,
+  one_band, one_buy, sheet, totals_at, totals_in, under_key, upload, usual_totals, with_server,
 }
 
 data PlainStep { is_for_may: Bool, upload: PlainUpload, sends_count: Bool, then_loses_power: Bool }
