@@ -1,6 +1,9 @@
-// Tables that are malformed, or whose bands are out of place.
+// A table's bands: the grid that they make, and those that are malformed or out of place.
 import server/scenarios { start }
-import ./helpers { Sent, grouped, grouped_table, log_in, post_form, refusal, upload, with_server }
+import ./helpers {
+  Sent, firm_system, grouped, grouped_table, log_in, orders_file, post_form, refusal, sheet, upload,
+  with_server,
+}
 
 test "a malformed table is refused, with where and why" with scenarios {
   with_server(() => {
@@ -127,5 +130,30 @@ test "a group's band that's out of place is refused, on the earliest line" with 
     }
 
     expect admin.get("/tables").int_at("tables.size") == 0
+  })
+}
+
+test "ticks are counted from a band's start, and not from zero" with scenarios {
+  with_server(() => {
+    admin = log_in("admin")
+    sent = Sent {
+      effective_date: "2035-04-02",
+      table: "from,to,tick\n0.015,,0.01\n",
+      best_prices: "instrument,best_bid,best_ask\nABC,,\n",
+      orders: orders_file("""
+        A1,ACME,ABC,buy,0.02
+        A2,ACME,ABC,sell,0.02
+        A3,ACME,ABC,buy,0.025
+        A4,ACME,ABC,buy,0.01
+        """),
+      order_count: "4",
+    }
+
+    expect upload(admin, sent).status() == 201
+    expect firm_system(admin, "ACME").get("/reports/2035-04-02").body == sheet([
+      "ACME,A1,ABC,buy,0.02,move,0.015,",
+      "ACME,A2,ABC,sell,0.02,move,0.025,",
+      "ACME,A4,ABC,buy,0.01,cancel,,no_price_within_tick",
+    ])
   })
 }

@@ -1,7 +1,10 @@
 // Issuing, listing and revoking firms' keys.
 import tasks
 import server/scenarios { TestClient, anonymous, power_loss, start, wait }
-import ./helpers { Person, Pick, add_staff, issue_key, log_in, try_removal, with_key, with_server }
+import ./helpers {
+  Person, Pick, Sent, add_staff, issue_key, log_in, one_buy, orders_file, try_removal, upload,
+  with_key, with_server,
+}
 
 test "staff issue, list and revoke a firm's keys, each of which is shown once" with scenarios {
   with_server(() => {
@@ -121,5 +124,33 @@ test "whatever fails while keys are issued at once, each that's saved is in the 
       count = admin.get("/firms/{firm}/keys").int_at("keys.size")
       List.filled_by(count, at => listed_key(admin, firm, at, false))
     }))
+  })
+}
+
+test "a receipt lists the affected firms that have no working key, in the snapshot's order"
+    with scenarios {
+  with_server(() => {
+    admin = log_in("admin")
+    id = issue_key(admin, "ACME").text_at("id")
+    orders = orders_file("B1,BOLT,ABC,buy,10.12\nC1,CORE,ABC,buy,10.1\nA1,ACME,ABC,buy,10.27")
+    sent = Sent { ..one_buy, orders, order_count: "3" }
+    expect upload(admin, sent).json_at("firms_without_keys") == `["BOLT"]`
+
+    expect admin.delete("/firms/ACME/keys/{id}").status() == 204
+    expect upload(admin, sent).json_at("firms_without_keys") == `["BOLT","ACME"]`
+  })
+}
+
+test "a firm can have 100 working keys" with scenarios {
+  with_server(() => {
+    admin = log_in("admin")
+    issued = List.filled_by(100, _ => issue_key(admin, "ACME"))
+    expect issued.all(reply => reply.status() == 201)
+    refused = issue_key(admin, "ACME")
+    expect refused.status() == 409 and refused.text_at("error") == "too_many_keys"
+    expect issue_key(admin, "BOLT").status() == 201
+
+    expect admin.delete("/firms/ACME/keys/{issued[0].text_at("id")}").status() == 204
+    expect issue_key(admin, "ACME").status() == 201
   })
 }

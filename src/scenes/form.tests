@@ -1,9 +1,9 @@
 // The parts of an upload's form, and its count of orders.
 import multipart
-import server/scenarios
+import server/scenarios { Reply, TestClient }
 import ./helpers {
-  Sent, acme_orders, acme_rows, counted, firm_system, grouped, log_in, parts_of, post_form, refusal,
-  sheet, upload, with_server,
+  Sent, acme_orders, acme_rows, counted, firm_system, grouped, log_in, one_buy, parts_of, post_form,
+  refusal, sheet, upload, with_server,
 }
 
 test "a column, a file or a date that's given twice is refused, since either could be meant"
@@ -134,5 +134,37 @@ test "a fault in any file is reported ahead of the count" with scenarios {
     expect refusal(upload(admin, Sent { ..sent, table: "from,to,tick" })) == "table: has no bands"
     expect refusal(upload(admin, Sent { ..sent, best_prices: "" }))
       == "best_prices.instrument: is a required column"
+  })
+}
+
+// Sends these parts, and a file input for each of `names` as a browser sends one that was left
+// empty. The library won't encode an empty file name, so that's put in afterward.
+fn post_with_empty_inputs(client: TestClient, parts: [multipart.Part], names: [Str]) -> Reply {
+  inputs: List<multipart.Part> = names.map(name => :file(name, "left-empty", "", ""))
+  form = multipart.encode(parts + inputs) catch _ { panic("the test's form is valid") }
+  body = form.body.replace(`filename="left-empty"`, `filename=""`)
+  client.with_header("content-type", form.content_type).call_with_bytes("POST", "/tables", body)
+}
+
+test "a file input that was left empty counts as not sent, whatever its name" with scenarios {
+  with_server(() => {
+    (admin, parts) = (log_in("admin"), parts_of(one_buy))
+    expect post_with_empty_inputs(admin, parts, ["instruments", "notes"]).status() == 201
+
+    others = parts.filter(part => part is not :file("best_prices", _, _, _))
+    expect refusal(post_with_empty_inputs(admin, others, ["best_prices"]))
+      == "best_prices: is required, as a file"
+  })
+}
+
+test "an unknown part is reported ahead of the date, and a date that's over ahead of the count"
+    with scenarios {
+  with_server(() => {
+    admin = log_in("admin")
+    expect refusal(post_form(admin, [:field("effective_date", "x"), :field("note", "hello")]))
+      == "note: isn't a part of an upload"
+
+    late = upload(admin, Sent { ..one_buy, effective_date: "2020-01-02", order_count: "2" })
+    expect late.status() == 400 and late.text_at("error") == "date_passed"
   })
 }

@@ -1,8 +1,8 @@
 // The history of uploads, with its pages and its totals.
-import server/scenarios { anonymous, start, wait }
+import server/scenarios { Reply, anonymous, start, wait }
 import ./helpers {
-  Sent, add_staff, csv_file, firm_system, grouped, listing, listing_only, log_in, one_band,
-  one_table, totals_at, upload, usual_totals, with_server, without_orders,
+  Sent, add_staff, csv_file, firm_system, grouped, listing, listing_only, log_in, one_band, one_buy,
+  one_table, refused_field, totals_at, upload, usual_totals, with_server, without_orders,
 }
 
 test "the history has every upload, latest date first, and marks the superseded" with scenarios {
@@ -118,5 +118,30 @@ test "totals don't shorten a page, which had six of the largest tables before th
     for client in [admin, firm_system(admin, "ACME")] {
       expect client.get("/tables").int_at("tables.size") == 6
     }
+  })
+}
+
+fn revisions_in(page: Reply) -> List<Int> {
+  List.filled_by(page.int_at("tables.size"), at => page.int_at("tables.{at}.revision"))
+}
+
+test "a page has 20 uploads unless it asks for 1 to 100, and a stray `from` gives the first"
+    with scenarios {
+  with_server(() => {
+    admin = log_in("admin")
+    for _ in 0..21 { expect upload(admin, one_buy).status() == 201 }
+    newest_first = List.filled_by(21, at => 21 - at)
+
+    first = admin.get("/tables")
+    expect revisions_in(first) == newest_first[..20]
+    last = admin.get("/tables?from={first.text_at("next")}")
+    expect revisions_in(last) == [1] and last.json_at("next") == "null"
+
+    expect revisions_in(admin.get("/tables?limit=100")) == newest_first
+    for limit in [0, 101] {
+      expect refused_field(admin.get("/tables?limit={limit}")) == "limit"
+    }
+
+    expect admin.get("/tables?from=x").body == first.body
   })
 }

@@ -2,7 +2,7 @@
 import server/scenarios { TestClient, anonymous }
 import ./helpers {
   Sent, ask_in_force, firm_system, grouped, ill_bands, in_force_json, liq_bands, listing_only,
-  log_in, one_band, one_table, upload, wait_until, with_server, without_orders,
+  log_in, one_band, one_buy, one_table, upload, wait_until, with_server, without_orders,
 }
 
 fn upload_three_dates(staff: TestClient) {
@@ -96,5 +96,20 @@ test "a missing or malformed instrument, or a malformed day, is refused" with sc
     }
 
     expect admin.get("/in-force?instrument=ABC&instrument=XYZ").status() == 400
+  })
+}
+
+test "a later date stays in force from then on, over a newer upload for an earlier date"
+    with scenarios {
+  with_server(() => {
+    admin = log_in("admin")
+    expect upload(admin, Sent { ..one_buy, effective_date: "2053-04-02" }).status() == 201
+    newer = Sent { ..one_buy, effective_date: "2040-01-02", table: "from,to,tick\n0,,1\n" }
+    expect upload(admin, newer).status() == 201
+
+    expect ask_in_force(admin, "ABC", "2053-04-01").body
+      == in_force_json("ABC", "2040-01-02", 1, none, `[{"from":"0","to":null,"tick":"1"}]`)
+    expect ask_in_force(admin, "ABC", "2054-01-01").body
+      == in_force_json("ABC", "2053-04-02", 1, none, one_band)
   })
 }

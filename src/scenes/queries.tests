@@ -120,3 +120,9 @@ test "each route refuses any name but its own, and a blank that would pass for n
     expect admin.get("/tables").int_at("tables.size") == 1
   })
 }
+
+test "of several unknown names, the first is reported" with scenarios {
+  with_server(() => {
+    expect refused_field(log_in("admin").get("/tables?b=1&a=1")) == "b"
+  })
+}

@@ -1,6 +1,8 @@
 // The orders and best prices in an upload.
 import server/scenarios
-import ./helpers { Sent, log_in, orders_file, refusal, sheet, upload, with_server }
+import ./helpers {
+  Sent, log_in, one_buy_in_group, orders_file, refusal, sheet, upload, with_server,
+}
 
 test "a snapshot with a bad order is refused whole" with scenarios {
   with_server(() => {
@@ -61,5 +63,13 @@ test "the bid and the ask are each read from their own column" with scenarios {
         "ann,3,B,buy,10.12,cancel,,crosses_spread",
         "ann,4,B,sell,10.12,move,10.15,",
       ])
+  })
+}
+
+test "an order whose instrument is in neither file is refused for `instruments`" with scenarios {
+  with_server(() => {
+    sent = Sent { ..one_buy_in_group, orders: orders_file("A1,ACME,NEW,buy,10.27") }
+    expect refusal(upload(log_in("admin"), sent))
+      == "orders.instrument: has no row in instruments, on line 2"
   })
 }

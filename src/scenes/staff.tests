@@ -3,7 +3,7 @@ import tasks
 import server/members
 import server/saved_state
 import server/saved_state_disk
-import server/scenarios { anonymous, move_clock, power_loss, start, wait }
+import server/scenarios { TestClient, anonymous, move_clock, power_loss, start, wait }
 import ../accounts
 import ../main
 import ../state { database }
@@ -57,6 +57,33 @@ test "a later admin removes an earlier one, whom a restart doesn't bring back" w
     restart_with_admin(name)
     expect try_log_in(name).status() == 401 and ann.get("/staff").int_at("staff.size") == 1
     expect add_staff(ann, "olga").status() == 201
+  })
+}
+
+// Each name is followed by its role, which is 1 for staff and 2 for an admin.
+fn staff_list(client: TestClient) -> List<Text> {
+  listed = client.get("/staff")
+  List.filled_by(listed.int_at("staff.size"), at => {
+    "{listed.text_at("staff.{at}.name")} {listed.int_at("staff.{at}.role")}"
+  })
+}
+
+test "a restart adds no admin with a weak password, or with a name that it found on the staff"
+    with scenarios {
+  with_server(() => {
+    admin = log_in("admin")
+    start(["ADMIN_NAME=ann", "ADMIN_PASSWORD=short"])
+    expect anonymous().post("/login", "name=ann&password=short", :form).status() == 401
+    expect staff_list(admin) == ["admin 2"]
+    restart_with_admin("ann")
+    expect staff_list(log_in("ann")) == ["admin 2", "ann 2"]
+
+    bob_id = add_staff(admin, "bob").text_at("id")
+    restart_with_admin("bob")
+    expect staff_list(admin) == ["admin 2", "ann 2", "bob 1"]
+    expect admin.delete("/staff/{bob_id}").status() == 204
+    restart_with_admin("bob")
+    expect staff_list(admin) == ["admin 2", "ann 2"]
   })
 }
 
@@ -218,5 +245,15 @@ test "an upload isn't saved if its session ends while it's arriving" with scenar
 
     expect replies.map(reply => reply.status()) == [401, 204]
     expect log_in("admin").get("/tables").int_at("tables.size") == 0
+  })
+}
+
+test "a session lasts 30 days, even if it's in use" with scenarios {
+  with_server(() => {
+    admin = log_in("admin")
+    wait(24h * 29)
+    expect admin.get("/tables").status() == 200
+    wait(25h)
+    expect admin.get("/tables").status() == 401
   })
 }
