@@ -8,8 +8,10 @@ import server/saved_state_disk
 import server/store
 import ./grid { Band, TickTable }
 import ./report { Line, Order }
-import ./state { InstrumentPart, ReportPart, Upload }
+import ./state { ReportPart, Upload }
 import ./totals { Counts, Totals }
+
+data InstrumentPart { group_of: Map<Text, Text> = Map() }
 
 type State {
   uploads: store.Table<(Date, Int), Upload> = store.Table(),

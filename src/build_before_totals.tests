@@ -8,7 +8,9 @@ import server/store
 import ./grid { Band, Price, TickTable }
 import ./groups { Tables }
 import ./report { Line, Order }
-import ./state { InstrumentPart, ReportPart, Upload }
+import ./state { ReportPart, Upload }
+
+data InstrumentPart { group_of: Map<Text, Text> = Map() }
 
 type State {
   uploads: store.Table<(Date, Int), Upload> = store.Table(),

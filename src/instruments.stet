@@ -10,7 +10,7 @@ import server/verbs { Verbs }
 import ./history { BandView }
 import ./query
 import ./report { Label }
-import ./state { database, InstrumentPart, State }
+import ./state { database, InstrumentBucket, State }
 
 pub fn add_routes(edit router: http.Router<Text>) {
   router.with(http.Options { caller_kinds: ["_", "team_key"], cpu: 10s }, group => {
@@ -36,11 +36,11 @@ pub fn list_reply(state: State, date: Date, wanted: Int?) -> Response {
   upload = error.found(state.uploads.get((date, revision)))
   if upload.tables is :single(_) { fail error.not_found() }
 
-  list_sheet(date, revision, state.instrument_parts((date, revision)))
+  list_sheet(date, revision, state.instrument_buckets((date, revision)))
 }
 
-fn list_sheet(date: Date, revision: Int, parts: [InstrumentPart]) -> Response {
-  var rows = parts.flat_map(part => part.group_of.entry_list())
+fn list_sheet(date: Date, revision: Int, buckets: [InstrumentBucket]) -> Response {
+  var rows = buckets.flat_map(bucket => bucket.group_of.entry_list())
   rows.sort_by(row => row.key[..])
 
   var sheet = csv.Writer.for_programs(',')

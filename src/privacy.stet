@@ -9,7 +9,7 @@ import ./downloads
 import ./history { History }
 import ./instruments { InForceView }
 import ./report { Assessment, Resting }
-import ./state { group_in, lines_inside, parts_in, InstrumentKey, PartKey, State, UploadKey }
+import ./state { group_in, lines_inside, buckets_in, BucketKey, PartKey, State, UploadKey }
 
 // They have the same uploads and instruments, and the same reports for this firm. The others' may
 // be anything, and so may the counts of orders.
@@ -18,7 +18,7 @@ spec fn look_alike(one: State, other: State, firm: Text) -> Bool {
     and every key: UploadKey {
       identical(one.totals.row(key)?.instruments, other.totals.row(key)?.instruments)
     }
-    and every key: InstrumentKey {
+    and every key: BucketKey {
       identical(one.instruments.row(key), other.instruments.row(key))
     }
     and every key: PartKey {
@@ -56,7 +56,7 @@ pub fn upload_leaves_them_alike(
   prove first == second
   prove identical(one.uploads.row((date, first)), other.uploads.row((date, first)))
   prove identical(one.uploads, other.uploads)
-  prove every key: InstrumentKey {
+  prove every key: BucketKey {
     identical(one.instruments.row(key), other.instruments.row(key))
   }
 }
@@ -99,7 +99,7 @@ pub fn alike_states_reply_alike(
 
   prove if get is :in_force(_, _) { identical(first, second) }
   prove every upload: UploadKey {
-    identical(parts_in(one.instruments, upload), parts_in(other.instruments, upload))
+    identical(buckets_in(one.instruments, upload), buckets_in(other.instruments, upload))
   }
 
   prove if get is :listing(_, _) { identical(first, second) }

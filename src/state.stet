@@ -43,35 +43,34 @@ pub data ReportPart { lines: List<Line> }
 // A part's effective date, revision, firm and number. A report's parts are numbered from 0.
 pub type PartKey = (Date, Int, Text, Int)
 
+pub type Reports = store.Table<PartKey, Private<ReportPart>, store.OnDisk>
+
 pub const lines_per_part = 1_000
 
-// The groups of some of one upload's instruments. They're saved in parts, as a report is, and by a
-// checksum of the instrument, so that finding one only reads one part.
-pub data InstrumentPart { group_of: Map<Text, Text> = Map() }
+// The groups of some of one upload's instruments. A checksum of each instrument picks its bucket,
+// so that finding one only reads one row.
+pub data InstrumentBucket { group_of: Map<Text, Text> = Map() }
 
-// A part's effective date, revision and number. A part with no instruments isn't saved.
-pub type InstrumentKey = (Date, Int, Int)
+// A bucket's effective date, revision and number. A bucket with no instruments isn't saved.
+pub type BucketKey = (Date, Int, Int)
 
-pub type Instruments = store.Table<InstrumentKey, InstrumentPart, store.OnDisk>
+pub type Instruments = store.Table<BucketKey, InstrumentBucket, store.OnDisk>
 
 // Saved instruments are found by these two, so they can never change.
-const part_count = 256
-fn part_number(instrument: Text) -> Int { crc.crc32(0, instrument) % part_count }
+const bucket_count = 256
+fn bucket_number(instrument: Text) -> Int { crc.crc32(0, instrument) % bucket_count }
 
 // Other modules can only change its uploads, instruments, reports and totals by `add_upload`.
 pub type State {
-  pub readonly uploads: store.Table<UploadKey, Upload> = store.Table(),
+  pub readonly uploads: Uploads = store.Table(),
 
   // These tell of firms' orders, so they aren't part of an upload, whose tables any firm may see.
   // An upload from before they were kept has none.
   pub readonly totals: store.Table<UploadKey, Totals> = store.Table(),
 
   // These are large and kept for good, so they're on disk.
-  pub readonly reports: store.Table<(Date, Int, Text, Int), Private<ReportPart>, store.OnDisk> =
-    store.Table(),
-
-  pub readonly instruments: store.Table<(Date, Int, Int), InstrumentPart, store.OnDisk> =
-    store.Table(),
+  pub readonly reports: Reports = store.Table(),
+  pub readonly instruments: Instruments = store.Table(),
 
   // The ids of the admins whom the settings have added, in order, including any since removed. The
   // library lists members by the clock, which may have been set back between two of them.
@@ -116,30 +115,30 @@ pub spec fn State.is_latest(self, date: Date, revision: Int?) -> Bool {
 fn listed_group(instruments: Instruments, upload: UploadKey, instrument: Text) -> Text? {
   claim result == group_in(instruments, upload, instrument)
 
-  part = try instruments.get((upload.0, upload.1, part_number(instrument)))
-  part.group_of.get(instrument)
+  bucket = try instruments.get((upload.0, upload.1, bucket_number(instrument)))
+  bucket.group_of.get(instrument)
 }
 
 pub spec fn group_in(instruments: Instruments, upload: UploadKey, instrument: Text) -> Text? {
-  part = try instruments.row((upload.0, upload.1, part_number(instrument)))
-  part.group_of.get(instrument)
+  bucket = try instruments.row((upload.0, upload.1, bucket_number(instrument)))
+  bucket.group_of.get(instrument)
 }
 
-// Every part of the upload's instruments, including the empty ones.
-pub fn State.instrument_parts(self, upload: UploadKey) -> List<InstrumentPart> {
-  claim identical(result, parts_in(@instruments, upload))
+// Every bucket of the upload's instruments, including the empty ones.
+pub fn State.instrument_buckets(self, upload: UploadKey) -> List<InstrumentBucket> {
+  claim identical(result, buckets_in(@instruments, upload))
 
   (date, revision) = upload
   List.filled_by(
-    part_count,
-    number => @instruments.get((date, revision, number)) else InstrumentPart {},
+    bucket_count,
+    number => @instruments.get((date, revision, number)) else InstrumentBucket {},
   )
 }
 
-pub spec fn parts_in(instruments: Instruments, upload: UploadKey) -> [InstrumentPart] {
+pub spec fn buckets_in(instruments: Instruments, upload: UploadKey) -> [InstrumentBucket] {
   (date, revision) = upload
-  range_list(0, part_count)
-    .map(number => instruments.row((date, revision, number)) else InstrumentPart {})
+  range_list(0, bucket_count)
+    .map(number => instruments.row((date, revision, number)) else InstrumentBucket {})
 }
 
 // The table that this upload has for the instrument, or none if it doesn't cover it.
@@ -207,7 +206,7 @@ pub fn State.add_upload(
   // Each firm's lines are saved under that revision and that firm, and no other report changes.
   claim every key: PartKey {
     lines = if upload_of(key) == (date, result) { assessment.lines_of(key.2) } else { [] }
-    adds_share(@reports, old @reports, key, lines)
+    adds_part(@reports, old @reports, key, lines)
   }
 
   // It lists just the schedule's instruments, each in its own group, and no other list changes.
@@ -218,10 +217,10 @@ pub fn State.add_upload(
     }
   }
 
-  claim every key: InstrumentKey {
-    parts = in_parts(assessment.schedule.group_of)
-    part = if (key.0, key.1) == (date, result) { parts.get(key.2) } else { none }
-    adds_part(@instruments, old @instruments, key, part)
+  claim every key: BucketKey {
+    buckets = in_buckets(assessment.schedule.group_of)
+    bucket = if (key.0, key.1) == (date, result) { buckets.get(key.2) } else { none }
+    adds_bucket(@instruments, old @instruments, key, bucket)
   }
 
   claim if (old self).is_valid() { @is_valid() }
@@ -234,11 +233,11 @@ pub fn State.add_upload(
   })
 
   @totals.insert((date, revision), assessment.totals)
-  add_instruments(edit @instruments, (date, revision), in_parts(assessment.schedule.group_of))
+  add_buckets(edit @instruments, (date, revision), in_buckets(assessment.schedule.group_of))
   for firm, lines in assessment.reports {
     invariant every key: PartKey {
       is_done = upload_of(key) == (date, revision) and not _rest.has(key.2)
-      adds_share(@reports, old @reports, key, if is_done { assessment.lines_of(key.2) } else { [] })
+      adds_part(@reports, old @reports, key, if is_done { assessment.lines_of(key.2) } else { [] })
     }
 
     add_parts(edit @reports, (date, revision), firm, lines)
@@ -247,71 +246,75 @@ pub fn State.add_upload(
   revision
 }
 
-fn add_instruments(
+fn add_buckets(
   edit instruments: Instruments,
   upload: UploadKey,
-  parts: Map<Int, InstrumentPart>,
+  buckets: Map<Int, InstrumentBucket>,
 ) {
-  claim every key: InstrumentKey {
-    adds_part(
+  claim every key: BucketKey {
+    adds_bucket(
       instruments,
       old instruments,
       key,
-      if (key.0, key.1) == upload { parts.get(key.2) } else { none },
+      if (key.0, key.1) == upload { buckets.get(key.2) } else { none },
     )
   }
 
-  for number, part in parts {
-    invariant every key: InstrumentKey {
+  for number, bucket in buckets {
+    invariant every key: BucketKey {
       is_done = (key.0, key.1) == upload and not _rest.has(key.2)
-      adds_part(instruments, old instruments, key, if is_done { parts.get(key.2) } else { none })
+      adds_bucket(
+        instruments,
+        old instruments,
+        key,
+        if is_done { buckets.get(key.2) } else { none },
+      )
     }
 
-    instruments.insert((upload.0, upload.1, number), part)
+    instruments.insert((upload.0, upload.1, number), bucket)
   }
 }
 
-// The row at `key` is now `part`, or is as it was if that's none.
-spec fn adds_part(
+// The row at `key` is now `bucket`, or is as it was if that's none.
+spec fn adds_bucket(
   instruments: Instruments,
   was: Instruments,
-  key: InstrumentKey,
-  part: InstrumentPart?,
+  key: BucketKey,
+  bucket: InstrumentBucket?,
 ) -> Bool {
-  identical(instruments.row(key), part else was.row(key))
+  identical(instruments.row(key), bucket else was.row(key))
 }
 
-fn in_parts(group_of: Map<Text, Text>) -> Map<Int, InstrumentPart> {
+fn in_buckets(group_of: Map<Text, Text>) -> Map<Int, InstrumentBucket> {
   claim every instrument: Text {
-    result.get(part_number(instrument))?.group_of.get(instrument) == group_of.get(instrument)
+    result.get(bucket_number(instrument))?.group_of.get(instrument) == group_of.get(instrument)
   }
 
-  var parts = Map<Int, InstrumentPart>()
+  var buckets = Map<Int, InstrumentBucket>()
   for instrument, group in group_of {
     invariant every name: Text {
-      parts.get(part_number(name))?.group_of.get(name)
+      buckets.get(bucket_number(name))?.group_of.get(name)
         == if _rest.has(name) { none } else { group_of.get(name) }
     }
 
-    parts.get_or_insert(part_number(instrument), InstrumentPart {}).group_of.put(instrument, group)
+    buckets.get_or_insert(bucket_number(instrument), InstrumentBucket {}).group_of
+      .put(instrument, group)
   }
 
-  parts
+  buckets
 }
-
-type Reports = store.Table<PartKey, Private<ReportPart>, store.OnDisk>
 
 fn add_parts(edit reports: Reports, upload: UploadKey, firm: Text, lines: [Line]) {
   claim every key: PartKey {
     is_own = upload_of(key) == upload and key.2 == firm
-    adds_share(reports, old reports, key, if is_own { lines } else { [] })
+    adds_part(reports, old reports, key, if is_own { lines } else { [] })
   }
 
   (date, revision) = upload
   for number in 0..lines.size.ceil_div(lines_per_part) {
     invariant every key: PartKey {
       is_done = upload_of(key) == upload and key.2 == firm and key.3 < number
-      adds_share(reports, old reports, key, if is_done { lines } else { [] })
+      adds_part(reports, old reports, key, if is_done { lines } else { [] })
     }
 
     part = ReportPart { lines: lines[number * lines_per_part..].first_items(lines_per_part) }
@@ -323,7 +326,7 @@ spec fn upload_of(key: PartKey) -> UploadKey { (key.0, key.1) }
 
 // The row at `key` is new, and has that part's share of `lines`. If there's no such part, the row
 // is as it was.
-spec fn adds_share(reports: Reports, was: Reports, key: PartKey, lines: [Line]) -> Bool {
+spec fn adds_part(reports: Reports, was: Reports, key: PartKey, lines: [Line]) -> Bool {
   (_, _, firm, number) = key
   start = number * lines_per_part
   if not 0 <= start < lines.size { return identical(reports.row(key), was.row(key)) }
@@ -355,7 +358,7 @@ pub spec fn State.is_valid(self) -> Bool {
 }
 
 spec fn State.has_no_stray_instruments(self) -> Bool {
-  every key: InstrumentKey {
+  every key: BucketKey {
     if @instruments.row(key) is not none { @uploads.row((key.0, key.1)) is not none }
   }
 }

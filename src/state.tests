@@ -19,7 +19,7 @@ fn add_report(edit state: State, revision: Int, firm: Str, owner: Str) {
 }
 
 fn list_abc(edit state: State, revision: Int, group: Text) {
-  state.instruments.put((date, revision, 0), InstrumentPart {
+  state.instruments.put((date, revision, 0), InstrumentBucket {
     group_of: Map.of_pairs([("ABC", group)]),
   })
 }
@@ -91,8 +91,8 @@ test "totals are only written with their upload" {
   expect not is_allowed(state => state.totals.remove((date, 1)))
 }
 
-test "an instrument is looked for in the part where earlier builds saved it" {
-  expect ["ABC", "EUR/USD", "é"].map(instrument => part_number(instrument)) == [72, 98, 62]
+test "an instrument is looked for in the bucket where earlier builds saved it" {
+  expect ["ABC", "EUR/USD", "é"].map(instrument => bucket_number(instrument)) == [72, 98, 62]
 }
 
 test "a report belongs to the firm in its key" {
