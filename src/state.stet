@@ -365,6 +365,11 @@ spec fn State.has_no_stray_instruments(self) -> Bool {
 
 pub proof fn new_state_is_valid() { claim State {}.is_valid() }
 
+// Whether this is the change that saves the upload.
+fn is_new(before: State, after: State, date: Date, revision: Int) -> Bool {
+  after.uploads.has((date, revision)) and not before.uploads.has((date, revision))
+}
+
 pub const database = saved_state.Database<State>.new()
 
 pub State is saved_state.Stored {
@@ -385,27 +390,18 @@ pub State is saved_state.Stored {
     by_staff = uploads.all_changes(before.uploads, (_, _, _) => tx.role >= staff_role)
     tx.guard_rule("only staff upload a table", by_staff)
 
-    // An upload's reports are complete once it's saved, so a firm never fetches part of one.
-    with_upload = reports.all_changes(before.reports, ((date, revision, _, _), _, _) => {
-      uploads.has((date, revision)) and not before.uploads.has((date, revision))
-    })
+    // An upload is complete once it's saved, so a firm never fetches half of a report.
+    with_upload = reports.all_changes(
+      before.reports,
+      (key, _, _) => is_new(before, after, key.0, key.1),
+    )
+      and totals.all_changes(before.totals, (key, _, _) => is_new(before, after, key.0, key.1))
+      and instruments.all_changes(before.instruments, (key, _, _) => {
+        is_new(before, after, key.0, key.1)
+      })
 
-    kept_with_upload = tx.keeps_rule("a report is only written along with its upload", with_upload)
+    kept_with_upload = tx.keeps_rule("an upload's rows are only written along with it", with_upload)
     proved require kept_with_upload
-
-    listed_once = instruments.all_changes(before.instruments, ((date, revision, _), _, _) => {
-      uploads.has((date, revision)) and not before.uploads.has((date, revision))
-    })
-
-    kept_listed_once = tx.keeps_rule("instruments are only written with their upload", listed_once)
-    proved require kept_listed_once
-
-    counted_once = totals.all_changes(before.totals, (key, _, _) => {
-      uploads.has(key) and not before.uploads.has(key)
-    })
-
-    kept_counted_once = tx.keeps_rule("totals are only written with their upload", counted_once)
-    proved require kept_counted_once
 
     true_owner = reports.all_changes(before.reports, ((_, _, firm, _), _, saved) => {
       saved is not some(row) or row.owner == firm
