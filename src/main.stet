@@ -31,7 +31,8 @@ claim never uses private_rows.read_as except [access.read_as_staff, access.firm_
 // An upload is only saved with as many orders as its form says, or with some if it doesn't say.
 claim before State.add_upload(_, _, assessment, _, _) inside tables.upload {
   any upload_form.order_count(_) returned stated {
-    if stated is some(count) { assessment.order_count == count } else { assessment.order_count > 0 }
+    found = assessment.totals.whole.orders
+    if stated is some(count) { found == count } else { found > 0 }
   }
 }
 

@@ -88,17 +88,15 @@ spec fn Line.is_right_for(self, schedule: Schedule, books: Map<Text, BestPrices>
 pub type Assessment {
   pub readonly schedule: Schedule,
   pub readonly reports: Map<Text, List<Line>>,
-  pub readonly order_count: Int,
   pub readonly totals: Totals,
   pub readonly snapshot: ProofOnly<Snapshot>,
 }
-  claim @order_count == @snapshot.orders.size
   claim covers(@schedule, @snapshot.orders)
   claim every firm: Text {
     lines_in(@reports, firm) == lines_due(@schedule, @snapshot.orders, firm)
   }
 
-  claim @totals.whole.orders == @order_count
+  claim @totals.whole.orders == @snapshot.orders.size
   claim if @schedule.tables is :grouped(_) { add_up_to(@totals.by_group, @totals.whole) }
   claim identical(@totals.instruments, group_sizes(@schedule))
 
@@ -113,13 +111,7 @@ pub fn Assessment.new(schedule: Schedule, snapshot: Snapshot) -> Assessment {
 
   reports = by_firm(schedule, snapshot)
   totals = Totals(schedule, snapshot.orders, reports)
-  Assessment {
-    schedule,
-    reports,
-    order_count: snapshot.orders.size,
-    totals,
-    snapshot: proof_only(snapshot),
-  }
+  Assessment { schedule, reports, totals, snapshot: proof_only(snapshot) }
 }
 
 pub spec fn Assessment.lines_of(self, firm: Text) -> [Line] { lines_in(@reports, firm) }

@@ -81,7 +81,7 @@ fn upload(caller: Staff<Text>, request: Request, form: multipart.Form) -> Respon
       fail error.with_field(error.bad_request("has passed", "date_passed"), "effective_date")
     }
 
-    upload_form.check_count(stated_count, assessment.order_count)
+    upload_form.check_count(stated_count, assessment.totals.whole.orders)
     uploader = tx.members.get(tx.user_id) else panic("staff are members")
     revision = state.add_upload(effective_date, assessment, tx.now, uploader.name)
 
