@@ -31,12 +31,10 @@ fn whole_report(
   sent: http.Later<Wanted>,
 ) -> Response {
   wanted = query.read(request, sent)
-  chosen = query.unless_blank("revision", wanted.revision)
+  named = query.unless_blank("revision", wanted.revision)
   format = query.unless_blank("format", wanted.format)
   database.read(request, state => {
-    revision = chosen else error.found(state.latest_revision(date))
-    if not state.uploads.has((date, revision)) { fail error.not_found() }
-
+    revision = error.found(state.chosen_revision(date, named))
     var sheet = match format {
       some(:plain) => plain_sheet()
       none => spreadsheet(has_long_price(caller, state, (date, revision)))

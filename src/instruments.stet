@@ -32,9 +32,8 @@ fn list(
 }
 
 pub fn list_reply(state: State, date: Date, wanted: Int?) -> Response {
-  revision = wanted else error.found(state.latest_revision(date))
-  upload = error.found(state.uploads.get((date, revision)))
-  if upload.tables is :single(_) { fail error.not_found() }
+  revision = error.found(state.chosen_revision(date, wanted))
+  if state.uploads.get((date, revision))?.tables is some(:single(_)) { fail error.not_found() }
 
   list_sheet(date, revision, state.instrument_buckets((date, revision)))
 }

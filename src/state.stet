@@ -105,6 +105,13 @@ pub fn State.latest_revision(self, date: Date) -> Int? {
   none
 }
 
+// The revision that a request asks for, or the latest if it names none. Returns none if the date
+// has no such upload.
+pub fn State.chosen_revision(self, date: Date, wanted: Int?) -> Int? {
+  revision = wanted else return @latest_revision(date)
+  if @uploads.has((date, revision)) { revision } else { none }
+}
+
 pub spec fn State.is_latest(self, date: Date, revision: Int?) -> Bool {
   (revision is not some(latest) or @uploads.row((date, latest)) is not none) and every other: Int {
     if @uploads.row((date, other)) is not none { revision is some(latest) and other <= latest }
