@@ -6,7 +6,7 @@ import time { Date }
 import server/http { MaybeStaff, Request }
 import server/store
 import server/verbs { Verbs }
-import ./grid { price_text, TickTable }
+import ./band_view { band_views, BandView }
 import ./query
 import ./state { database, State, UploadKey, Uploads }
 import ./totals { Counts, Totals }
@@ -16,18 +16,6 @@ pub fn add_routes(edit router: http.Router<Text>) {
     http.Options { caller_kinds: ["_", "team_key"] },
     group => group.read("GET /tables", list),
   )
-}
-
-// Prices are sent as text, since many JSON readers round a long number.
-pub data BandView { from: Text, to: Text?, tick: Text }
-BandView is Json { writes_null = true }
-
-pub fn band_views(table: TickTable) -> List<BandView> {
-  table.bands.map(band => BandView {
-    from: price_text(band.from),
-    to: band.to.map(to => price_text(to)),
-    tick: price_text(band.tick),
-  })
 }
 
 pub data Heading is Json {

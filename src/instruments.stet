@@ -7,7 +7,7 @@ import time { Date }
 import server/http { MaybeStaff, Request, Response }
 import server/sheets
 import server/verbs { Verbs }
-import ./history { BandView }
+import ./band_view { band_views, BandView }
 import ./query
 import ./report { Label }
 import ./state { database, InstrumentBucket, State }
@@ -73,6 +73,6 @@ pub fn in_force_reply(state: State, instrument: Text, on: Date) -> InForceView {
     effective_date: found.date,
     revision: found.revision,
     group: found.group,
-    bands: history.band_views(found.table),
+    bands: band_views(found.table),
   }
 }
