@@ -105,19 +105,38 @@ test "all staff see the counts of orders, and a firm sees only those of instrume
   })
 }
 
+// An upload with this many groups, of which the last has `padding` more bytes in its name.
+fn with_groups(count: Int, padding: Int = 0) -> Sent {
+  var names = List.filled_by(count, group => "G{group}")
+  names[count - 1].add("x".repeat(padding))
+  Sent {
+    ..listing_only("ABC,G0\nXYZ,G1"),
+    table: csv_file("group,from,to,tick", names.map(name => "{name},0,,1").join("\n")),
+  }
+}
+
 test "totals don't shorten a page, which had six of the largest tables before them" with scenarios {
   with_server(() => {
     admin = log_in("admin")
-    rows = List.filled_by(1_000, group => "G{group},0,,1")
-    sent = Sent {
-      ..listing_only("ABC,G0\nXYZ,G1"),
-      table: csv_file("group,from,to,tick", rows.join("\n")),
-    }
-
-    for _ in 0..7 { expect upload(admin, sent).status() == 201 }
+    for _ in 0..7 { expect upload(admin, with_groups(1_000)).status() == 201 }
     for client in [admin, firm_system(admin, "ACME")] {
       expect client.get("/tables").int_at("tables.size") == 6
     }
+  })
+}
+
+// These sizes were found by trying them. They put a firm's page one byte either side of being full,
+// so this fails if the type that's paged changes its size. Staff are also sent uploaders' names.
+test "a page of large tables ends where it always has, to the byte" with scenarios {
+  (padding, firms_page) = each((44, 8), (45, 7))
+  with_server(() => {
+    admin = log_in("admin")
+    for _ in 0..2 { expect upload(admin, one_buy).status() == 201 }
+    for _ in 0..5 { expect upload(admin, with_groups(1_000)).status() == 201 }
+    expect upload(admin, with_groups(910, padding)).status() == 201
+
+    expect firm_system(admin, "ACME").get("/tables").int_at("tables.size") == firms_page
+    expect admin.get("/tables").int_at("tables.size") == 7
   })
 }
 
