@@ -7,6 +7,7 @@ import server/http { MaybeStaff, Request }
 import server/store
 import server/verbs { Verbs }
 import ./band_view { band_views, BandView }
+import ./groups { Tables }
 import ./query
 import ./state { database, State, UploadKey, Uploads }
 import ./totals { Counts, Totals }
@@ -28,50 +29,55 @@ pub data Heading is Json {
 
 fn Heading.key(self) -> UploadKey { (@effective_date, @revision) }
 
-// The numbers here and in a TableView are left out if the upload has no totals.
-pub data GroupView is Json {
-  group: Text,
-  instruments: Int?,
+// An upload's one table, or else its groups.
+pub data TablesView<Group> { bands: List<BandView>?, groups: List<Group>? }
+
+// What's shown of an upload's totals, or of a group's. One that's none is left out, as they all are
+// if the upload has no totals.
+pub data Numbers {
+  instruments: Int?,  // for a group only
 
   // For staff only.
   orders: Int?,
   moved: Int?,
   cancelled: Int?,
-
-  bands: List<BandView>,
 }
 
-pub data TableView is Json {
+fn Numbers.new(instruments: Int?, counts: Counts?) -> Numbers {
+  Numbers {
+    instruments,
+    orders: counts?.orders,
+    moved: counts?.moved,
+    cancelled: counts?.cancelled,
+  }
+}
+
+spec fn Numbers.are(self, instruments: Int?, counts: Counts?) -> Bool {
+  @instruments == instruments and @has_counts(counts)
+}
+
+spec fn Numbers.has_counts(self, counts: Counts?) -> Bool {
+  @orders == counts?.orders and @moved == counts?.moved and @cancelled == counts?.cancelled
+}
+
+pub data GroupView { group: Text, numbers: Flat<Numbers>, bands: List<BandView> }
+
+pub data TableView {
   heading: Flat<Heading>,
-
-  // For staff only.
-  orders: Int?,
-  moved: Int?,
-  cancelled: Int?,
-
-  // An upload has just one of these.
-  bands: List<BandView>?,
-  groups: List<GroupView>?,
+  numbers: Flat<Numbers>,
+  tables: Flat<TablesView<GroupView>>,
 }
 
 // It has just these totals, or no numbers at all if they're none.
 spec fn TableView.shows(self, totals: Totals?) -> Bool {
-  @orders == totals?.whole.orders
-    and @moved == totals?.whole.moved
-    and @cancelled == totals?.whole.cancelled
-    and every view in (@groups else []) {
-      counts = totals?.by_group.get(view.group)
-      view.instruments == totals?.instruments.get(view.group)
-        and view.orders == counts?.orders
-        and view.moved == counts?.moved
-        and view.cancelled == counts?.cancelled
-    }
+  @numbers.value.are(none, totals?.whole) and every view in (@tables.value.groups else []) {
+    view.numbers.value.are(totals?.instruments.get(view.group), totals?.by_group.get(view.group))
+  }
 }
 
 spec fn TableView.has_no_counts(self) -> Bool {
-  @orders is none and @moved is none and @cancelled is none and every view in (@groups else []) {
-    view.orders is none and view.moved is none and view.cancelled is none
-  }
+  @numbers.value.has_counts(none)
+    and every view in (@tables.value.groups else []) { view.numbers.value.has_counts(none) }
 }
 
 pub data History { tables: List<TableView>, next: Text? }
@@ -97,65 +103,56 @@ pub fn reply(state: State, is_staff: Bool, wanted: Wanted) -> History {
   }
 
   page = page_of(state.uploads, is_staff, wanted)
-  keys = page.items.map(listed => listed.heading.key())
-  instruments = keys.map(key => state.totals.get(key)?.instruments)
+  tables = page.items.map(((heading, bare)) => {
+    table_view(heading, bare, state.totals.get(heading.key()), is_staff)
+  })
 
-  // A firm could take away its own orders from the counts, and learn about the others'.
-  totals = keys.map(key => if is_staff { state.totals.get(key) } else { none })
-  History { tables: table_views(page.items, instruments, totals), next: page.next }
+  History { tables, next: page.next }
 }
 
-fn table_views(
-  page: [Listed],
-  instruments: [Map<Text, Int>?],
-  totals: [Totals?],
-) -> List<TableView> {
-  List.filled_by(page.size, at => table_view(page[at], instruments[at], totals[at]))
-}
+// Each group is just its name and its bands.
+type BareTables = TablesView<(Text, List<BandView>)>
 
-// An upload without its totals. A page ends early by the size of these, so totals don't shorten it.
-data Listed { heading: Heading, bands: List<BandView>?, groups: List<(Text, List<BandView>)>? }
-
-// This is only given the uploads, so that where a page ends can't depend on anyone's orders.
-fn page_of(uploads: Uploads, is_staff: Bool, wanted: Wanted) -> store.Page<Listed> {
+// A page ends early by the size of its items, which counts even a field that's none, so numbers are
+// added afterward. This is only given the uploads, so that where a page ends can't depend on
+// anyone's orders.
+fn page_of(uploads: Uploads, is_staff: Bool, wanted: Wanted) -> store.Page<(Heading, BareTables)> {
   newest_first = uploads.all().reversed()
   newest_first.page(wanted.from, wanted.limit, ((effective_date, revision), upload) => {
-    some(Listed {
-      heading: Heading {
-        effective_date,
-        revision,
-        is_superseded: uploads.has((effective_date, revision + 1)),
-        uploaded_at: upload.uploaded_at,
-        uploaded_by: if is_staff { upload.uploaded_by } else { none },
-      },
-      bands: if upload.tables is :single(table) { band_views(table) } else { none },
-      groups: if upload.tables is :grouped(tables) {
-        tables.map((group, table) => (group, band_views(table)))
-      } else {
-        none
-      },
-    })
+    heading = Heading {
+      effective_date,
+      revision,
+      is_superseded: uploads.has((effective_date, revision + 1)),
+      uploaded_at: upload.uploaded_at,
+      uploaded_by: if is_staff { upload.uploaded_by } else { none },
+    }
+
+    some((heading, bare_tables(upload.tables)))
   })
 }
 
-// `instruments` has the number in each group. The counts of orders come from `totals`.
-fn table_view(listed: Listed, instruments: Map<Text, Int>?, totals: Totals?) -> TableView {
+fn bare_tables(tables: Tables) -> BareTables {
+  match tables {
+    :single(table) => TablesView { bands: band_views(table), groups: none }
+    :grouped(by_name) => TablesView {
+      bands: none,
+      groups: by_name.map((group, table) => (group, band_views(table))),
+    }
+  }
+}
+
+fn table_view(heading: Heading, bare: BareTables, totals: Totals?, is_staff: Bool) -> TableView {
+  // A firm could take away its own orders from the counts, and learn about the others'.
+  counted = if is_staff { totals } else { none }
+  groups = bare.groups.map(listed => listed.map(((group, bands)) => {
+    instruments = totals.map(all => all.instruments[group])
+    counts = counted.map(all => all.by_group[group])
+    GroupView { group, numbers: Flat(Numbers(instruments, counts)), bands }
+  }))
+
   TableView {
-    heading: Flat(listed.heading),
-    orders: totals?.whole.orders,
-    moved: totals?.whole.moved,
-    cancelled: totals?.whole.cancelled,
-    bands: listed.bands,
-    groups: listed.groups.map(groups => groups.map(((group, bands)) => {
-      counts = totals.map(all => all.by_group[group])
-      GroupView {
-        group,
-        instruments: instruments.map(sizes => sizes[group]),
-        orders: counts?.orders,
-        moved: counts?.moved,
-        cancelled: counts?.cancelled,
-        bands,
-      }
-    })),
+    heading: Flat(heading),
+    numbers: Flat(Numbers(none, counted?.whole)),
+    tables: Flat(TablesView { bands: bare.bands, groups }),
   }
 }
