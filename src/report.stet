@@ -6,10 +6,13 @@ import ./totals { add_up_to, group_sizes, Totals }
 
 const code_letters = ascii_set_where(c => c is 'A'..='Z' | 'a'..='z' | '0'..='9' | '-' | '_')
 
-// A firm's code is part of a route's path, so it has fewer characters to choose from than a Label.
-pub type Firm = Text
+// A name that's safe in a route's path or a log, so it has fewer characters to choose from than a
+// Label.
+pub type Code = Text
   where 1 <= it.size <= 64 and it.bytes.all(c => code_letters.has(c)),
     "must be 1 to 64 letters, digits, hyphens or underscores"
+
+pub type Firm = Code
 
 pub type Label = Text where 1 <= it.size <= 200
 

@@ -28,8 +28,8 @@ fn assess(form: multipart.Form) -> Frozen<Assessment> {
     }
   }
 
-  schedule = upload_form.schedule(form)
-  Frozen.of(Assessment(schedule, upload_form.snapshot(form, schedule)))
+  schedule = upload_form.read_schedule(form)
+  Frozen.of(Assessment(schedule, upload_form.read_snapshot(form, schedule)))
 }
 
 data GroupTotals is Json { group: Text, instruments: Int, counts: Flat<Counts> }
@@ -78,7 +78,7 @@ fn upload(caller: Staff<Text>, request: Request, form: multipart.Form) -> Respon
     if idempotency_key(request) is some(key) and not state.spend_key(key) { fail already_done() }
 
     if effective_date < time.date(tx.now) {
-      fail error.with_field(error.bad_request("has passed", "date_passed"), "effective_date")
+      fail upload_form.refusal("effective_date", "has passed", "date_passed")
     }
 
     upload_form.check_count(stated_count, assessment.totals.whole.orders)

@@ -7,7 +7,7 @@ import unicode
 import ./grid { Band, Bound, Price, TickTable }
 import ./groups { ListedBand, Schedule, Tables }
 import ./impact { BestPrices, Side }
-import ./report { Firm, Label, Order, Snapshot }
+import ./report { Code, Firm, Label, Order, Snapshot }
 
 const max_bands = 1_000
 const max_orders = 500_000
@@ -53,35 +53,33 @@ pub fn check_count(stated: Int?, found: Size) {
   claim succeeds == (stated == some(found) or (stated is none and found > 0))
 
   if stated is some(count) and count != found {
-    reason: error.Sentence = "is {count}, but the orders file has {found}"
-    fail error.with_field(error.bad_request(reason, "wrong_count"), "order_count")
+    fail refusal("order_count", "is {count}, but the orders file has {found}", "wrong_count")
   }
 
   if stated is none and found == 0 {
-    reason: error.Sentence = "has no orders. If that's meant, send an order_count of 0"
-    fail error.with_field(error.bad_request(reason, "no_orders"), "orders")
+    fail refusal("orders", "has no orders. If that's meant, send an order_count of 0", "no_orders")
   }
 }
 
-type GroupName = Firm
+type GroupName = Code
 
 // `group` is none in every row or in no row, since only its whole column can be left out.
 data BandRow is csv.Csv { group: GroupName?, from: Bound, to: Bound?, tick: Price }
 
+fn BandRow.band(self) -> Band { Band { from: @from, to: @to, tick: @tick } }
+
 fn tick_tables(form: multipart.Form) -> Tables {
-  var bands = List<Band>(), lines = List<Int>(), grouped = List<ListedBand>()
+  var rows = List<(BandRow, Int)>()
   read_rows<BandRow>(form, "table", max_bands, optional: ["group"], (row, line) => {
-    band = Band { from: row.from, to: row.to, tick: row.tick }
-    if row.group is some(group) {
-      grouped.push(ListedBand { group, band, line })
-    } else {
-      bands.push(band)
-      lines.push(line)
-    }
+    rows.push((row, line))
   })
 
+  grouped =
+    rows.filter_map(((row, line)) => ListedBand { group: try row.group, band: row.band(), line })
   tables: Tables = if grouped.is_empty() {
-    :single(TickTable(bands) catch fault { fail table_refusal(fault, lines) })
+    :single(TickTable(rows.map(((row, _)) => row.band())) catch fault {
+      fail table_refusal(fault, rows.map(((_, line)) => line))
+    })
   } else {
     :grouped(groups.tables_by_group(grouped) catch found {
       // A group's name has been checked, and has nothing that could harm a log or a reply.
@@ -108,14 +106,14 @@ fn table_refusal(fault: grid.Fault, lines: [Int], ending: error.Sentence = "") -
       ("overlap", "overlap from {from} up, between lines {lines[earlier]} and {lines[at]}")
   }
 
-  error.with_field(error.bad_request("{reason}{ending}", code), "table")
+  refusal("table", "{reason}{ending}", code)
 }
 
 data InstrumentRow is csv.Csv { instrument: Label, group: GroupName }
 
-fn read_instruments(form: multipart.Form, edit into: Schedule) {
+fn read_instruments(form: multipart.Form, edit schedule: Schedule) {
   read_rows<InstrumentRow>(form, "instruments", max_instruments, (row, line) => {
-    into.assign(row.instrument, row.group) catch e {
+    schedule.assign(row.instrument, row.group) catch e {
       fail match e {
         :repeated => refusal("instruments.instrument", "is repeated, on line {line}")
         :no_table => refusal("instruments.group", "has no bands in table, on line {line}")
@@ -123,26 +121,26 @@ fn read_instruments(form: multipart.Form, edit into: Schedule) {
     }
   })
 
-  if into.group_of.is_empty() { fail refusal("instruments", "has no rows") }
+  if schedule.group_of.is_empty() { fail refusal("instruments", "has no rows") }
   refuse_cut(form, "instruments")
 }
 
-pub fn schedule(form: multipart.Form) -> Schedule {
-  var listed = Schedule(tick_tables(form))
-  if listed.tables is :grouped(_) {
-    read_instruments(form, edit listed)
+pub fn read_schedule(form: multipart.Form) -> Schedule {
+  var schedule = Schedule(tick_tables(form))
+  if schedule.tables is :grouped(_) {
+    read_instruments(form, edit schedule)
   } else if form.file("instruments") is not none or form.fields.get("instruments") is not none {
     fail refusal("instruments", "needs a table with a group column")
   }
 
-  listed
+  schedule
 }
 
 data BestPricesRow is csv.Csv { instrument: Label, best_bid: Price?, best_ask: Price? }
 
-fn read_best_prices(form: multipart.Form, edit into: Snapshot) {
+fn read_best_prices(form: multipart.Form, edit snapshot: Snapshot) {
   read_rows<BestPricesRow>(form, "best_prices", max_instruments, (row, line) => {
-    if not into.add_book(row.instrument, BestPrices { bid: row.best_bid, ask: row.best_ask }) {
+    if not snapshot.add_book(row.instrument, BestPrices { bid: row.best_bid, ask: row.best_ask }) {
       fail refusal("best_prices.instrument", "is repeated, on line {line}")
     }
   })
@@ -158,15 +156,15 @@ data OrderRow is csv.Csv {
   price: Price,
 }
 
-fn read_orders(form: multipart.Form, tables: Schedule, edit into: Snapshot) {
+fn read_orders(form: multipart.Form, schedule: Schedule, edit snapshot: Snapshot) {
   var firms = Set<Text>(), seen = Set<(Text, Text, Text)>()
   read_rows<OrderRow>(form, "orders", max_orders, (row, line) => {
     OrderRow { order_id, firm, instrument, side, price } = row
-    if tables.table_of(instrument) is none {
+    if schedule.table_of(instrument) is none {
       fail refusal("orders.instrument", "has no row in instruments, on line {line}")
     }
 
-    if not into.add_order(firm, Order { id: order_id, instrument, side, price }) {
+    if not snapshot.add_order(firm, Order { id: order_id, instrument, side, price }) {
       fail refusal("orders.instrument", "has no row in best_prices, on line {line}")
     }
 
@@ -181,11 +179,11 @@ fn read_orders(form: multipart.Form, tables: Schedule, edit into: Snapshot) {
   refuse_cut(form, "orders")
 }
 
-pub fn snapshot(form: multipart.Form, tables: Schedule) -> Snapshot {
-  var listed = Snapshot()
-  read_best_prices(form, edit listed)
-  read_orders(form, tables, edit listed)
-  listed
+pub fn read_snapshot(form: multipart.Form, schedule: Schedule) -> Snapshot {
+  var snapshot = Snapshot()
+  read_best_prices(form, edit snapshot)
+  read_orders(form, schedule, edit snapshot)
+  snapshot
 }
 
 // Passes each row of the CSV file in `field` to `visit`, with its line number. The file has to
@@ -279,8 +277,7 @@ fn trimmed_around_quotes(text: Str) -> Text {
 // it's whole. This is a file's last check, since any other fault in it is named first.
 fn refuse_cut(form: multipart.Form, field: Str) {
   if form.file(field) is some(file) and not file.content.ends_with("\n") {
-    reason: error.Sentence = "may have been cut short. Its last line needs a line ending"
-    fail error.with_field(error.bad_request(reason, "cut_short"), field)
+    fail refusal(field, "may have been cut short. Its last line needs a line ending", "cut_short")
   }
 }
 
@@ -291,6 +288,6 @@ fn refuse_repeat(form: multipart.Form, field: Str) {
   }
 }
 
-fn refusal(field: Str, take reason: error.Sentence) -> error.Error {
-  error.with_field(error.bad_request(reason), field)
+pub fn refusal(field: Str, take reason: error.Sentence, code: error.Sentence = "") -> error.Error {
+  error.with_field(error.bad_request(reason, code), field)
 }
