@@ -11,6 +11,7 @@ import ./query
 import ./report { Assessment }
 import ./state { database }
 import ./totals { Counts, Totals }
+import ./upload_files
 import ./upload_form
 
 pub fn add_routes(edit router: http.Router<Text>) {
@@ -28,8 +29,8 @@ fn assess(form: multipart.Form) -> Frozen<Assessment> {
     }
   }
 
-  schedule = upload_form.read_schedule(form)
-  Frozen.of(Assessment(schedule, upload_form.read_snapshot(form, schedule)))
+  schedule = upload_files.read_schedule(form)
+  Frozen.of(Assessment(schedule, upload_files.read_snapshot(form, schedule)))
 }
 
 data GroupTotals is Json { group: Text, instruments: Int, counts: Flat<Counts> }

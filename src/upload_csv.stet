@@ -1,0 +1,103 @@
+// Cleans and reads a CSV file in an upload's form, whatever its rows mean.
+import csv
+import error
+import multipart
+import unicode
+import ./upload_form { refusal }
+
+const max_columns = 100
+
+// Passes each row of the CSV file in `field` to `visit`, with its line number. The file has to
+// have each of Row's columns, unless it's `optional`. Such a column can't have a blank cell.
+pub fn read_rows<Row: csv.Csv + Owned>(
+  form: multipart.Form,
+  field: Str,
+  max_rows: Int,
+  optional: [Str] = [],
+  visit: fn(Row, Int) fails error.Error,
+) {
+  upload_form.refuse_repeat(form, field)
+  file = form.file(field) else fail refusal(field, "is required, as a file")
+  text = file.content.utf8() else fail refusal(field, "must be UTF-8 text")
+
+  {
+    tidy = tidied(text)
+    var reader = csv.named_reader(tidy, ','), row_count = 0
+
+    // Without this, a file with the wrong columns and no rows would pass for an empty one.
+    for column in csv.column_names<Row>() {
+      if not reader.names.has(column) and not optional.has(column) {
+        fail refusal("{field}.{column}", "is a required column")
+      }
+    }
+
+    options = csv.RecordOptions { allow_missing: optional }
+    while reader.next() {
+      row_count += 1
+      if row_count > max_rows { fail refusal(field, "has over {max_rows} rows") }
+      for column in optional {
+        if reader.get(column) is some(cell) and cell.is_blank() {
+          fail refusal("{field}.{column}", "can't be blank, on line {reader.line}")
+        }
+      }
+
+      visit(reader.decode<Row>(options), reader.line)
+    }
+  } catch e {
+    match e {
+      csv.ParseError(problem) => fail error.with_field(problem.error(), field)
+      csv.RecordError(problem) => fail error.with_field(problem.error(), "{field}.{problem.column}")
+      error.Error(problem) => fail problem
+    }
+  }
+}
+
+// Rewrites a file as the strict CSV that a named reader takes: with no blank rows, no white space
+// around cells, and plain column names. Each row stays on its line, so that a refusal can point to
+// it.
+fn tidied(text: Str) -> Text {
+  repaired = trimmed_around_quotes(text)
+  var reader = csv.reader(repaired, ','), tidy = "", line = 1
+  reader.max_cells = max_columns
+  while reader.next() {
+    if reader.row.all(cell => cell.is_blank()) { continue }
+
+    start = tidy.size
+    tidy.add("\n".repeat(reader.line - line))
+    if start == 0 {
+      csv.add_exact_row(edit tidy, reader.row.map(name => unicode.trim(name).lower_ascii()), ',')
+    } else {
+      csv.add_exact_row(edit tidy, reader.row.map(cell => copy unicode.trim(cell)), ',')
+    }
+
+    line += tidy[start..].count("\n")
+  }
+
+  tidy
+}
+
+// Drops the white space just outside a cell's quotes, but no CR or LF. `csv.repair` only does that
+// for spaces and tabs.
+fn trimmed_around_quotes(text: Str) -> Text {
+  var trimmed = "", quotes_seen = 0
+  quote_count = text.count("\"")
+  for piece in text.split('"') {
+    bare = unicode.trim_where(piece, c => c.is_space() and c is not '\r' | '\n')
+
+    // Two quotes mustn't be brought together, where they'd stand for one inside a cell.
+    is_kept = quotes_seen % 2 == 1 or (bare.is_empty() and 0 < quotes_seen < quote_count)
+    if quotes_seen > 0 { trimmed.push('"') }
+    trimmed.add(if is_kept { piece } else { bare })
+    quotes_seen += 1
+  }
+
+  trimmed
+}
+
+// What's left of a row that was cut can still be a good row, so only its line ending shows that
+// it's whole. This is a file's last check, since any other fault in it is named first.
+pub fn refuse_cut(form: multipart.Form, field: Str) {
+  if form.file(field) is some(file) and not file.content.ends_with("\n") {
+    fail refusal(field, "may have been cut short. Its last line needs a line ending", "cut_short")
+  }
+}
