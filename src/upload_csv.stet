@@ -7,19 +7,44 @@ import ./upload_form { refusal }
 
 const max_columns = 100
 
-// Passes each row of the CSV file in `field` to `visit`, with its line number. The file has to
-// have each of Row's columns, unless it's `optional`. Such a column can't have a blank cell.
-pub fn read_rows<Row: csv.Csv + Owned>(
+// Only `read` makes one, so no file can miss its checks.
+pub type File { field: Str, text: Str }
+
+// Returns what `interpret` makes of the file in `field`.
+pub fn read<T: Owned>(
   form: multipart.Form,
   field: Str,
+  interpret: fn(File) -> T fails error.Error,
+) -> T {
+  claim if succeeds {
+    every sent in form.files {
+      if sent.header.field_name == field { sent.content.ends_with("\n") }
+    }
+  }
+
+  upload_form.refuse_repeat(form, field)
+  sent = form.file(field) else fail refusal(field, "is required, as a file")
+  text = sent.content.utf8() else fail refusal(field, "must be UTF-8 text")
+  meaning = interpret(File { field, text })
+
+  // What's left of a row that was cut can still be a good row, so only its line ending shows that
+  // it's whole. This is a file's last check, since any other fault in it is named first.
+  if not sent.content.ends_with("\n") {
+    fail refusal(field, "may have been cut short. Its last line needs a line ending", "cut_short")
+  }
+
+  meaning
+}
+
+// Passes each row to `visit`, with its line number. The file has to have each of Row's columns,
+// unless it's `optional`. Such a column can't have a blank cell.
+pub fn read_rows<Row: csv.Csv + Owned>(
+  file: File,
   max_rows: Int,
   optional: [Str] = [],
   visit: fn(Row, Int) fails error.Error,
 ) {
-  upload_form.refuse_repeat(form, field)
-  file = form.file(field) else fail refusal(field, "is required, as a file")
-  text = file.content.utf8() else fail refusal(field, "must be UTF-8 text")
-
+  File { field, text } = file
   {
     tidy = tidied(text)
     var reader = csv.named_reader(tidy, ','), row_count = 0
@@ -78,26 +103,22 @@ fn tidied(text: Str) -> Text {
 
 // Drops the white space just outside a cell's quotes, but no CR or LF. `csv.repair` only does that
 // for spaces and tabs.
+//
+// Quotes come in pairs, whether they open and close a cell or stand for one quote inside it. So the
+// text after an odd number of them is inside a cell, where it has to stay as it is.
 fn trimmed_around_quotes(text: Str) -> Text {
   var trimmed = "", quotes_seen = 0
   quote_count = text.count("\"")
   for piece in text.split('"') {
     bare = unicode.trim_where(piece, c => c.is_space() and c is not '\r' | '\n')
+    is_inside_cell = quotes_seen % 2 == 1
 
     // Two quotes mustn't be brought together, where they'd stand for one inside a cell.
-    is_kept = quotes_seen % 2 == 1 or (bare.is_empty() and 0 < quotes_seen < quote_count)
+    keeps_quotes_apart = bare.is_empty() and 0 < quotes_seen < quote_count
     if quotes_seen > 0 { trimmed.push('"') }
-    trimmed.add(if is_kept { piece } else { bare })
+    trimmed.add(if is_inside_cell or keeps_quotes_apart { piece } else { bare })
     quotes_seen += 1
   }
 
   trimmed
-}
-
-// What's left of a row that was cut can still be a good row, so only its line ending shows that
-// it's whole. This is a file's last check, since any other fault in it is named first.
-pub fn refuse_cut(form: multipart.Form, field: Str) {
-  if form.file(field) is some(file) and not file.content.ends_with("\n") {
-    fail refusal(field, "may have been cut short. Its last line needs a line ending", "cut_short")
-  }
 }

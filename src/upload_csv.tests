@@ -42,12 +42,9 @@ data NoteRow is csv.Csv { id: Text, count: Int, note: Text }
 fn notes_in(text: Str, max_rows: Int) -> List<(NoteRow, Int)> {
   sent = multipart.encode([:file("notes", "notes.csv", "text/csv", text)])
   var found = List<(NoteRow, Int)>()
-  read_rows<NoteRow>(
-    multipart.read_with_files(sent.content_type, sent.body),
-    "notes",
-    max_rows,
-    (row, line) => found.push((row, line)),
-  )
+  read(multipart.read_with_files(sent.content_type, sent.body), "notes", file => {
+    read_rows<NoteRow>(file, max_rows, (row, line) => found.push((row, line)))
+  })
 
   found
 }

@@ -7,7 +7,7 @@ import ./grid { Band, Bound, Price, TickTable }
 import ./groups { ListedBand, Schedule, Tables }
 import ./impact { BestPrices, Side }
 import ./report { Code, Firm, Label, Order, Snapshot }
-import ./upload_csv { read_rows, refuse_cut }
+import ./upload_csv { read_rows, File }
 import ./upload_form { refusal }
 
 const max_bands = 1_000
@@ -22,15 +22,15 @@ data BandRow is csv.Csv { group: GroupName?, from: Bound, to: Bound?, tick: Pric
 
 fn BandRow.band(self) -> Band { Band { from: @from, to: @to, tick: @tick } }
 
-fn tick_tables(form: multipart.Form) -> Tables {
+fn read_tables(file: File) -> Tables {
   var rows = List<(BandRow, Int)>()
-  read_rows<BandRow>(form, "table", max_bands, optional: ["group"], (row, line) => {
+  read_rows<BandRow>(file, max_bands, optional: ["group"], (row, line) => {
     rows.push((row, line))
   })
 
   grouped =
     rows.filter_map(((row, line)) => ListedBand { group: try row.group, band: row.band(), line })
-  tables: Tables = if grouped.is_empty() {
+  if grouped.is_empty() {
     :single(TickTable(rows.map(((row, _)) => row.band())) catch fault {
       fail table_refusal(fault, rows.map(((_, line)) => line))
     })
@@ -40,9 +40,6 @@ fn tick_tables(form: multipart.Form) -> Tables {
       fail table_refusal(found.fault, found.lines, error.any_text(", in group {found.group}"))
     })
   }
-
-  refuse_cut(form, "table")
-  tables
 }
 
 // `lines` has the line number of each band.
@@ -65,8 +62,8 @@ fn table_refusal(fault: grid.Fault, lines: [Int], ending: error.Sentence = "") -
 
 data InstrumentRow is csv.Csv { instrument: Label, group: GroupName }
 
-fn read_instruments(form: multipart.Form, edit schedule: Schedule) {
-  read_rows<InstrumentRow>(form, "instruments", max_instruments, (row, line) => {
+fn read_instruments(file: File, edit schedule: Schedule) {
+  read_rows<InstrumentRow>(file, max_instruments, (row, line) => {
     schedule.assign(row.instrument, row.group) catch e {
       fail match e {
         :repeated => refusal("instruments.instrument", "is repeated, on line {line}")
@@ -76,13 +73,12 @@ fn read_instruments(form: multipart.Form, edit schedule: Schedule) {
   })
 
   if schedule.group_of.is_empty() { fail refusal("instruments", "has no rows") }
-  refuse_cut(form, "instruments")
 }
 
 pub fn read_schedule(form: multipart.Form) -> Schedule {
-  var schedule = Schedule(tick_tables(form))
+  var schedule = Schedule(upload_csv.read(form, "table", read_tables))
   if schedule.tables is :grouped(_) {
-    read_instruments(form, edit schedule)
+    upload_csv.read(form, "instruments", file => read_instruments(file, edit schedule))
   } else if form.file("instruments") is not none or form.fields.get("instruments") is not none {
     fail refusal("instruments", "needs a table with a group column")
   }
@@ -92,14 +88,12 @@ pub fn read_schedule(form: multipart.Form) -> Schedule {
 
 data BestPricesRow is csv.Csv { instrument: Label, best_bid: Price?, best_ask: Price? }
 
-fn read_best_prices(form: multipart.Form, edit snapshot: Snapshot) {
-  read_rows<BestPricesRow>(form, "best_prices", max_instruments, (row, line) => {
+fn read_best_prices(file: File, edit snapshot: Snapshot) {
+  read_rows<BestPricesRow>(file, max_instruments, (row, line) => {
     if not snapshot.add_book(row.instrument, BestPrices { bid: row.best_bid, ask: row.best_ask }) {
       fail refusal("best_prices.instrument", "is repeated, on line {line}")
     }
   })
-
-  refuse_cut(form, "best_prices")
 }
 
 data OrderRow is csv.Csv {
@@ -110,9 +104,9 @@ data OrderRow is csv.Csv {
   price: Price,
 }
 
-fn read_orders(form: multipart.Form, schedule: Schedule, edit snapshot: Snapshot) {
+fn read_orders(file: File, schedule: Schedule, edit snapshot: Snapshot) {
   var firms = Set<Text>(), seen = Set<(Text, Text, Text)>()
-  read_rows<OrderRow>(form, "orders", max_orders, (row, line) => {
+  read_rows<OrderRow>(file, max_orders, (row, line) => {
     OrderRow { order_id, firm, instrument, side, price } = row
     if schedule.table_of(instrument) is none {
       fail refusal("orders.instrument", "has no row in instruments, on line {line}")
@@ -129,13 +123,11 @@ fn read_orders(form: multipart.Form, schedule: Schedule, edit snapshot: Snapshot
     firms.add(firm)
     if firms.size > max_firms { fail refusal("orders", "has over {max_firms} firms") }
   })
-
-  refuse_cut(form, "orders")
 }
 
 pub fn read_snapshot(form: multipart.Form, schedule: Schedule) -> Snapshot {
   var snapshot = Snapshot()
-  read_best_prices(form, edit snapshot)
-  read_orders(form, schedule, edit snapshot)
+  upload_csv.read(form, "best_prices", file => read_best_prices(file, edit snapshot))
+  upload_csv.read(form, "orders", file => read_orders(file, schedule, edit snapshot))
   snapshot
 }
