@@ -1,9 +1,9 @@
 // Today's server, on data that earlier builds saved.
 import server/scenarios { start, wait }
-import ../build_before_spent_keys
-import ../build_before_totals
 import ../main
-import ../old_build
+import ./earlier_builds/before_groups
+import ./earlier_builds/before_spent_keys
+import ./earlier_builds/before_totals
 import ./helpers {
   acme_rows, ask_in_force, buy_cancelled, expect_already_done, firm_system, grouped, ill_bands,
   in_force_json, instrument_sheet, liq_bands, log_in, marked_sheet, one_band, one_buy, sheet,
@@ -12,11 +12,13 @@ import ./helpers {
 
 fn any_build() -> u8 {
   match Env.get("BUILD") else "" {
-    "before_groups" => old_build.save_an_upload()
-    "before_totals" => build_before_totals.save_two_uploads()
-    "before_spent_keys" => build_before_spent_keys.save_an_upload()
-    else => main.main()
+    "before_groups" => before_groups.save() catch _ { return 1 }
+    "before_totals" => before_totals.save() catch _ { return 1 }
+    "before_spent_keys" => before_spent_keys.save() catch _ { return 1 }
+    else => return main.main()
   }
+
+  0
 }
 
 // The scene starts on data that an earlier build saved.
